@@ -1,0 +1,36 @@
+// Who is calling: the administrator, or one of the radios.
+
+import codec
+import keys { Key, Keys }
+import settings
+import server/auth
+import server/http
+import ./state { database }
+
+pub const radio_role = 0
+pub const admin_role = 1
+
+pub type Admin = http.Staff<Text>
+
+pub fn admin_token_from_settings() -> Key {
+  token = Keys.get("ADMIN_TOKEN") else fail settings.invalid("ADMIN_TOKEN", "it isn't set")
+  if not keys.has_min_size(token, 16) {
+    fail settings.invalid("ADMIN_TOKEN", "it needs at least 16 bytes")
+  }
+
+  token
+}
+
+// A radio's id is its name. The administrator's is in capitals, so no radio can share it.
+pub fn sign_in(admin_token: Key, request: http.SignInRequest) -> auth.SignIn<Text> {
+  proof = auth.verify_key("ADMIN_TOKEN", request.bearer(), admin_token) catch e {
+    return auth.key_unavailable(e)
+  }
+
+  if proof is not none { return auth.by_proof(proof, admin_role) }
+
+  auth.by_hash(request.bearer(), hash => {
+    name = database.state().mesh.radio_with_token(codec.hex(hash)) else return :unknown
+    :found(name, radio_role)
+  })
+}

@@ -1,0 +1,40 @@
+// Pairs rooftop radios for speed tests. NOTES.md lists what must never happen.
+
+import cores
+import settings
+import system
+import server/config
+import server/http
+import server/saved_state
+import ./access
+import ./mesh_api
+import ./state { database }
+
+fn add_routes(edit router: http.Router<Text>) {
+  mesh_api.add_routes(edit router)
+  router.health("/healthz", () => true)
+}
+
+fn main() {
+  system.private_file_modes()
+  host = settings.host("HOST") else "127.0.0.1"
+  port = settings.port("PORT") else 8080
+  admin_token = access.admin_token_from_settings()
+  http_config = http.Config { max_body: 8192, staff_role: access.admin_role }
+
+  // Check the settings first, since opening the data may upgrade it, and that can't be undone.
+  http_config.validate(host)
+  with saved_state.Store = database.open() {
+    cores.each(config.core_count(port), _ => {
+      http.serve(
+        host,
+        port,
+        http_config,
+        request => access.sign_in(admin_token, request),
+        http.coded_errors,
+        add_routes,
+        store: database.upkeep(),
+      )
+    })
+  }
+}
