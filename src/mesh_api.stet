@@ -6,17 +6,141 @@ import server/auth
 import server/http { Created, Reply, Request, Response }
 import server/verbs { Verbs }
 import ./access { Admin }
-import ./mesh { Name }
+import ./mesh { ByteCount, Link, Name, Pair, pair }
+import ./paging { Listed, Paging }
 import ./state { database }
 
-pub fn add_routes(edit router: http.Router<Text>) { router.write("POST /radios", add_radio) }
+pub fn add_routes(edit router: http.Router<Text>) {
+  router.read("GET /radios", list_radios)
+  router.write("POST /radios", add_radio)
+  router.write("POST /radios/:name/token", replace_token)
+  router.write("DELETE /radios/:name", remove_radio)
+
+  router.read("GET /channels", list_channels)
+  router.write("POST /channels", add_channel)
+  router.write("DELETE /channels/:name", remove_channel)
+
+  router.read("GET /earshot", list_earshot)
+  router.write("PUT /earshot/:a/:b", add_earshot)
+  router.write("DELETE /earshot/:a/:b", remove_earshot)
+
+  router.read("GET /links", list_links)
+  router.write("PUT /links/:a/:b", put_link)
+  router.write("DELETE /links/:a/:b", remove_link)
+}
 
 data Named is Json { name: Name }
+
+// ## Radios
+
+fn list_radios(_: Admin, request: Request, paging: Paging) -> Listed<Text> {
+  database.read(request, state => {
+    Listed.of(state.mesh.radios.all().page(paging.from, paging.limit, (name, _) => some(copy name)))
+  })
+}
 
 fn add_radio(admin: Admin, request: Request, radio: Named) -> Response {
   token = auth.new_token()
   database.write(request, admin, (state, _) => {
     state.mesh.add_radio(radio.name, codec.hex(token.hash))
     Created(radio).respond().with_token("token", token)
+  })
+}
+
+fn replace_token(admin: Admin, request: Request, name: Name) -> Response {
+  token = auth.new_token()
+  database.write(request, admin, (state, _) => {
+    state.mesh.replace_token(name, codec.hex(token.hash))
+    http.json_of(200, Named { name }).with_token("token", token)
+  })
+}
+
+fn remove_radio(admin: Admin, request: Request, name: Name) -> Response {
+  database.write(request, admin, (state, _) => {
+    state.mesh.remove_radio(name)
+    http.empty(204)
+  })
+}
+
+// ## Channels
+
+fn list_channels(_: Admin, request: Request, paging: Paging) -> Listed<Text> {
+  database.read(request, state => {
+    Listed.of(
+      state.mesh.channels.all().page(paging.from, paging.limit, (name, _) => some(copy name))
+    )
+  })
+}
+
+fn add_channel(admin: Admin, request: Request, channel: Named) -> Response {
+  database.write(request, admin, (state, _) => {
+    state.mesh.add_channel(channel.name)
+    Created(channel).respond()
+  })
+}
+
+fn remove_channel(admin: Admin, request: Request, name: Name) -> Response {
+  database.write(request, admin, (state, _) => {
+    state.mesh.remove_channel(name)
+    http.empty(204)
+  })
+}
+
+// ## Earshot
+
+fn list_earshot(_: Admin, request: Request, paging: Paging) -> Listed<Pair> {
+  database.read(request, state => {
+    Listed.of(
+      state.mesh.earshot.all().page(paging.from, paging.limit, (radios, _) => some(copy radios))
+    )
+  })
+}
+
+fn add_earshot(admin: Admin, request: Request, a: Name, b: Name) -> Response {
+  database.write(request, admin, (state, _) => {
+    state.mesh.add_earshot(pair(a, b))
+    http.empty(204)
+  })
+}
+
+fn remove_earshot(admin: Admin, request: Request, a: Name, b: Name) -> Response {
+  database.write(request, admin, (state, _) => {
+    state.mesh.remove_earshot(pair(a, b))
+    http.empty(204)
+  })
+}
+
+// ## Links
+
+data LinkView is Json { radios: Pair, channel: Text, daily_allowance_bytes: ByteCount }
+
+fn view_link(radios: Pair, link: Link) -> LinkView {
+  LinkView { radios, channel: link.channel, daily_allowance_bytes: link.daily_allowance_bytes }
+}
+
+fn list_links(_: Admin, request: Request, paging: Paging) -> Listed<LinkView> {
+  database.read(request, state => {
+    Listed.of(
+      state.mesh.links.all()
+        .page(paging.from, paging.limit, (radios, link) => some(view_link(radios, link)))
+    )
+  })
+}
+
+data LinkSettings is Json { channel: Name, daily_allowance_bytes: ByteCount }
+
+fn put_link(admin: Admin, request: Request, a: Name, b: Name, sent: LinkSettings) -> Response {
+  link = Link { channel: sent.channel, daily_allowance_bytes: sent.daily_allowance_bytes }
+  database.write(request, admin, (state, _) => {
+    radios = pair(a, b)
+    state.mesh.put_link(radios, link)
+    http.json_of(200, view_link(radios, link))
+  })
+}
+
+fn remove_link(admin: Admin, request: Request, a: Name, b: Name) -> Response {
+  database.write(request, admin, (state, _) => {
+    state.mesh.remove_link(pair(a, b))
+    http.empty(204)
   })
 }

@@ -1,7 +1,7 @@
 // Steps that the scenario tests share.
 
 import json
-import server/scenarios { TestClient, as_user }
+import server/scenarios { Reply, TestClient, as_user }
 import ./main
 
 const admin_token = "the-administrators-token"
@@ -22,4 +22,13 @@ pub fn new_radio(name: Str) -> TestClient {
     name,
     admin().post("/radios", json.object().put("name", name).finish()).text_at("token"),
   )
+}
+
+pub fn new_channel(name: Str) {
+  expect admin().post("/channels", json.object().put("name", name).finish()).status() == 201
+}
+
+pub fn set_link(a: Str, b: Str, channel: Str, allowance: Int = 1_000_000_000) -> Reply {
+  link = json.object().put("channel", channel).put("daily_allowance_bytes", allowance)
+  admin().put("/links/{a}/{b}", link.finish())
 }
