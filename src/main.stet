@@ -9,9 +9,11 @@ import server/saved_state
 import ./access
 import ./mesh_api
 import ./state { database }
+import ./test_api
 
 fn add_routes(edit router: http.Router<Text>) {
   mesh_api.add_routes(edit router)
+  test_api.add_routes(edit router)
   router.health("/healthz", () => true)
 }
 

@@ -1,6 +1,7 @@
 // The administrator's routes for entering the map.
 
 import codec
+import error
 import json { Json }
 import server/auth
 import server/http { Created, Reply, Request, Response }
@@ -8,6 +9,7 @@ import server/verbs { Verbs }
 import ./access { Admin }
 import ./mesh { ByteCount, Link, Name, Pair, pair }
 import ./paging { Listed, Paging }
+import ./queue
 import ./state { database }
 
 pub fn add_routes(edit router: http.Router<Text>) {
@@ -140,6 +142,10 @@ fn put_link(admin: Admin, request: Request, a: Name, b: Name, sent: LinkSettings
 
 fn remove_link(admin: Admin, request: Request, a: Name, b: Name) -> Response {
   database.write(request, admin, (state, _) => {
+    if queue.needs_link(state, pair(a, b)) {
+      fail error.conflict("a test that hasn't ended crosses the link", code: "in_use")
+    }
+
     state.mesh.remove_link(pair(a, b))
     http.empty(204)
   })

@@ -32,3 +32,28 @@ pub fn set_link(a: Str, b: Str, channel: Str, allowance: Int = 1_000_000_000) ->
   link = json.object().put("channel", channel).put("daily_allowance_bytes", allowance)
   admin().put("/links/{a}/{b}", link.finish())
 }
+
+// Enters radios in a line, each linked to the next, and returns their clients.
+pub fn new_line(names: [Str], channel: Str, allowance: Int = 1_000_000_000) -> List<TestClient> {
+  radios = names.map(name => new_radio(name))
+  _ = admin().post("/channels", json.object().put("name", channel).finish())
+  for i in 1..names.size {
+    expect set_link(names[i - 1], names[i], channel, allowance).status() == 200
+  }
+
+  radios
+}
+
+// Asks for a test that's slow below 1,000 kbit/s.
+pub fn ask_for_test(route: [Str], bytes: Int = 1_000_000) -> Reply {
+  names: List<Text> = route.map(name => copy name)
+  plan = json.object().put("route", names).put("bytes", bytes).put("slow_below_kbps", 1000)
+  admin().post("/tests", plan.finish())
+}
+
+// Returns the new test's id.
+pub fn new_test(route: [Str], bytes: Int = 1_000_000) -> Text {
+  ask_for_test(route, bytes).text_at("id")
+}
+
+pub fn status_of(id: Str) -> Text { admin().get("/tests/{id}").text_at("status") }

@@ -4,8 +4,18 @@ import error
 import server/saved_state { Tx }
 import server/store
 import ./mesh { Mesh }
+import ./speed_test { SpeedTest }
 
-pub data State { mesh: Mesh = Mesh {} }
+pub data TestIndexes { is_open: store.Index<Bool> }
+
+pub TestIndexes is store.Indexes<Text, SpeedTest> {
+  fn add_keys(edit self, _id: Text, test: SpeedTest) { @is_open.add(test.is_open()) }
+}
+
+pub data State {
+  mesh: Mesh = Mesh {},
+  tests: store.Table<Text, SpeedTest, store.InMemory, TestIndexes> = store.Table(),  // oldest first
+}
 
 pub State is store.Tables
 
@@ -14,7 +24,7 @@ pub const database = saved_state.Database<State>.new()
 pub State is saved_state.Stored {
   fn rules(before: State, after: State, edit tx: Tx) {
     // A new table won't compile until it's listed here.
-    State { mesh: Mesh { radios: _, channels: _, links: _, earshot: _ } } = after
+    State { mesh: Mesh { radios: _, channels: _, links: _, earshot: _ }, tests: _ } = after
 
     tx.guard_rule(
       "linked radios hear each other",

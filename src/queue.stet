@@ -1,0 +1,45 @@
+// Adding tests to the queue, and taking them out of it.
+
+import error
+import server/saved_state { Tx }
+import ./mesh { Pair }
+import ./route { links_along }
+import ./speed_test { Plan, SpeedTest }
+import ./state { State }
+
+const max_open_tests = 10_000
+
+// Returns the new test's id.
+pub fn add(edit state: State, edit tx: Tx, take plan: Plan) -> Text {
+  for radios in links_along(plan.route) {
+    link = state.mesh.links.get(radios)
+      else fail error.new(404, "two radios in a row have no link", code: "unknown_link")
+
+    if plan.bytes > link.daily_allowance_bytes {
+      fail error.conflict("the test is larger than a link's daily allowance", code: "too_large")
+    }
+  }
+
+  if state.tests.count_by(it => it.is_open, true) >= max_open_tests {
+    fail error.conflict("too many tests are waiting", code: "over_quota")
+  }
+
+  id = tx.new_id()
+  state.tests.insert(id, SpeedTest { plan, queued_at: tx.now })
+  id
+}
+
+pub fn cancel(edit state: State, id: Str) {
+  var test = error.found(state.tests.get(id))
+  test.cancel()
+  state.tests.put(id, test)
+}
+
+// Returns whether a test that hasn't ended crosses this link.
+pub fn needs_link(state: State, radios: Pair) -> Bool {
+  for row in state.tests.all_with_key(it => it.is_open, true) {
+    if links_along(row.value().plan.route).has(radios) { return true }
+  }
+
+  false
+}

@@ -1,0 +1,38 @@
+import server/scenarios
+import ./scenes { admin, ask_for_test, new_line, new_test, status_of, with_server }
+
+with scenarios
+
+test "tests wait in the queue, and are listed newest first" {
+  with_server(() => {
+    _ = new_line(["barn", "silo", "mill"], "36")
+    first = new_test(["barn", "silo", "mill"])
+    second = new_test(["silo", "barn"])
+    expect status_of(first) == "waiting"
+    listed = admin().get("/tests")
+    expect listed.text_at("items.0.id") == second and listed.text_at("items.1.id") == first
+    expect admin().get("/tests/nothing").status() == 404
+  })
+}
+
+test "a test has to follow links, without a loop, and fit their allowances" {
+  with_server(() => {
+    _ = new_line(["barn", "silo", "mill"], "36", allowance: 500)
+    expect ask_for_test(["barn"], 500).status() == 400
+    expect ask_for_test(["barn", "silo", "barn"], 500).status() == 400
+    expect ask_for_test(["barn", "silo"], 0).status() == 400
+    expect ask_for_test(["barn", "mill"], 500).text_at("error") == "unknown_link"
+    expect ask_for_test(["barn", "silo"], 501).text_at("error") == "too_large"
+    expect ask_for_test(["barn", "silo"], 500).status() == 201
+  })
+}
+
+test "a link can't be removed until the tests that cross it have ended" {
+  with_server(() => {
+    _ = new_line(["barn", "silo", "mill"], "36")
+    id = new_test(["mill", "silo", "barn"])
+    expect admin().delete("/links/barn/silo").text_at("error") == "in_use"
+    expect admin().post("/tests/{id}/cancel", "").text_at("status") == "canceled"
+    expect admin().delete("/links/barn/silo").status() == 204
+  })
+}
