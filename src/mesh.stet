@@ -33,6 +33,9 @@ pub data Link { channel: Name, daily_allowance_bytes: ByteCount }
 pub type Pair = (Text, Text)
 
 pub fn pair(a: Str, b: Str) -> Pair {
+  claim (result.0 == a and result.1 == b) or (result.0 == b and result.1 == a)
+  claim result.0 <= result.1
+
   if a <= b { (a, b) } else { (b, a) }
 }
 
@@ -123,6 +126,8 @@ pub fn Mesh.remove_earshot(edit self, radios: Pair) {
 }
 
 // ## Links
+
+pub fn Mesh.channel_between(self, a: Str, b: Str) -> Name? { @links.get(pair(a, b))?.channel }
 
 // Linked radios hear each other, whether or not the administrator has said so.
 pub fn Mesh.put_link(edit self, radios: Pair, link: Link) {
