@@ -1,16 +1,29 @@
 // Who is calling: the administrator, or one of the radios.
 
 import codec
+import error
 import keys { Key, Keys }
 import settings
 import server/auth
 import server/http
+import server/verbs
 import ./state { database }
 
 pub const radio_role = 0
 pub const admin_role = 1
 
 pub type Admin = http.Staff<Text>
+
+// The administrator can't stand in for a radio.
+pub check RadioCaller { pub readonly by: http.SignedIn<Text> }
+
+pub RadioCaller is verbs.Caller<Text> {
+  checks = ["radio"]
+  fn admit(take by: http.SignedIn<Text>, _given: (), edit _tx: verbs.NoDatabase) -> RadioCaller {
+    if by.role != radio_role { fail error.forbidden() }
+    RadioCaller { by }
+  }
+}
 
 pub fn admin_token_from_settings() -> Key {
   token = Keys.get("ADMIN_TOKEN") else fail settings.invalid("ADMIN_TOKEN", "it isn't set")

@@ -10,10 +10,12 @@ import ./access
 import ./mesh_api
 import ./state { database }
 import ./test_api
+import ./work_api
 
 fn add_routes(edit router: http.Router<Text>) {
   mesh_api.add_routes(edit router)
   test_api.add_routes(edit router)
+  work_api.add_routes(edit router)
   router.health("/healthz", () => true)
 }
 

@@ -57,3 +57,16 @@ pub fn new_test(route: [Str], bytes: Int = 1_000_000) -> Text {
 }
 
 pub fn status_of(id: Str) -> Text { admin().get("/tests/{id}").text_at("status") }
+
+pub fn ask_for_work(radio: TestClient) -> Reply { radio.post("/work", "") }
+
+pub fn accept_work(radio: TestClient, work: Reply) -> Reply {
+  radio.post("/tests/{work.text_at("test")}/accept", "")
+}
+
+// Has both ends accept their next test, and returns the work as the second then sees it.
+pub fn start_work(first: TestClient, second: TestClient) -> Reply {
+  work = ask_for_work(first)
+  expect accept_work(first, work).status() == 200
+  accept_work(second, work)
+}

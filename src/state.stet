@@ -3,13 +3,34 @@
 import error
 import server/saved_state { Tx }
 import server/store
+import ./interference { clash, interfere }
+import ./invariants
 import ./mesh { Mesh }
+import ./route { Route }
 import ./speed_test { SpeedTest }
 
-pub data TestIndexes { is_open: store.Index<Bool> }
+pub data TestIndexes {
+  is_open: store.Index<Bool>,
+  holds_air: store.Index<Bool>,
+  waiting_end: store.Index<Text>,
+  working_end: store.Index<Text>,
+}
 
 pub TestIndexes is store.Indexes<Text, SpeedTest> {
-  fn add_keys(edit self, _id: Text, test: SpeedTest) { @is_open.add(test.is_open()) }
+  fn add_keys(edit self, _id: Text, test: SpeedTest) {
+    (sender, receiver) = (test.plan.radio_for(:sender), test.plan.radio_for(:receiver))
+    if test.is_open() { @is_open.add(true) }
+    if test.phase is :waiting {
+      @waiting_end.add(sender)
+      @waiting_end.add(receiver)
+    }
+
+    if test.holds_air() {
+      @holds_air.add(true)
+      @working_end.add_unique(sender)
+      @working_end.add_unique(receiver)
+    }
+  }
 }
 
 pub data State {
@@ -26,10 +47,19 @@ pub State is saved_state.Stored {
     // A new table won't compile until it's listed here.
     State { mesh: Mesh { radios: _, channels: _, links: _, earshot: _ }, tests: _ } = after
 
-    tx.guard_rule(
-      "linked radios hear each other",
-      links_are_within_earshot(before.mesh, after.mesh),
-    )
+    are_within_earshot = invariants.links_are_within_earshot(before.mesh, after.mesh)
+    tx.guard_rule("linked radios hear each other", are_within_earshot)
+
+    kept_plans = tx.keeps_rule("a test keeps its plan", invariants.plans_are_kept(before, after))
+    proved require kept_plans
+
+    are_clear = invariants.starts_are_clear(before, after)
+    kept_clear = tx.keeps_rule("a test starts only if no running test interferes", are_clear)
+    proved require kept_clear
+
+    are_accepted = invariants.starts_are_accepted(before, after, tx.user_id)
+    kept_accepted = tx.keeps_rule("a test starts only when both ends have accepted", are_accepted)
+    proved require kept_accepted
   }
 
   // A radio's token may be revoked while one of its requests is still on its way.
@@ -39,13 +69,21 @@ pub State is saved_state.Stored {
   }
 }
 
-fn links_are_within_earshot(before: Mesh, after: Mesh) -> Bool {
-  after.links.all_changes(
-    before.links,
-    (radios, _, link) => link is none or after.earshot.has(radios),
-  )
-    and after.earshot.all_changes(
-      before.earshot,
-      (radios, _, heard) => heard is not none or not after.links.has(radios),
-    )
+// Returns whether a running test, other than the one with this id, interferes with a route.
+pub fn State.meets_running_test(self, id: Str, route: Route) -> Bool {
+  claim result == any other: Text {
+    other != id
+      and @tests.row(other) is some(test)
+      and test.phase is :running(_)
+      and clash(@mesh, route, test.plan.route)
+  }
+
+  for row in @tests.all_with_key(it => it.holds_air, true) {
+    test = row.value()
+    if row.key() != id and test.is_running() and interfere(@mesh, route, test.plan.route) {
+      return true
+    }
+  }
+
+  false
 }

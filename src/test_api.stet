@@ -8,7 +8,7 @@ import ./access { Admin }
 import ./paging { Listed, Paging }
 import ./queue
 import ./route { Route }
-import ./speed_test { Kbps, Plan, SpeedTest, TestSize }
+import ./speed_test { Kbps, Phase, Plan, SpeedTest, TestSize }
 import ./state { State, database }
 
 pub fn add_routes(edit router: http.Router<Text>) {
@@ -27,6 +27,13 @@ data TestView is Json {
   status: Text,
 }
 
+table status(phase: Phase) -> Str {
+  :waiting    => "waiting"
+  :offered(_) => "offered"
+  :running(_) => "running"
+  :canceled   => "canceled"
+}
+
 fn view(id: Str, test: SpeedTest) -> TestView {
   TestView {
     id,
@@ -34,7 +41,7 @@ fn view(id: Str, test: SpeedTest) -> TestView {
     bytes: test.plan.bytes,
     slow_below_kbps: test.plan.slow_below_kbps,
     queued_at: test.queued_at,
-    status: test.phase.name,
+    status: status(test.phase),
   }
 }
 

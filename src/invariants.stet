@@ -1,0 +1,60 @@
+// What must hold of every change to the data, whichever route or job makes it. `State.rules` tests
+// each of these before a change is saved.
+
+import ./mesh { Mesh }
+import ./speed_test { Role, SpeedTest }
+import ./state { State }
+
+pub fn links_are_within_earshot(before: Mesh, after: Mesh) -> Bool {
+  after.links.all_changes(
+    before.links,
+    (radios, _, link) => link is none or after.earshot.has(radios),
+  )
+    and after.earshot.all_changes(
+      before.earshot,
+      (radios, _, heard) => heard is not none or not after.links.has(radios),
+    )
+}
+
+// A test begins in the queue, keeps its plan, and is never removed.
+pub fn plans_are_kept(before: State, after: State) -> Bool {
+  after.tests.all_changes(before.tests, (_, old_test, new_test) => {
+    test = new_test else return false
+    if old_test is some(was) { test.plan == was.plan } else { test.phase is :waiting }
+  })
+}
+
+pub fn starts_are_clear(before: State, after: State) -> Bool {
+  after.tests.all_changes(before.tests, (id, old_test, new_test) => {
+    test = new_test else return true
+    not starts(old_test, test) or not after.meets_running_test(id, test.plan.route)
+  })
+}
+
+// Only an end can accept its own role, and a start takes one end's acceptance of the offer that
+// the other has already accepted.
+pub fn starts_are_accepted(before: State, after: State, caller: Str) -> Bool {
+  after.tests.all_changes(before.tests, (_, old_test, new_test) => {
+    test = new_test else return true
+    earlier: Role? = if old_test?.phase is some(:offered(offer)) { offer.accepted_by } else { none }
+    if test.phase is :offered(offer) and offer.accepted_by is some(role) {
+      return old_test?.phase == some(test.phase) or is_end(test, role, caller)
+    }
+
+    not starts(old_test, test)
+      or (earlier == some(:sender) and is_end(test, :receiver, caller))
+      or (earlier == some(:receiver) and is_end(test, :sender, caller))
+  })
+}
+
+fn starts(old_test: SpeedTest?, test: SpeedTest) -> Bool {
+  test.phase is :running(_) and old_test?.phase is not some(:running(_))
+}
+
+fn is_end(test: SpeedTest, role: Role, radio: Str) -> Bool {
+  route = test.plan.route
+  match role {
+    :sender => radio == route[0]
+    :receiver => radio == route[route.size - 1]
+  }
+}

@@ -1,0 +1,52 @@
+// Decides which test a radio is offered, and whether it may start.
+
+import error
+import server/saved_state { Tx }
+import ./interference { interfere }
+import ./speed_test { Role, SpeedTest }
+import ./state { State }
+
+// Returns the offered or running test that this radio is an end of.
+pub fn current_test(state: State, radio: Str) -> (Text, SpeedTest)? {
+  state.tests.find(it => it.working_end, radio)
+}
+
+// Returns the oldest test that could be offered now, of those that this radio is an end of.
+pub fn next_test(state: State, radio: Str) -> Text? {
+  for row in state.tests.all_with_key(it => it.waiting_end, radio) {
+    if may_offer(state, row.value()) { return row.key() }
+  }
+
+  none
+}
+
+// Offers a test to both of its ends, unless something has got in its way since it was chosen.
+pub fn offer(edit state: State, tx: Tx, id: Str) {
+  var test = error.found(state.tests.get(id))
+  if not may_offer(state, test) { return }
+  test.offer(tx.now)
+  state.tests.put(id, test)
+}
+
+fn may_offer(state: State, test: SpeedTest) -> Bool {
+  if test.phase is not :waiting { return false }
+  for row in state.tests.all_with_key(it => it.holds_air, true) {
+    if interfere(state.mesh, test.plan.route, row.value().plan.route) { return false }
+  }
+
+  true
+}
+
+// The map may have changed since the offer, so the air is checked again as the test starts.
+pub fn accept(edit state: State, tx: Tx, id: Str) {
+  var test = error.found(state.tests.get(id))
+  starts = test.accept(callers_role(test, tx), tx.now)
+  if starts and state.meets_running_test(id, test.plan.route) {
+    fail error.conflict("a test that's running would interfere", code: "air_busy")
+  }
+
+  state.tests.put(id, test)
+}
+
+// To a radio that isn't one of its ends, a test doesn't exist.
+fn callers_role(test: SpeedTest, tx: Tx) -> Role { error.found(test.plan.role_of(tx.user_id)) }

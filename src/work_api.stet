@@ -1,0 +1,75 @@
+// The radios' routes. These ignore idempotency keys: each is safe to repeat as it is, and a stored
+// reply could tell a radio to send after its time was up.
+
+import json { Json }
+import server/http { Request, Response }
+import server/verbs { Verbs }
+import ./access { RadioCaller }
+import ./route { Route }
+import ./scheduler
+import ./speed_test { Role, SpeedTest, TestSize }
+import ./state { State, database }
+
+pub fn add_routes(edit router: http.Router<Text>) {
+  router.write("POST /work", poll)
+  router.write("POST /tests/:id/accept", accept)
+}
+
+// What a radio should do next.
+type Step = accept | wait | run
+
+// `ms_left` is the time for this step. It isn't a date, since a radio's clock may be wrong.
+data Work is Json {
+  test: Text,
+  role: Role,
+  peer: Text,
+  route: Route,
+  bytes: TestSize,
+  step: Step,
+  ms_left: Int,
+}
+
+// Returns the next step for one end of a test, and its deadline.
+fn next_step(test: SpeedTest, role: Role) -> (Step, Moment)? {
+  match test.phase {
+    :offered(offer) if offer.accepted_by == some(role) => (:wait, offer.deadline())
+    :offered(offer) => (:accept, offer.deadline())
+    :running(run) => (:run, run.send_by())
+    else => none
+  }
+}
+
+fn work_for(state: State, radio: Str, now: Moment) -> Work? {
+  (id, test) = try scheduler.current_test(state, radio)
+  role = test.plan.role_of(radio) else panic("the test was found by one of its ends")
+  (step, deadline) = try next_step(test, role)
+  if now >= deadline { return none }
+  Work {
+    test: id,
+    role,
+    peer: test.plan.radio_for(role.opposite()),
+    route: test.plan.route,
+    bytes: test.plan.bytes,
+    step,
+    ms_left: (deadline - now).ms(),
+  }
+}
+
+fn respond(work: Work?) -> Response {
+  if work is some(found) { http.json_of(200, found) } else { http.empty(204) }
+}
+
+// Most polls have nothing to offer, so the search is a read, which holds up no other radio.
+fn poll(radio: RadioCaller, request: Request) -> Response {
+  id = database.read(request, state => scheduler.next_test(state, radio.by.id))
+  if id is some(chosen) {
+    database.change(radio.by, (state, tx) => scheduler.offer(edit state, tx, chosen))
+  }
+
+  respond(work_for(database.state(), radio.by.id, Clock.now()))
+}
+
+fn accept(radio: RadioCaller, id: Str) -> Response {
+  database.change(radio.by, (state, tx) => scheduler.accept(edit state, tx, id))
+  respond(work_for(database.state(), radio.by.id, Clock.now()))
+}

@@ -1,0 +1,95 @@
+import tasks
+import server/scenarios { wait }
+import ./scenes {
+  accept_work, admin, ask_for_work, new_line, new_test, set_link, start_work, status_of,
+  with_server,
+}
+
+with scenarios
+
+test "a test starts only when both ends have accepted" {
+  with_server(() => {
+    [barn, silo, mill] = new_line(["barn", "silo", "mill"], "36") else panic("three radios")
+    expect ask_for_work(barn).status() == 204
+    id = new_test(["barn", "silo", "mill"])
+    expect ask_for_work(silo).status() == 204
+
+    work = ask_for_work(mill)
+    expect work.text_at("role") == "receiver" and work.text_at("peer") == "barn"
+    expect work.text_at("step") == "accept"
+    expect accept_work(mill, work).text_at("step") == "wait"
+    expect accept_work(mill, work).text_at("step") == "wait"
+    expect accept_work(silo, work).status() == 404
+    expect accept_work(admin(), work).status() == 403
+    expect status_of(id) == "offered"
+
+    expect ask_for_work(barn).text_at("role") == "sender"
+    expect accept_work(barn, work).text_at("step") == "run"
+    expect status_of(id) == "running"
+
+    wait(10s)
+    again = accept_work(mill, work)
+    expect again.text_at("step") == "run" and 49_000 < again.int_at("ms_left") <= 50_000
+  })
+}
+
+test "a test waits for a relay that's in use, and a younger one may pass it" {
+  with_server(() => {
+    [a, _, c, _, e] = new_line(["a", "b", "c", "d", "e"], "36") else panic("five radios")
+    [x, _] = new_line(["x", "y"], "40") else panic("two radios")
+    expect set_link("x", "b", "40").status() == 200
+    _ = new_test(["a", "b", "c"])
+    _ = start_work(a, c)
+    blocked = new_test(["x", "b"])
+    free = new_test(["x", "y"])
+    expect ask_for_work(x).text_at("test") == free
+    expect status_of(blocked) == "waiting"
+
+    // Radio d is linked to c, so it's within earshot, and it's on the same channel.
+    _ = new_test(["e", "d"])
+    expect ask_for_work(e).status() == 204
+  })
+}
+
+test "an offer can't start once the map shows that a running test would interfere" {
+  with_server(() => {
+    [a, b] = new_line(["a", "b"], "36") else panic("two radios")
+    [x, y] = new_line(["x", "y"], "36") else panic("two radios")
+    _ = new_test(["a", "b"])
+    second = new_test(["x", "y"])
+    work = ask_for_work(x)
+    _ = accept_work(x, work)
+    expect start_work(a, b).text_at("step") == "run"
+    expect admin().put("/earshot/b/y", "").status() == 204
+    expect accept_work(y, work).text_at("error") == "air_busy"
+    expect status_of(second) == "offered"
+  })
+}
+
+test "an offer can be canceled, and a running test can't" {
+  with_server(() => {
+    [a, b] = new_line(["a", "b"], "36") else panic("two radios")
+    (first, second) = (new_test(["a", "b"]), new_test(["a", "b"]))
+    work = ask_for_work(a)
+    expect admin().post("/tests/{first}/cancel", "").status() == 200
+    expect accept_work(a, work).text_at("error") == "attempt_over"
+    _ = start_work(a, b)
+    expect admin().post("/tests/{second}/cancel", "").text_at("error") == "running"
+  })
+}
+
+test "when radios within earshot all poll and accept at once, one test runs" {
+  with_server(() => {
+    radios = new_line(["a", "b", "c", "d"], "36")
+    ids = [new_test(["a", "b"]), new_test(["c", "d"]), new_test(["b", "c"])]
+    _ = simulate(only: [], () => tasks.map(radios, radio => {
+      for _ in 0..2 {
+        work = ask_for_work(radio)
+        if work.status() == 200 { expect accept_work(radio, work).status() == 200 }
+        wait(1s)
+      }
+    }))
+
+    expect ids.map(id => status_of(id)).sorted() == ["running", "waiting", "waiting"]
+  })
+}
