@@ -1,7 +1,8 @@
 // What must hold of every change to the data, whichever route or job makes it. `State.rules` tests
 // each of these before a change is saved.
 
-import ./mesh { Mesh }
+import time
+import ./mesh { Mesh, pair }
 import ./speed_test { Role, SpeedTest }
 import ./state { State }
 
@@ -44,6 +45,35 @@ pub fn starts_are_accepted(before: State, after: State, caller: Str) -> Bool {
     not starts(old_test, test)
       or (earlier == some(:sender) and is_end(test, :receiver, caller))
       or (earlier == some(:receiver) and is_end(test, :sender, caller))
+  })
+}
+
+// A test's whole time to send lies in one day, and its bytes are added to that day on every link.
+pub fn starts_are_charged(before: State, after: State, now: Moment) -> Bool {
+  today = time.date(now)
+  after.tests.all_changes(before.tests, (_, old_test, new_test) => {
+    test = new_test else return true
+    :running(run) = test.phase else return true
+    if not starts(old_test, test) { return true }
+    route = test.plan.route
+    run.started_at == now and time.date(run.send_by()) == today and every i in 1..route.size {
+      after.usage.on(pair(route[i - 1], route[i]), today)
+        >= before.usage.on(pair(route[i - 1], route[i]), today) + test.plan.bytes
+    }
+  })
+}
+
+// Usage only grows, and stays within the allowance, whichever of the two is changed.
+pub fn usage_is_within_allowances(before: State, after: State, now: Moment) -> Bool {
+  charges_fit = after.usage.days.all_changes(before.usage.days, (key, old_bytes, new_bytes) => {
+    bytes = new_bytes else return false
+    link = after.mesh.links.get((key.0, key.1)) else return false
+    (old_bytes else 0) <= bytes <= link.daily_allowance_bytes
+  })
+
+  charges_fit and after.mesh.links.all_changes(before.mesh.links, (radios, _, new_link) => {
+    link = new_link else return true
+    after.usage.on(radios, time.date(now)) <= link.daily_allowance_bytes
   })
 }
 

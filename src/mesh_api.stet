@@ -3,6 +3,7 @@
 import codec
 import error
 import json { Json }
+import time
 import server/auth
 import server/http { Created, Reply, Request, Response }
 import server/verbs { Verbs }
@@ -10,7 +11,7 @@ import ./access { Admin }
 import ./mesh { ByteCount, Link, Name, Pair, pair }
 import ./paging { Listed, Paging }
 import ./queue
-import ./state { database }
+import ./state { State, database }
 
 pub fn add_routes(edit router: http.Router<Text>) {
   router.read("GET /radios", list_radios)
@@ -114,18 +115,30 @@ fn remove_earshot(admin: Admin, request: Request, a: Name, b: Name) -> Response 
 
 // ## Links
 
-data LinkView is Json { radios: Pair, channel: Text, daily_allowance_bytes: ByteCount }
+data LinkView is Json {
+  radios: Pair,
+  channel: Text,
+  daily_allowance_bytes: ByteCount,
+  used_today_bytes: ByteCount,
+}
 
-fn view_link(radios: Pair, link: Link) -> LinkView {
-  LinkView { radios, channel: link.channel, daily_allowance_bytes: link.daily_allowance_bytes }
+fn view_link(state: State, radios: Pair, link: Link, now: Moment) -> LinkView {
+  LinkView {
+    radios,
+    channel: link.channel,
+    daily_allowance_bytes: link.daily_allowance_bytes,
+    used_today_bytes: state.usage.on(radios, time.date(now)),
+  }
 }
 
 fn list_links(_: Admin, request: Request, paging: Paging) -> Listed<LinkView> {
+  now = Clock.now()
   database.read(request, state => {
-    Listed.of(
-      state.mesh.links.all()
-        .page(paging.from, paging.limit, (radios, link) => some(view_link(radios, link)))
-    )
+    page = state.mesh.links.all().page(paging.from, paging.limit, (radios, link) => {
+      some(view_link(state, radios, link, now))
+    })
+
+    Listed.of(page)
   })
 }
 
@@ -133,10 +146,14 @@ data LinkSettings is Json { channel: Name, daily_allowance_bytes: ByteCount }
 
 fn put_link(admin: Admin, request: Request, a: Name, b: Name, sent: LinkSettings) -> Response {
   link = Link { channel: sent.channel, daily_allowance_bytes: sent.daily_allowance_bytes }
-  database.write(request, admin, (state, _) => {
+  database.write(request, admin, (state, tx) => {
     radios = pair(a, b)
+    if link.daily_allowance_bytes < state.usage.on(radios, time.date(tx.now)) {
+      fail error.conflict("the link has already used more than that today", code: "allowance_used")
+    }
+
     state.mesh.put_link(radios, link)
-    http.json_of(200, view_link(radios, link))
+    http.json_of(200, view_link(state, radios, link, tx.now))
   })
 }
 

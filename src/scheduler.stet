@@ -1,9 +1,11 @@
 // Decides which test a radio is offered, and whether it may start.
 
 import error
+import time
 import server/saved_state { Tx }
+import ./allowance
 import ./interference { interfere }
-import ./speed_test { Role, SpeedTest }
+import ./speed_test { Role, SpeedTest, time_to_accept, time_to_send }
 import ./state { State }
 
 // Returns the offered or running test that this radio is an end of.
@@ -12,9 +14,9 @@ pub fn current_test(state: State, radio: Str) -> (Text, SpeedTest)? {
 }
 
 // Returns the oldest test that could be offered now, of those that this radio is an end of.
-pub fn next_test(state: State, radio: Str) -> Text? {
+pub fn next_test(state: State, radio: Str, now: Moment) -> Text? {
   for row in state.tests.all_with_key(it => it.waiting_end, radio) {
-    if may_offer(state, row.value()) { return row.key() }
+    if may_offer(state, row.value(), now) { return row.key() }
   }
 
   none
@@ -23,13 +25,15 @@ pub fn next_test(state: State, radio: Str) -> Text? {
 // Offers a test to both of its ends, unless something has got in its way since it was chosen.
 pub fn offer(edit state: State, tx: Tx, id: Str) {
   var test = error.found(state.tests.get(id))
-  if not may_offer(state, test) { return }
+  if not may_offer(state, test, tx.now) { return }
   test.offer(tx.now)
   state.tests.put(id, test)
 }
 
-fn may_offer(state: State, test: SpeedTest) -> Bool {
+fn may_offer(state: State, test: SpeedTest, now: Moment) -> Bool {
   if test.phase is not :waiting { return false }
+  if not allowance.ends_today(now, time_to_accept + time_to_send) { return false }
+  if not state.usage.has_room(state.mesh, test.plan, time.date(now)) { return false }
   for row in state.tests.all_with_key(it => it.holds_air, true) {
     if interfere(state.mesh, test.plan.route, row.value().plan.route) { return false }
   }
@@ -37,12 +41,18 @@ fn may_offer(state: State, test: SpeedTest) -> Bool {
   true
 }
 
-// The map may have changed since the offer, so the air is checked again as the test starts.
+// The map may have changed since the offer, so the air and the allowances are checked again as the
+// test starts. If either refuses, the offer stands, and may be accepted again.
 pub fn accept(edit state: State, tx: Tx, id: Str) {
   var test = error.found(state.tests.get(id))
   starts = test.accept(callers_role(test, tx), tx.now)
-  if starts and state.meets_running_test(id, test.plan.route) {
-    fail error.conflict("a test that's running would interfere", code: "air_busy")
+  if starts {
+    if state.meets_running_test(id, test.plan.route) {
+      fail error.conflict("a test that's running would interfere", code: "air_busy")
+    }
+
+    if not allowance.ends_today(tx.now, time_to_send) { fail allowance.used_up() }
+    state.usage.charge(state.mesh, test.plan, time.date(tx.now))
   }
 
   state.tests.put(id, test)

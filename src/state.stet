@@ -3,6 +3,7 @@
 import error
 import server/saved_state { Tx }
 import server/store
+import ./allowance { Usage }
 import ./interference { clash, interfere }
 import ./invariants
 import ./mesh { Mesh }
@@ -35,6 +36,7 @@ pub TestIndexes is store.Indexes<Text, SpeedTest> {
 
 pub data State {
   mesh: Mesh = Mesh {},
+  usage: Usage = Usage {},
   tests: store.Table<Text, SpeedTest, store.InMemory, TestIndexes> = store.Table(),  // oldest first
 }
 
@@ -45,7 +47,8 @@ pub const database = saved_state.Database<State>.new()
 pub State is saved_state.Stored {
   fn rules(before: State, after: State, edit tx: Tx) {
     // A new table won't compile until it's listed here.
-    State { mesh: Mesh { radios: _, channels: _, links: _, earshot: _ }, tests: _ } = after
+    State { mesh: Mesh { radios: _, channels: _, links: _, earshot: _ }, usage: _, tests: _ } =
+      after
 
     are_within_earshot = invariants.links_are_within_earshot(before.mesh, after.mesh)
     tx.guard_rule("linked radios hear each other", are_within_earshot)
@@ -60,6 +63,14 @@ pub State is saved_state.Stored {
     are_accepted = invariants.starts_are_accepted(before, after, tx.user_id)
     kept_accepted = tx.keeps_rule("a test starts only when both ends have accepted", are_accepted)
     proved require kept_accepted
+
+    are_charged = invariants.starts_are_charged(before, after, tx.now)
+    kept_charged = tx.keeps_rule("a test is charged to every link that it crosses", are_charged)
+    proved require kept_charged
+
+    are_within = invariants.usage_is_within_allowances(before, after, tx.now)
+    kept_within = tx.keeps_rule("no link goes over its daily allowance", are_within)
+    proved require kept_within
   }
 
   // A radio's token may be revoked while one of its requests is still on its way.

@@ -61,7 +61,8 @@ fn respond(work: Work?) -> Response {
 
 // Most polls have nothing to offer, so the search is a read, which holds up no other radio.
 fn poll(radio: RadioCaller, request: Request) -> Response {
-  id = database.read(request, state => scheduler.next_test(state, radio.by.id))
+  now = Clock.now()
+  id = database.read(request, state => scheduler.next_test(state, radio.by.id, now))
   if id is some(chosen) {
     database.change(radio.by, (state, tx) => scheduler.offer(edit state, tx, chosen))
   }

@@ -1,0 +1,65 @@
+// How much of its daily testing allowance each link has used. Days are UTC.
+
+import error
+import time { Date }
+import server/store
+import ./mesh { ByteCount, Mesh, Pair, pair }
+import ./route { links_along }
+import ./speed_test { Plan }
+
+// This is kept apart from the links, so that removing one and entering it again refunds nothing.
+pub data Usage { days: store.Table<(Text, Text, Date), ByteCount> = store.Table() }
+
+pub Usage is store.Tables
+
+pub fn Usage.on(self, radios: Pair, day: Date) -> ByteCount {
+  claim result == (@days.row((radios.0, radios.1, day)) else 0)
+
+  @days.get((radios.0, radios.1, day)) else 0
+}
+
+pub fn Usage.has_room(self, mesh: Mesh, plan: Plan, day: Date) -> Bool {
+  links_along(plan.route).all(radios => @with_test(mesh, radios, day, plan.bytes) is not none)
+}
+
+// Charges all of a test's bytes to each link that it crosses. There are no refunds, since a test
+// that went wrong may still have sent them. If this fails, the change has to fail too.
+pub fn Usage.charge(edit self, mesh: Mesh, plan: Plan, day: Date) {
+  claim if succeeds { is_charged(old self, self, plan, day, plan.route.size) }
+
+  for i in 1..plan.route.size {
+    invariant every key: (Text, Text, Date) {
+      (@days.row(key) else 0) >= ((old @days).row(key) else 0)
+    }
+
+    invariant is_charged(old self, self, plan, day, i)
+
+    radios = pair(plan.route[i - 1], plan.route[i])
+    total = @with_test(mesh, radios, day, plan.bytes) else fail used_up()
+    @days.put((radios.0, radios.1, day), total)
+  }
+}
+
+// The links among the route's first `count` radios have each been charged for the test.
+spec fn is_charged(before: Usage, after: Usage, plan: Plan, day: Date, count: Int) -> Bool {
+  every i in 1..min(count, plan.route.size) {
+    radios = pair(plan.route[i - 1], plan.route[i])
+    after.on(radios, day) >= before.on(radios, day) + plan.bytes
+  }
+}
+
+// Returns what a link's usage would be with these bytes added, or none if that's too much.
+fn Usage.with_test(self, mesh: Mesh, radios: Pair, day: Date, bytes: ByteCount) -> ByteCount? {
+  link = try mesh.links.get(radios)
+  total = @on(radios, day) + bytes
+  if total <= link.daily_allowance_bytes { total } else { none }
+}
+
+// No test runs past midnight, where it would send bytes on a day that it wasn't charged to.
+pub fn ends_today(now: Moment, length: Duration) -> Bool {
+  time.date(now + length) == time.date(now)
+}
+
+pub fn used_up() -> error.Error {
+  error.conflict("the test doesn't fit in what's left of today's allowance", code: "allowance_used")
+}

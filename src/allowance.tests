@@ -1,0 +1,66 @@
+import server/scenarios { checkpoint, move_clock }
+import ./scenes {
+  accept_work, admin, ask_for_work, new_line, new_test, set_link, start_work, with_server,
+}
+
+with scenarios
+
+fn used_today(link: Int) -> Int {
+  admin().get("/links").int_at("items.{link}.used_today_bytes")
+}
+
+fn move_to_before_midnight(left: Duration) {
+  move_clock(24h - Duration.from_ms(checkpoint().at % 24h.ms()) - left)
+}
+
+test "every link of a route is charged when the test starts, and for that day alone" {
+  with_server(() => {
+    [a, _, c, _] = new_line(["a", "b", "c", "d"], "36", allowance: 500) else panic("four radios")
+    _ = new_test(["c", "b", "a"], 500)
+    work = ask_for_work(a)
+    _ = accept_work(a, work)
+    expect used_today(0) == 0
+    _ = accept_work(c, work)
+    _ = accept_work(c, work)
+    expect [used_today(0), used_today(1), used_today(2)] == [500, 500, 0]
+    move_clock(24h)
+    expect used_today(0) == 0
+  })
+}
+
+test "an allowance can be cut to what today has used, and no lower" {
+  with_server(() => {
+    [a, b] = new_line(["a", "b"], "36") else panic("two radios")
+    _ = new_test(["a", "b"], 500)
+    _ = start_work(a, b)
+    expect set_link("a", "b", "36", 499).text_at("error") == "allowance_used"
+    expect set_link("a", "b", "36", 500).int_at("used_today_bytes") == 500
+  })
+}
+
+test "a cut stops a test that's waiting or offered, and charges no link for it" {
+  with_server(() => {
+    [a, _, c] = new_line(["a", "b", "c"], "36") else panic("three radios")
+    _ = new_test(["a", "b", "c"], 500)
+    _ = set_link("b", "c", "36", 499)
+    expect ask_for_work(a).status() == 204
+
+    _ = set_link("b", "c", "36", 500)
+    work = ask_for_work(a)
+    _ = accept_work(a, work)
+    _ = set_link("b", "c", "36", 499)
+    expect accept_work(c, work).text_at("error") == "allowance_used"
+    expect used_today(0) == 0
+  })
+}
+
+test "no test is offered that could run past midnight" {
+  with_server(() => {
+    [a, _] = new_line(["a", "b"], "36") else panic("two radios")
+    _ = new_test(["a", "b"])
+    move_to_before_midnight(119s)
+    expect ask_for_work(a).status() == 204
+    move_clock(2m)
+    expect ask_for_work(a).status() == 200
+  })
+}
