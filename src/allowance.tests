@@ -1,6 +1,6 @@
 import server/scenarios { checkpoint, move_clock }
 import ./scenes {
-  accept_work, admin, ask_for_work, new_line, new_test, set_link, start_work, with_server,
+  accept_work, admin, measure, ask_for_work, new_line, new_test, set_link, start_work, with_server,
 }
 
 with scenarios
@@ -62,5 +62,32 @@ test "no test is offered that could run past midnight" {
     expect ask_for_work(a).status() == 204
     move_clock(2m)
     expect ask_for_work(a).status() == 200
+  })
+}
+
+test "a test that doesn't fit today waits for tomorrow, and both directions share the allowance" {
+  with_server(() => {
+    [a, b] = new_line(["a", "b"], "36", allowance: 1000) else panic("two radios")
+    ids = [new_test(["a", "b"], 600), new_test(["b", "a"], 401), new_test(["b", "a"], 400)]
+    expect measure(a, b, 100) == ids[0]
+    expect measure(a, b, 100) == ids[2]
+    expect ask_for_work(a).status() == 204 and used_today(0) == 1000
+    move_clock(24h)
+    expect measure(a, b, 100) == ids[1]
+
+    // Setting the clock back doesn't bring back the day's allowance.
+    move_clock(-24h)
+    _ = new_test(["a", "b"], 1)
+    expect ask_for_work(a).status() == 204
+  })
+}
+
+test "removing a link and entering it again refunds nothing" {
+  with_server(() => {
+    [a, b] = new_line(["a", "b"], "36", allowance: 1000) else panic("two radios")
+    _ = new_test(["a", "b"], 600)
+    _ = measure(a, b, 100)
+    expect admin().delete("/links/a/b").status() == 204
+    expect set_link("b", "a", "36", 1000).int_at("used_today_bytes") == 600
   })
 }

@@ -3,7 +3,7 @@
 
 import time
 import ./mesh { Mesh, pair }
-import ./speed_test { Role, SpeedTest }
+import ./speed_test { Role, Run, SpeedTest }
 import ./state { State }
 
 pub fn links_are_within_earshot(before: Mesh, after: Mesh) -> Bool {
@@ -17,11 +17,12 @@ pub fn links_are_within_earshot(before: Mesh, after: Mesh) -> Bool {
     )
 }
 
-// A test begins in the queue, keeps its plan, and is never removed.
-pub fn plans_are_kept(before: State, after: State) -> Bool {
+// A test begins in the queue, keeps its plan, and is never removed. Once it ends, it's final.
+pub fn history_is_kept(before: State, after: State) -> Bool {
   after.tests.all_changes(before.tests, (_, old_test, new_test) => {
     test = new_test else return false
-    if old_test is some(was) { test.plan == was.plan } else { test.phase is :waiting }
+    was = old_test else return test.phase is :waiting
+    test.plan == was.plan and (was.is_open() or test == was)
   })
 }
 
@@ -74,6 +75,43 @@ pub fn usage_is_within_allowances(before: State, after: State, now: Moment) -> B
   charges_fit and after.mesh.links.all_changes(before.mesh.links, (radios, _, new_link) => {
     link = new_link else return true
     after.usage.on(radios, time.date(now)) <= link.daily_allowance_bytes
+  })
+}
+
+// A run begins with no reports, each end can add its own just once, and a measurement is made of
+// both. So no report is carried from one attempt to another.
+pub fn reports_are_paired(before: State, after: State, caller: Str) -> Bool {
+  after.tests.all_changes(before.tests, (_, old_test, new_test) => {
+    test = new_test else return true
+    match (old_test?.phase, test.phase) {
+      (some(:running(was)), :running(run)) =>
+        continues(was, run, test, caller) and old_test?.misses == some(test.misses)
+      (_, :running(run)) => run.sent is none and run.received is none
+      (some(:running(was)), :measured(result)) => {
+        run = Run { started_at: result.started_at, sent: result.sent, received: result.received }
+        continues(was, run, test, caller) and old_test?.misses == some(test.misses)
+      }
+      (old_phase, :measured(_)) => old_phase == some(test.phase)
+      else => true
+    }
+  })
+}
+
+fn continues(was: Run, run: Run, test: SpeedTest, caller: Str) -> Bool {
+  run.started_at == was.started_at
+    and (run.sent == was.sent or (was.sent is none and is_end(test, :sender, caller)))
+    and (run.received == was.received or (was.received is none and is_end(test, :receiver, caller)))
+}
+
+// A running test keeps the air until its time is up, or the last of its ends says that it's done.
+pub fn runs_keep_the_air(before: State, after: State, caller: Str, now: Moment) -> Bool {
+  after.tests.all_changes(before.tests, (_, old_test, new_test) => {
+    was = old_test else return true
+    :running(run) = was.phase else return true
+    new_test?.phase is some(:running(_))
+      or now >= run.send_by()
+      or (run.sent is not none and is_end(was, :receiver, caller))
+      or (run.received is not none and is_end(was, :sender, caller))
   })
 }
 

@@ -60,8 +60,12 @@ pub fn status_of(id: Str) -> Text { admin().get("/tests/{id}").text_at("status")
 
 pub fn ask_for_work(radio: TestClient) -> Reply { radio.post("/work", "") }
 
+fn attempt_path(work: Reply) -> Text {
+  "/tests/{work.text_at("test")}/attempts/{work.int_at("attempt")}"
+}
+
 pub fn accept_work(radio: TestClient, work: Reply) -> Reply {
-  radio.post("/tests/{work.text_at("test")}/accept", "")
+  radio.post("{attempt_path(work)}/accept", "")
 }
 
 // Has both ends accept their next test, and returns the work as the second then sees it.
@@ -69,4 +73,22 @@ pub fn start_work(first: TestClient, second: TestClient) -> Reply {
   work = ask_for_work(first)
   expect accept_work(first, work).status() == 200
   accept_work(second, work)
+}
+
+pub fn report_work(radio: TestClient, work: Reply, bytes: Int, ms: Int) -> Reply {
+  radio.post(
+    "{attempt_path(work)}/report",
+    json.object().put("bytes", bytes).put("ms", ms).finish(),
+  )
+}
+
+// Runs the next test of two radios to its end, at this speed, and returns its id.
+pub fn measure(first: TestClient, second: TestClient, kbps: Int) -> Text {
+  work = start_work(first, second)
+  bytes = work.int_at("bytes")
+  for radio in [first, second] {
+    expect report_work(radio, work, bytes, (bytes * 8).ceil_div(kbps)).status() == 204
+  }
+
+  work.text_at("test")
 }

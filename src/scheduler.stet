@@ -1,10 +1,11 @@
-// Decides which test a radio is offered, and whether it may start.
+// Decides which test a radio is offered, and applies what its ends then say.
 
 import error
 import time
 import server/saved_state { Tx }
 import ./allowance
 import ./interference { interfere }
+import ./measurement { Report }
 import ./speed_test { Role, SpeedTest, time_to_accept, time_to_send }
 import ./state { State }
 
@@ -31,7 +32,7 @@ pub fn offer(edit state: State, tx: Tx, id: Str) {
 }
 
 fn may_offer(state: State, test: SpeedTest, now: Moment) -> Bool {
-  if test.phase is not :waiting { return false }
+  if not test.is_ready(now) { return false }
   if not allowance.ends_today(now, time_to_accept + time_to_send) { return false }
   if not state.usage.has_room(state.mesh, test.plan, time.date(now)) { return false }
   for row in state.tests.all_with_key(it => it.holds_air, true) {
@@ -43,9 +44,9 @@ fn may_offer(state: State, test: SpeedTest, now: Moment) -> Bool {
 
 // The map may have changed since the offer, so the air and the allowances are checked again as the
 // test starts. If either refuses, the offer stands, and may be accepted again.
-pub fn accept(edit state: State, tx: Tx, id: Str) {
+pub fn accept(edit state: State, tx: Tx, id: Str, attempt: Int) {
   var test = error.found(state.tests.get(id))
-  starts = test.accept(callers_role(test, tx), tx.now)
+  starts = test.accept(callers_role(test, tx), attempt, tx.now)
   if starts {
     if state.meets_running_test(id, test.plan.route) {
       fail error.conflict("a test that's running would interfere", code: "air_busy")
@@ -55,6 +56,12 @@ pub fn accept(edit state: State, tx: Tx, id: Str) {
     state.usage.charge(state.mesh, test.plan, time.date(tx.now))
   }
 
+  state.tests.put(id, test)
+}
+
+pub fn report(edit state: State, tx: Tx, id: Str, attempt: Int, new_report: Report) {
+  var test = error.found(state.tests.get(id))
+  test.report(callers_role(test, tx), attempt, new_report, tx.now)
   state.tests.put(id, test)
 }
 

@@ -1,14 +1,18 @@
 // One speed test, and the steps that take it from the queue to its result.
 
 import error
+import ./measurement { Kbps, Measurement, Report }
 import ./mesh { ByteCount }
 import ./route { Route }
 
 pub const time_to_accept = 60s
 pub const time_to_send = 60s
+const time_to_report = 30s  // after the time to send
+
+// The pause after each attempt that didn't count. The test fails when there are none left.
+const retry_pauses = [1m, 5m, 25m, 125m]
 
 pub type TestSize = ByteCount where it >= 1
-pub type Kbps = Int where 1 <= it <= 1_000_000_000
 
 // What the administrator asks for. It never changes.
 pub data Plan { route: Route, bytes: TestSize, slow_below_kbps: Kbps }
@@ -34,13 +38,31 @@ pub data Offer { made_at: Moment, accepted_by: Role? = none }
 
 pub fn Offer.deadline(self) -> Moment { @made_at + time_to_accept }
 
-pub data Run { started_at: Moment }
+pub data Run { started_at: Moment, sent: Report? = none, received: Report? = none }
 
 pub fn Run.send_by(self) -> Moment { @started_at + time_to_send }
+pub fn Run.deadline(self) -> Moment { @send_by() + time_to_report }
 
-pub type Phase = waiting | offered(Offer) | running(Run) | canceled
+pub fn Run.report_from(self, role: Role) -> Report? {
+  if role is :sender { @sent } else { @received }
+}
 
-pub data SpeedTest { plan: Plan, queued_at: Moment, phase: Phase = :waiting }
+pub type MissReason = mismatched
+
+// An attempt that didn't count. Its reports are kept to be shown, and are never used again.
+pub data Miss { reason: MissReason, ended_at: Moment, run: Run? }
+
+pub type Phase = waiting | offered(Offer) | running(Run) | measured(Measurement) | failed | canceled
+
+pub data SpeedTest {
+  plan: Plan,
+  queued_at: Moment,
+  phase: Phase = :waiting,
+  misses: List<Miss> = [],
+}
+
+// The number of the attempt that's under way, or that counted, or else of the next one.
+pub fn SpeedTest.attempt(self) -> Int { @misses.size + 1 }
 
 pub fn SpeedTest.is_running(self) -> Bool { @phase is :running(_) }
 
@@ -49,6 +71,12 @@ pub fn SpeedTest.holds_air(self) -> Bool { @phase is :offered(_) | :running(_) }
 
 pub fn SpeedTest.is_open(self) -> Bool { @phase is :waiting | :offered(_) | :running(_) }
 
+pub fn SpeedTest.is_ready(self, now: Moment) -> Bool {
+  if @phase is not :waiting { return false }
+  miss = @misses.last() else return true
+  now >= miss.ended_at + retry_pauses[@misses.size - 1]
+}
+
 pub fn SpeedTest.offer(edit self, now: Moment) {
   require @phase is :waiting
 
@@ -56,7 +84,11 @@ pub fn SpeedTest.offer(edit self, now: Moment) {
 }
 
 // Returns whether this acceptance started the test. Accepting again changes nothing.
-pub fn SpeedTest.accept(edit self, role: Role, now: Moment) -> Bool {
+pub fn SpeedTest.accept(edit self, role: Role, attempt: Int, now: Moment) -> Bool {
+  // Accepting one attempt says nothing about another.
+  claim if attempt != (old self).attempt() { fails and identical(self, old self) }
+
+  if attempt != @attempt() { fail attempt_over() }
   if @is_running() { return false }
   :offered(offer) = @phase else fail attempt_over()
   if now >= offer.deadline() { fail attempt_over() }
@@ -70,11 +102,60 @@ pub fn SpeedTest.accept(edit self, role: Role, now: Moment) -> Bool {
   false
 }
 
+// The first report is held until the other end's comes, and the second ends the attempt.
+pub fn SpeedTest.report(edit self, role: Role, attempt: Int, report: Report, now: Moment) {
+  // A report on any other attempt changes nothing.
+  claim if attempt != (old self).attempt() { identical(self, old self) }
+
+  // A test is measured by this report, along with the other end's report on the same run.
+  claim if @phase is :measured(measurement) and old @phase is :running(run) {
+    if role is :sender {
+      measurement.sent == report and run.received == some(measurement.received)
+    } else {
+      measurement.received == report and run.sent == some(measurement.sent)
+    }
+  }
+
+  if @earlier_report(role, attempt) is some(earlier) {
+    if earlier == report { return }
+    fail error.conflict("that end has already reported something else", code: "already_reported")
+  }
+
+  :running(so_far) = @phase else fail attempt_over()
+  if attempt != @attempt() or now >= so_far.deadline() { fail attempt_over() }
+  error.check(report.bytes <= @plan.bytes, "that's more than the test's size", code: "too_large")
+
+  var run = so_far
+  if role is :sender { run.sent = report } else { run.received = report }
+  @phase = :running(run)
+  (some(sent), some(received)) = (run.sent, run.received) else return
+  if received.bytes > sent.bytes { return @miss(:mismatched, now) }
+  @phase = :measured(Measurement { started_at: run.started_at, sent, received })
+}
+
+fn SpeedTest.earlier_report(self, role: Role, attempt: Int) -> Report? {
+  if 1 <= attempt <= @misses.size { return (try @misses[attempt - 1].run).report_from(role) }
+  if attempt != @attempt() { return none }
+  match @phase {
+    :running(run) => run.report_from(role)
+    :measured(measurement) => if role is :sender { measurement.sent } else { measurement.received }
+    else => none
+  }
+}
+
+// Ends the attempt that's under way without a result, and queues another if any are left.
+fn SpeedTest.miss(edit self, reason: MissReason, now: Moment) {
+  run: Run? = if @phase is :running(ended) { ended } else { none }
+  @misses.push(Miss { reason, ended_at: now, run })
+  @phase = if @misses.size <= retry_pauses.size { :waiting } else { :failed }
+}
+
 // Radios can't be stopped once they've started, so a running test has to keep the air.
 pub fn SpeedTest.cancel(edit self) {
   match @phase {
     :waiting | :offered(_) | :canceled => @phase = :canceled
     :running(_) => fail error.conflict("the test is on the air", code: "running")
+    :measured(_) | :failed => fail error.conflict("the test has ended", code: "ended")
   }
 }
 

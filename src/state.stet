@@ -53,16 +53,26 @@ pub State is saved_state.Stored {
     are_within_earshot = invariants.links_are_within_earshot(before.mesh, after.mesh)
     tx.guard_rule("linked radios hear each other", are_within_earshot)
 
-    kept_plans = tx.keeps_rule("a test keeps its plan", invariants.plans_are_kept(before, after))
-    proved require kept_plans
+    is_kept = invariants.history_is_kept(before, after)
+    kept_history = tx.keeps_rule("a test keeps its plan and its result", is_kept)
+    proved require kept_history
 
     are_clear = invariants.starts_are_clear(before, after)
     kept_clear = tx.keeps_rule("a test starts only if no running test interferes", are_clear)
     proved require kept_clear
 
+    keep_air = invariants.runs_keep_the_air(before, after, tx.user_id, tx.now)
+    kept_air = tx.keeps_rule("a test keeps the air for as long as it may be sending", keep_air)
+    proved require kept_air
+
     are_accepted = invariants.starts_are_accepted(before, after, tx.user_id)
     kept_accepted = tx.keeps_rule("a test starts only when both ends have accepted", are_accepted)
     proved require kept_accepted
+
+    are_paired = invariants.reports_are_paired(before, after, tx.user_id)
+    kept_paired =
+      tx.keeps_rule("a test counts only when both ends report on one attempt", are_paired)
+    proved require kept_paired
 
     are_charged = invariants.starts_are_charged(before, after, tx.now)
     kept_charged = tx.keeps_rule("a test is charged to every link that it crosses", are_charged)

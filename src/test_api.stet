@@ -5,10 +5,11 @@ import json { Json }
 import server/http { Created, Reply, Request, Response }
 import server/verbs { Verbs }
 import ./access { Admin }
+import ./measurement { Kbps, Measurement, Report }
 import ./paging { Listed, Paging }
 import ./queue
 import ./route { Route }
-import ./speed_test { Kbps, Phase, Plan, SpeedTest, TestSize }
+import ./speed_test { Miss, MissReason, Phase, Plan, SpeedTest, TestSize }
 import ./state { State, database }
 
 pub fn add_routes(edit router: http.Router<Text>) {
@@ -25,13 +26,49 @@ data TestView is Json {
   slow_below_kbps: Kbps,
   queued_at: Moment,
   status: Text,
+  measurement: MeasurementView?,
+  missed_attempts: List<MissView>,
 }
 
+data MeasurementView {
+  attempt: Int,
+  started_at: Moment,
+  sent: Report,
+  received: Report,
+  kbps: Int,
+  is_slow: Bool,
+}
+
+data MissView { reason: MissReason, ended_at: Moment, sent: Report?, received: Report? }
+
 table status(phase: Phase) -> Str {
-  :waiting    => "waiting"
-  :offered(_) => "offered"
-  :running(_) => "running"
-  :canceled   => "canceled"
+  :waiting     => "waiting"
+  :offered(_)  => "offered"
+  :running(_)  => "running"
+  :measured(_) => "measured"
+  :failed      => "failed"
+  :canceled    => "canceled"
+}
+
+fn view_measurement(test: SpeedTest) -> MeasurementView? {
+  :measured(measurement) = test.phase else return none
+  MeasurementView {
+    attempt: test.attempt(),
+    started_at: measurement.started_at,
+    sent: measurement.sent,
+    received: measurement.received,
+    kbps: measurement.kbps(),
+    is_slow: measurement.is_slower_than(test.plan.slow_below_kbps),
+  }
+}
+
+fn view_miss(miss: Miss) -> MissView {
+  MissView {
+    reason: miss.reason,
+    ended_at: miss.ended_at,
+    sent: miss.run?.sent,
+    received: miss.run?.received,
+  }
 }
 
 fn view(id: Str, test: SpeedTest) -> TestView {
@@ -42,6 +79,8 @@ fn view(id: Str, test: SpeedTest) -> TestView {
     slow_below_kbps: test.plan.slow_below_kbps,
     queued_at: test.queued_at,
     status: status(test.phase),
+    measurement: view_measurement(test),
+    missed_attempts: test.misses.map(miss => view_miss(miss)),
   }
 }
 

@@ -5,6 +5,8 @@ import json { Json }
 import server/http { Request, Response }
 import server/verbs { Verbs }
 import ./access { RadioCaller }
+import ./measurement { Elapsed, Report }
+import ./mesh { ByteCount }
 import ./route { Route }
 import ./scheduler
 import ./speed_test { Role, SpeedTest, TestSize }
@@ -12,15 +14,17 @@ import ./state { State, database }
 
 pub fn add_routes(edit router: http.Router<Text>) {
   router.write("POST /work", poll)
-  router.write("POST /tests/:id/accept", accept)
+  router.write("POST /tests/:id/attempts/:attempt/accept", accept)
+  router.write("POST /tests/:id/attempts/:attempt/report", report)
 }
 
 // What a radio should do next.
-type Step = accept | wait | run
+type Step = accept | wait | run | report
 
 // `ms_left` is the time for this step. It isn't a date, since a radio's clock may be wrong.
 data Work is Json {
   test: Text,
+  attempt: Int,
   role: Role,
   peer: Text,
   route: Route,
@@ -30,11 +34,13 @@ data Work is Json {
 }
 
 // Returns the next step for one end of a test, and its deadline.
-fn next_step(test: SpeedTest, role: Role) -> (Step, Moment)? {
+fn next_step(test: SpeedTest, role: Role, now: Moment) -> (Step, Moment)? {
   match test.phase {
     :offered(offer) if offer.accepted_by == some(role) => (:wait, offer.deadline())
     :offered(offer) => (:accept, offer.deadline())
-    :running(run) => (:run, run.send_by())
+    :running(run) if run.report_from(role) is not none => (:wait, run.deadline())
+    :running(run) if now < run.send_by() => (:run, run.send_by())
+    :running(run) => (:report, run.deadline())
     else => none
   }
 }
@@ -42,10 +48,11 @@ fn next_step(test: SpeedTest, role: Role) -> (Step, Moment)? {
 fn work_for(state: State, radio: Str, now: Moment) -> Work? {
   (id, test) = try scheduler.current_test(state, radio)
   role = test.plan.role_of(radio) else panic("the test was found by one of its ends")
-  (step, deadline) = try next_step(test, role)
+  (step, deadline) = try next_step(test, role, now)
   if now >= deadline { return none }
   Work {
     test: id,
+    attempt: test.attempt(),
     role,
     peer: test.plan.radio_for(role.opposite()),
     route: test.plan.route,
@@ -70,7 +77,15 @@ fn poll(radio: RadioCaller, request: Request) -> Response {
   respond(work_for(database.state(), radio.by.id, Clock.now()))
 }
 
-fn accept(radio: RadioCaller, id: Str) -> Response {
-  database.change(radio.by, (state, tx) => scheduler.accept(edit state, tx, id))
+fn accept(radio: RadioCaller, id: Str, attempt: Int) -> Response {
+  database.change(radio.by, (state, tx) => scheduler.accept(edit state, tx, id, attempt))
   respond(work_for(database.state(), radio.by.id, Clock.now()))
+}
+
+data NewReport is Json { bytes: ByteCount, ms: Elapsed }
+
+fn report(radio: RadioCaller, id: Str, attempt: Int, new: NewReport) {
+  database.change(radio.by, (state, tx) => {
+    scheduler.report(edit state, tx, id, attempt, Report { bytes: new.bytes, ms: new.ms })
+  })
 }

@@ -1,8 +1,8 @@
 import tasks
 import server/scenarios { wait }
 import ./scenes {
-  accept_work, admin, ask_for_work, new_line, new_test, set_link, start_work, status_of,
-  with_server,
+  accept_work, admin, report_work, ask_for_work, new_line, new_test, set_link, start_work,
+  status_of, with_server,
 }
 
 with scenarios
@@ -91,5 +91,49 @@ test "when radios within earshot all poll and accept at once, one test runs" {
     }))
 
     expect ids.map(id => status_of(id)).sorted() == ["running", "waiting", "waiting"]
+  })
+}
+
+test "a test counts, and gives up the air, only when both ends have reported" {
+  with_server(() => {
+    [a, b, c] = new_line(["a", "b", "c"], "36") else panic("three radios")
+    id = new_test(["a", "b", "c"])
+    next = new_test(["b", "c"])
+    offer = ask_for_work(a)
+    expect report_work(a, offer, 1_000_000, 2000).text_at("error") == "attempt_over"
+
+    work = start_work(a, c)
+    expect report_work(b, work, 1_000_000, 2000).status() == 404
+    expect report_work(a, work, 1_000_001, 2000).text_at("error") == "too_large"
+    expect report_work(a, work, 1_000_000, 0).status() == 400
+    expect report_work(a, work, 1_000_000, 2000).status() == 204
+    expect report_work(a, work, 1_000_000, 2000).status() == 204
+    expect report_work(a, work, 1_000_000, 1000).text_at("error") == "already_reported"
+    expect ask_for_work(a).text_at("step") == "wait"
+    expect status_of(id) == "running" and ask_for_work(b).status() == 204
+
+    wait(61s)
+    expect ask_for_work(c).text_at("step") == "report"
+    expect report_work(c, work, 900_000, 1500).status() == 204
+    expect report_work(c, work, 900_000, 1500).status() == 204
+    shown = admin().get("/tests/{id}")
+    expect shown.text_at("status") == "measured" and shown.int_at("measurement.kbps") == 3600
+    expect admin().post("/tests/{id}/cancel", "").text_at("error") == "ended"
+    expect ask_for_work(b).text_at("test") == next
+  })
+}
+
+test "reports that can't both be true don't count, and the test is run again" {
+  with_server(() => {
+    [a, b] = new_line(["a", "b"], "36") else panic("two radios")
+    id = new_test(["a", "b"])
+    first = start_work(a, b)
+    _ = report_work(a, first, 10, 1000)
+    _ = report_work(b, first, 11, 1000)
+    expect admin().get("/tests/{id}").text_at("missed_attempts.0.reason") == "mismatched"
+    expect ask_for_work(a).status() == 204
+    wait(1m)
+    expect ask_for_work(a).int_at("attempt") == 2
+    expect accept_work(a, first).text_at("error") == "attempt_over"
   })
 }
