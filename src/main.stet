@@ -5,9 +5,11 @@ import settings
 import system
 import server/config
 import server/http
+import server/jobs
 import server/saved_state
 import ./access
 import ./mesh_api
+import ./scheduler
 import ./state { database }
 import ./test_api
 import ./work_api
@@ -17,6 +19,9 @@ fn add_routes(edit router: http.Router<Text>) {
   test_api.add_routes(edit router)
   work_api.add_routes(edit router)
   router.health("/healthz", () => true)
+  router.background(() => {
+    jobs.when_due(database, state => state.tests.times(it => it.deadline), scheduler.time_out)
+  })
 }
 
 fn main() {

@@ -65,5 +65,11 @@ pub fn report(edit state: State, tx: Tx, id: Str, attempt: Int, new_report: Repo
   state.tests.put(id, test)
 }
 
+pub fn time_out(edit state: State, edit tx: Tx, id: Str) {
+  var test = state.tests.get(id) else panic("a test that's due is there")
+  test.time_out(tx.now)
+  state.tests.put(id, test)
+}
+
 // To a radio that isn't one of its ends, a test doesn't exist.
 fn callers_role(test: SpeedTest, tx: Tx) -> Role { error.found(test.plan.role_of(tx.user_id)) }

@@ -5,6 +5,7 @@ import ./measurement { Kbps, Measurement, Report }
 import ./mesh { ByteCount }
 import ./route { Route }
 
+const time_in_queue = 168h
 pub const time_to_accept = 60s
 pub const time_to_send = 60s
 const time_to_report = 30s  // after the time to send
@@ -47,12 +48,19 @@ pub fn Run.report_from(self, role: Role) -> Report? {
   if role is :sender { @sent } else { @received }
 }
 
-pub type MissReason = mismatched
+pub type MissReason = unaccepted | unreported | mismatched
 
 // An attempt that didn't count. Its reports are kept to be shown, and are never used again.
 pub data Miss { reason: MissReason, ended_at: Moment, run: Run? }
 
-pub type Phase = waiting | offered(Offer) | running(Run) | measured(Measurement) | failed | canceled
+pub type Phase =
+  | waiting
+  | offered(Offer)
+  | running(Run)
+  | measured(Measurement)
+  | failed
+  | expired
+  | canceled
 
 pub data SpeedTest {
   plan: Plan,
@@ -71,8 +79,22 @@ pub fn SpeedTest.holds_air(self) -> Bool { @phase is :offered(_) | :running(_) }
 
 pub fn SpeedTest.is_open(self) -> Bool { @phase is :waiting | :offered(_) | :running(_) }
 
+fn SpeedTest.expires_at(self) -> Moment { @queued_at + time_in_queue }
+
+pub fn SpeedTest.deadline(self) -> Moment? {
+  // No test waits for ever on a radio that has gone silent.
+  claim (result is not none) == @is_open()
+
+  match @phase {
+    :waiting => @expires_at()
+    :offered(offer) => offer.deadline()
+    :running(run) => run.deadline()
+    :measured(_) | :failed | :expired | :canceled => none
+  }
+}
+
 pub fn SpeedTest.is_ready(self, now: Moment) -> Bool {
-  if @phase is not :waiting { return false }
+  if @phase is not :waiting or now >= @expires_at() { return false }
   miss = @misses.last() else return true
   now >= miss.ended_at + retry_pauses[@misses.size - 1]
 }
@@ -143,11 +165,33 @@ fn SpeedTest.earlier_report(self, role: Role, attempt: Int) -> Report? {
   }
 }
 
+// Moves the test on if its deadline has passed.
+pub fn SpeedTest.time_out(edit self, now: Moment) {
+  // A test that's overdue is dealt with at once, and holds nobody up.
+  claim if (old self).deadline() is some(due) and now >= due {
+    not @holds_air() and if @deadline() is some(next) { now < next }
+  }
+
+  deadline = @deadline() else return
+  if now < deadline { return }
+  match @phase {
+    :offered(_) => @miss(:unaccepted, now)
+    :running(_) => @miss(:unreported, now)
+    else => @phase = :expired
+  }
+}
+
 // Ends the attempt that's under way without a result, and queues another if any are left.
 fn SpeedTest.miss(edit self, reason: MissReason, now: Moment) {
   run: Run? = if @phase is :running(ended) { ended } else { none }
   @misses.push(Miss { reason, ended_at: now, run })
-  @phase = if @misses.size <= retry_pauses.size { :waiting } else { :failed }
+  @phase = if @misses.size > retry_pauses.size {
+    :failed
+  } else if now >= @expires_at() {
+    :expired
+  } else {
+    :waiting
+  }
 }
 
 // Radios can't be stopped once they've started, so a running test has to keep the air.
@@ -155,7 +199,7 @@ pub fn SpeedTest.cancel(edit self) {
   match @phase {
     :waiting | :offered(_) | :canceled => @phase = :canceled
     :running(_) => fail error.conflict("the test is on the air", code: "running")
-    :measured(_) | :failed => fail error.conflict("the test has ended", code: "ended")
+    :measured(_) | :failed | :expired => fail error.conflict("the test has ended", code: "ended")
   }
 }
 

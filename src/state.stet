@@ -15,11 +15,13 @@ pub data TestIndexes {
   holds_air: store.Index<Bool>,
   waiting_end: store.Index<Text>,
   working_end: store.Index<Text>,
+  deadline: store.Due,
 }
 
 pub TestIndexes is store.Indexes<Text, SpeedTest> {
   fn add_keys(edit self, _id: Text, test: SpeedTest) {
     (sender, receiver) = (test.plan.radio_for(:sender), test.plan.radio_for(:receiver))
+    @deadline.add(test.deadline())
     if test.is_open() { @is_open.add(true) }
     if test.phase is :waiting {
       @waiting_end.add(sender)

@@ -47,6 +47,7 @@ table status(phase: Phase) -> Str {
   :running(_)  => "running"
   :measured(_) => "measured"
   :failed      => "failed"
+  :expired     => "expired"
   :canceled    => "canceled"
 }
 

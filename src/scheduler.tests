@@ -1,0 +1,94 @@
+import server/scenarios { becomes_true, kill, move_clock, start, wait }
+import ./scenes {
+  accept_work, admin, ask_for_work, new_line, new_test, report_work, start_work, status_of,
+  with_server,
+}
+
+with scenarios
+
+fn skip(time: Duration) {
+  move_clock(time)
+  wait(3s)  // for the server's job to notice
+}
+
+test "an offer lapses, and an acceptance isn't carried over to the next" {
+  with_server(() => {
+    [a, b] = new_line(["a", "b"], "36") else panic("two radios")
+    id = new_test(["a", "b"])
+    first = ask_for_work(a)
+    _ = accept_work(a, first)
+    skip(1m)
+    expect accept_work(b, first).text_at("error") == "attempt_over"
+    expect admin().get("/tests/{id}").text_at("missed_attempts.0.reason") == "unaccepted"
+
+    skip(1m)
+    expect accept_work(b, ask_for_work(b)).text_at("step") == "wait"
+    expect accept_work(a, first).text_at("error") == "attempt_over"
+    expect status_of(id) == "offered"
+    expect admin().get("/links").int_at("items.0.used_today_bytes") == 0
+  })
+}
+
+test "reports on different attempts are never paired, and each attempt is charged" {
+  with_server(() => {
+    [a, b] = new_line(["a", "b"], "36") else panic("two radios")
+    id = new_test(["a", "b"], 500)
+    first = start_work(a, b)
+    _ = report_work(a, first, 500, 10)
+    skip(90s)
+    expect admin().get("/tests/{id}").text_at("missed_attempts.0.reason") == "unreported"
+
+    skip(1m)
+    second = start_work(a, b)
+    expect report_work(b, first, 500, 10).text_at("error") == "attempt_over"
+    expect report_work(b, second, 500, 20).status() == 204
+    expect report_work(a, first, 500, 10).status() == 204  // This repeats what it had said.
+    expect status_of(id) == "running"
+    expect report_work(a, second, 500, 20).status() == 204
+    expect admin().get("/tests/{id}").int_at("measurement.attempt") == 2
+    expect admin().get("/links").int_at("items.0.used_today_bytes") == 1000
+  })
+}
+
+test "a silent test keeps the air through a restart, until its time is up" {
+  with_server(() => {
+    [a, b, c] = new_line(["a", "b", "c"], "36") else panic("three radios")
+    _ = new_test(["a", "b"])
+    _ = new_test(["b", "c"])
+    _ = start_work(a, b)
+    kill()
+    start([])
+    skip(80s)
+    expect ask_for_work(c).status() == 204
+    expect becomes_true(15s, () => ask_for_work(c).status() == 200)
+  })
+}
+
+test "a test fails after five attempts, with longer and longer pauses between them" {
+  with_server(() => {
+    [a, _] = new_line(["a", "b"], "36") else panic("two radios")
+    id = new_test(["a", "b"])
+    for pause in [1m, 5m, 25m, 125m] {
+      expect ask_for_work(a).status() == 200
+      skip(1m)
+      skip(pause - 10s)
+      expect ask_for_work(a).status() == 204
+      skip(10s)
+    }
+
+    expect ask_for_work(a).int_at("attempt") == 5
+    skip(1m)
+    expect status_of(id) == "failed"
+  })
+}
+
+test "a test that nobody polls for expires after a week" {
+  with_server(() => {
+    _ = new_line(["a", "b"], "36")
+    id = new_test(["a", "b"])
+    skip(167h)
+    expect status_of(id) == "waiting"
+    skip(1h)
+    expect status_of(id) == "expired"
+  })
+}
