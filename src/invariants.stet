@@ -3,7 +3,7 @@
 
 import time
 import ./mesh { Mesh, pair }
-import ./speed_test { Role, Run, SpeedTest }
+import ./speed_test { Plan, Role, Run, SpeedTest }
 import ./state { State }
 
 pub fn links_are_within_earshot(before: Mesh, after: Mesh) -> Bool {
@@ -113,6 +113,30 @@ pub fn runs_keep_the_air(before: State, after: State, caller: Str, now: Moment) 
       or (run.sent is not none and is_end(was, :receiver, caller))
       or (run.received is not none and is_end(was, :sender, caller))
   })
+}
+
+pub fn slow_routes_are_traced(before: State, after: State) -> Bool {
+  after.tests.all_changes(before.tests, (_, _, new_test) => {
+    test = new_test else return true
+    :measured(measurement) = test.phase else return true
+    route = test.plan.route
+    if route.size == 2 or not measurement.is_slower_than(test.plan.slow_below_kbps) { return true }
+    test.link_tests.size == route.size - 1 and every i in 0..test.link_tests.size {
+      after.tests.get(test.link_tests[i]) is some(link_test)
+        and awaits_link(link_test, test.plan, i)
+    }
+  })
+}
+
+// It's waiting to test the plan's link at this position, with the same size and threshold.
+pub fn awaits_link(test: SpeedTest, plan: Plan, link: Int) -> Bool {
+  test.phase is :waiting
+    and 0 <= link < plan.route.size - 1
+    and test.plan.route.size == 2
+    and test.plan.route[0] == plan.route[link]
+    and test.plan.route[1] == plan.route[link + 1]
+    and test.plan.bytes == plan.bytes
+    and test.plan.slow_below_kbps == plan.slow_below_kbps
 }
 
 fn starts(old_test: SpeedTest?, test: SpeedTest) -> Bool {

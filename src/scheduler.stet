@@ -8,6 +8,7 @@ import ./interference { interfere }
 import ./measurement { Report }
 import ./speed_test { Role, SpeedTest, time_to_accept, time_to_send }
 import ./state { State }
+import ./tracing
 
 // Returns the offered or running test that this radio is an end of.
 pub fn current_test(state: State, radio: Str) -> (Text, SpeedTest)? {
@@ -59,9 +60,15 @@ pub fn accept(edit state: State, tx: Tx, id: Str, attempt: Int) {
   state.tests.put(id, test)
 }
 
-pub fn report(edit state: State, tx: Tx, id: Str, attempt: Int, new_report: Report) {
+// A slow route's narrower tests are queued in the same change as its result.
+pub fn report(edit state: State, edit tx: Tx, id: Str, attempt: Int, new_report: Report) {
   var test = error.found(state.tests.get(id))
+  was_running = test.is_running()
   test.report(callers_role(test, tx), attempt, new_report, tx.now)
+  if was_running and test.is_slow() and test.plan.route.size > 2 {
+    test.link_tests = tracing.queue_link_tests(edit state.tests, edit tx, id, test.plan)
+  }
+
   state.tests.put(id, test)
 }
 

@@ -67,6 +67,8 @@ pub data SpeedTest {
   queued_at: Moment,
   phase: Phase = :waiting,
   misses: List<Miss> = [],
+  link_tests: List<Text> = [],  // the narrower tests that were queued because this one was slow
+  route_test: Text? = none,     // the slow test that this one was queued to trace
 }
 
 // The number of the attempt that's under way, or that counted, or else of the next one.
@@ -78,6 +80,10 @@ pub fn SpeedTest.is_running(self) -> Bool { @phase is :running(_) }
 pub fn SpeedTest.holds_air(self) -> Bool { @phase is :offered(_) | :running(_) }
 
 pub fn SpeedTest.is_open(self) -> Bool { @phase is :waiting | :offered(_) | :running(_) }
+
+pub fn SpeedTest.is_slow(self) -> Bool {
+  @phase is :measured(measurement) and measurement.is_slower_than(@plan.slow_below_kbps)
+}
 
 fn SpeedTest.expires_at(self) -> Moment { @queued_at + time_in_queue }
 

@@ -16,12 +16,14 @@ pub data TestIndexes {
   waiting_end: store.Index<Text>,
   working_end: store.Index<Text>,
   deadline: store.Due,
+  has_trace: store.Index<Bool>,
 }
 
 pub TestIndexes is store.Indexes<Text, SpeedTest> {
   fn add_keys(edit self, _id: Text, test: SpeedTest) {
     (sender, receiver) = (test.plan.radio_for(:sender), test.plan.radio_for(:receiver))
     @deadline.add(test.deadline())
+    if test.is_slow() and test.route_test is none { @has_trace.add(true) }
     if test.is_open() { @is_open.add(true) }
     if test.phase is :waiting {
       @waiting_end.add(sender)
@@ -36,10 +38,12 @@ pub TestIndexes is store.Indexes<Text, SpeedTest> {
   }
 }
 
+pub type Tests = store.Table<Text, SpeedTest, store.InMemory, TestIndexes>
+
 pub data State {
   mesh: Mesh = Mesh {},
   usage: Usage = Usage {},
-  tests: store.Table<Text, SpeedTest, store.InMemory, TestIndexes> = store.Table(),  // oldest first
+  tests: Tests = store.Table(),  // oldest first
 }
 
 pub State is store.Tables
@@ -83,6 +87,10 @@ pub State is saved_state.Stored {
     are_within = invariants.usage_is_within_allowances(before, after, tx.now)
     kept_within = tx.keeps_rule("no link goes over its daily allowance", are_within)
     proved require kept_within
+
+    are_traced = invariants.slow_routes_are_traced(before, after)
+    kept_traced = tx.keeps_rule("each link of a slow route gets a test of its own", are_traced)
+    proved require kept_traced
   }
 
   // A radio's token may be revoked while one of its requests is still on its way.

@@ -86,6 +86,6 @@ data NewReport is Json { bytes: ByteCount, ms: Elapsed }
 
 fn report(radio: RadioCaller, id: Str, attempt: Int, new: NewReport) {
   database.change(radio.by, (state, tx) => {
-    scheduler.report(edit state, tx, id, attempt, Report { bytes: new.bytes, ms: new.ms })
+    scheduler.report(edit state, edit tx, id, attempt, Report { bytes: new.bytes, ms: new.ms })
   })
 }

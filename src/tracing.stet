@@ -1,0 +1,97 @@
+// Tracing a slow route to the links that could explain it.
+//
+// Each link is tested by itself. Halving the route would take fewer tests, but it would cross the
+// slow link again at every level, and it's a link's allowance that is scarce.
+
+import server/saved_state { Tx }
+import ./invariants { awaits_link }
+import ./route { Route }
+import ./speed_test { Plan, SpeedTest }
+import ./state { State, Tests }
+
+// Queues a test of each link, in the route's direction, and returns their ids in the route's order.
+// These ignore the queue's quota, so that a full queue can't lose a trace.
+pub fn queue_link_tests(edit tests: Tests, edit tx: Tx, route_test: Str, plan: Plan) -> List<Text> {
+  claim result.size == plan.route.size - 1 and are_queued(old tests, tests, result, plan)
+
+  var ids = List<Text>()
+  for i in 1..plan.route.size {
+    invariant ids.size == i - 1 and are_queued(old tests, tests, ids, plan)
+
+    id = tx.new_id()
+    link: Route = [plan.route[i - 1], plan.route[i]]
+    tests.insert(id, SpeedTest {
+      plan: Plan { ..plan, route: link },
+      queued_at: tx.now,
+      route_test,
+    })
+
+    ids.push(id)
+  }
+
+  ids
+}
+
+// The ids are those of new tests for the plan's first links, and no other test has changed.
+spec fn are_queued(before: Tests, after: Tests, ids: [Text], plan: Plan) -> Bool {
+  (every i in 0..ids.size {
+    before.row(ids[i]) is none and after.row(ids[i]) is some(test) and awaits_link(test, plan, i)
+  })
+    and every id: Text {
+      identical(after.row(id), before.row(id))
+        or (before.row(id) is none and after.row(id) is some(added) and added.phase is :waiting)
+    }
+}
+
+pub type Verdict = slow | clear | pending | unmeasured
+
+// What one link's own test showed.
+pub data Finding { id: Text, test: SpeedTest }
+
+pub fn Finding.verdict(self) -> Verdict {
+  // Only a measurement can clear a link or call it slow.
+  claim if @test.phase is :measured(measurement) {
+    result == if measurement.is_slower_than(@test.plan.slow_below_kbps) { :slow } else { :clear }
+  } else {
+    result is :pending | :unmeasured
+  }
+
+  if @test.is_slow() { return :slow }
+  if @test.phase is :measured(_) { return :clear }
+  if @test.is_open() { :pending } else { :unmeasured }
+}
+
+// Every link of a slow route is a suspect until it has been cleared.
+pub data Trace { suspects: List<Finding>, cleared: List<Finding> }
+
+// Returns none unless the test was slow. A test of one link is its own evidence.
+pub fn trace_of(state: State, id: Str, test: SpeedTest) -> Trace? {
+  if not test.is_slow() { return none }
+  if test.plan.route.size == 2 { return sort_out([Finding { id, test }]) }
+  findings = test.link_tests.map(link_test => Finding {
+    id: link_test,
+    test: state.tests.get(link_test) else panic("tests are never removed"),
+  })
+
+  sort_out(findings)
+}
+
+fn sort_out(findings: [Finding]) -> Trace {
+  claim every finding in findings {
+    result.cleared.has(finding) == (finding.verdict() is :clear)
+      and result.suspects.has(finding) == (finding.verdict() is not :clear)
+  }
+
+  Trace {
+    suspects: findings.filter(finding => finding.verdict() is not :clear),
+    cleared: findings.filter(finding => finding.verdict() is :clear),
+  }
+}
+
+pub type Conclusion = tracing | slow_links_found | inconclusive | no_single_link
+
+pub fn Trace.conclusion(self) -> Conclusion {
+  if @suspects.any(finding => finding.verdict() is :pending) { return :tracing }
+  if @suspects.any(finding => finding.verdict() is :slow) { return :slow_links_found }
+  if @suspects.is_empty() { :no_single_link } else { :inconclusive }
+}

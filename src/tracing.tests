@@ -1,0 +1,85 @@
+import server/scenarios { Reply, TestClient }
+import ./scenes { admin, measure, new_line, new_test, report_work, start_work, with_server }
+
+with scenarios
+
+// Measures the route c-b-a at this speed, and returns the radios and the test's id.
+fn measure_route(kbps: Int) -> (List<TestClient>, Text) {
+  radios = new_line(["a", "b", "c"], "36")
+  _ = new_test(["c", "b", "a"])
+  id = measure(radios[0], radios[2], kbps)
+  (radios, id)
+}
+
+fn shown(id: Str) -> Reply { admin().get("/tests/{id}") }
+
+test "a route that's just fast enough isn't traced" {
+  with_server(() => {
+    (_, id) = measure_route(1000)
+    expect not shown(id).contains("trace")
+    expect admin().get("/tests").int_at("items.size") == 1
+    expect admin().get("/traces").int_at("items.size") == 0
+  })
+}
+
+test "a slow route is traced to its slow link, with the measurements" {
+  with_server(() => {
+    (radios, id) = measure_route(999)
+    expect shown(id).text_at("trace.conclusion") == "tracing"
+    expect shown(id).int_at("trace.suspects.size") == 2
+
+    _ = measure(radios[2], radios[1], 8000)
+    slow = measure(radios[0], radios[1], 400)
+    result = shown(id)
+    expect result.text_at("trace.conclusion") == "slow_links_found"
+    expect result.int_at("trace.suspects.size") == 1 and result.int_at("trace.cleared.size") == 1
+    expect result.json_at("trace.suspects.0.link") == `["b","a"]`
+    expect result.text_at("trace.suspects.0.test") == slow
+    expect result.int_at("trace.suspects.0.measurement.kbps") == 400
+    expect result.json_at("trace.cleared.0.link") == `["c","b"]`
+    expect result.int_at("trace.cleared.0.measurement.kbps") == 8000
+
+    expect shown(slow).text_at("route_test") == id
+    expect admin().get("/tests").int_at("items.size") == 3
+    expect admin().get("/traces").json_at("items") == "[{result.body}]"
+  })
+}
+
+test "if every link is fast by itself, none is blamed" {
+  with_server(() => {
+    (radios, id) = measure_route(500)
+    for i in [2, 0] { _ = measure(radios[i], radios[1], 1000) }
+    expect shown(id).text_at("trace.conclusion") == "no_single_link"
+    expect shown(id).int_at("trace.suspects.size") == 0
+  })
+}
+
+test "a link that couldn't be measured stays a suspect" {
+  with_server(() => {
+    (radios, id) = measure_route(500)
+    _ = measure(radios[2], radios[1], 8000)
+    _ = admin().post("/tests/{shown(id).text_at("trace.suspects.0.test")}/cancel", "")
+    expect shown(id).text_at("trace.conclusion") == "inconclusive"
+    expect shown(id).text_at("trace.suspects.0.verdict") == "unmeasured"
+  })
+}
+
+test "a slow test of one link is its own evidence" {
+  with_server(() => {
+    [a, b] = new_line(["a", "b"], "36") else panic("two radios")
+    id = new_test(["a", "b"])
+    _ = measure(a, b, 500)
+    expect shown(id).text_at("trace.suspects.0.test") == id
+    expect admin().get("/tests").int_at("items.size") == 1
+  })
+}
+
+test "a dead route is traced, and only once however often it's reported" {
+  with_server(() => {
+    [a, _, c] = new_line(["a", "b", "c"], "36") else panic("three radios")
+    _ = new_test(["a", "b", "c"])
+    work = start_work(a, c)
+    for radio in [a, c, c, a] { expect report_work(radio, work, 0, 60_000).status() == 204 }
+    expect admin().get("/tests").int_at("items.size") == 3
+  })
+}
