@@ -17,6 +17,12 @@ pub fn links_are_within_earshot(before: Mesh, after: Mesh) -> Bool {
     )
 }
 
+pub fn channels_stay_put(before: State, after: State) -> Bool {
+  after.mesh.links.all_changes(before.mesh.links, (radios, old_link, new_link) => {
+    old_link?.channel == new_link?.channel or not after.runs_across(radios)
+  })
+}
+
 // A test begins in the queue, keeps its plan, and is never removed. Once it ends, it's final.
 pub fn history_is_kept(before: State, after: State) -> Bool {
   after.tests.all_changes(before.tests, (_, old_test, new_test) => {
@@ -79,7 +85,7 @@ pub fn usage_is_within_allowances(before: State, after: State, now: Moment) -> B
 }
 
 // A run begins with no reports, each end can add its own just once, and a measurement is made of
-// both. So no report is carried from one attempt to another.
+// both. So no report is carried from one attempt to another. A spoiled run is never measured.
 pub fn reports_are_paired(before: State, after: State, caller: Str) -> Bool {
   after.tests.all_changes(before.tests, (_, old_test, new_test) => {
     test = new_test else return true
@@ -99,6 +105,7 @@ pub fn reports_are_paired(before: State, after: State, caller: Str) -> Bool {
 
 fn continues(was: Run, run: Run, test: SpeedTest, caller: Str) -> Bool {
   run.started_at == was.started_at
+    and (run.is_spoiled or not was.is_spoiled)
     and (run.sent == was.sent or (was.sent is none and is_end(test, :sender, caller)))
     and (run.received == was.received or (was.received is none and is_end(test, :receiver, caller)))
 }

@@ -1,16 +1,15 @@
 // The administrator's routes for entering the map.
 
 import codec
-import error
 import json { Json }
 import time
 import server/auth
 import server/http { Created, Reply, Request, Response }
 import server/verbs { Verbs }
 import ./access { Admin }
+import ./map_changes
 import ./mesh { ByteCount, Link, Name, Pair, pair }
 import ./paging { Listed, Paging }
-import ./queue
 import ./state { State, database }
 
 pub fn add_routes(edit router: http.Router<Text>) {
@@ -101,7 +100,7 @@ fn list_earshot(_: Admin, request: Request, paging: Paging) -> Listed<Pair> {
 
 fn add_earshot(admin: Admin, request: Request, a: Name, b: Name) -> Response {
   database.write(request, admin, (state, _) => {
-    state.mesh.add_earshot(pair(a, b))
+    map_changes.add_earshot(edit state, pair(a, b))
     http.empty(204)
   })
 }
@@ -148,22 +147,14 @@ fn put_link(admin: Admin, request: Request, a: Name, b: Name, sent: LinkSettings
   link = Link { channel: sent.channel, daily_allowance_bytes: sent.daily_allowance_bytes }
   database.write(request, admin, (state, tx) => {
     radios = pair(a, b)
-    if link.daily_allowance_bytes < state.usage.on(radios, time.date(tx.now)) {
-      fail error.conflict("the link has already used more than that today", code: "allowance_used")
-    }
-
-    state.mesh.put_link(radios, link)
+    map_changes.put_link(edit state, radios, link, tx.now)
     http.json_of(200, view_link(state, radios, link, tx.now))
   })
 }
 
 fn remove_link(admin: Admin, request: Request, a: Name, b: Name) -> Response {
   database.write(request, admin, (state, _) => {
-    if queue.needs_link(state, pair(a, b)) {
-      fail error.conflict("a test that hasn't ended crosses the link", code: "in_use")
-    }
-
-    state.mesh.remove_link(pair(a, b))
+    map_changes.remove_link(edit state, pair(a, b))
     http.empty(204)
   })
 }

@@ -2,7 +2,6 @@
 
 import error
 import server/saved_state { Tx }
-import ./mesh { Pair }
 import ./route { links_along }
 import ./speed_test { Plan, SpeedTest }
 import ./state { State }
@@ -33,13 +32,4 @@ pub fn cancel(edit state: State, id: Str) {
   var test = error.found(state.tests.get(id))
   test.cancel()
   state.tests.put(id, test)
-}
-
-// Returns whether a test that hasn't ended crosses this link.
-pub fn needs_link(state: State, radios: Pair) -> Bool {
-  for row in state.tests.all_with_key(it => it.is_open, true) {
-    if links_along(row.value().plan.route).has(radios) { return true }
-  }
-
-  false
 }

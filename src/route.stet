@@ -15,3 +15,11 @@ fn has_no_repeats(radios: [Name]) -> Bool {
 pub fn links_along(route: Route) -> List<Pair> {
   List.filled_by(route.size - 1, i => pair(route[i], route[i + 1]))
 }
+
+pub fn crosses(route: Route, link: Pair) -> Bool {
+  any i in 1..route.size { pair(route[i - 1], route[i]) == link }
+}
+
+pub fn touches(route: Route, radios: Pair) -> Bool {
+  route.any(radio => radio == radios.0 or radio == radios.1)
+}

@@ -39,7 +39,12 @@ pub data Offer { made_at: Moment, accepted_by: Role? = none }
 
 pub fn Offer.deadline(self) -> Moment { @made_at + time_to_accept }
 
-pub data Run { started_at: Moment, sent: Report? = none, received: Report? = none }
+pub data Run {
+  started_at: Moment,
+  sent: Report? = none,
+  received: Report? = none,
+  is_spoiled: Bool = false,  // The map has since shown that another test was interfering.
+}
 
 pub fn Run.send_by(self) -> Moment { @started_at + time_to_send }
 pub fn Run.deadline(self) -> Moment { @send_by() + time_to_report }
@@ -48,7 +53,7 @@ pub fn Run.report_from(self, role: Role) -> Report? {
   if role is :sender { @sent } else { @received }
 }
 
-pub type MissReason = unaccepted | unreported | mismatched
+pub type MissReason = unaccepted | unreported | mismatched | interfered
 
 // An attempt that didn't count. Its reports are kept to be shown, and are never used again.
 pub data Miss { reason: MissReason, ended_at: Moment, run: Run? }
@@ -157,6 +162,7 @@ pub fn SpeedTest.report(edit self, role: Role, attempt: Int, report: Report, now
   if role is :sender { run.sent = report } else { run.received = report }
   @phase = :running(run)
   (some(sent), some(received)) = (run.sent, run.received) else return
+  if run.is_spoiled { return @miss(:interfered, now) }
   if received.bytes > sent.bytes { return @miss(:mismatched, now) }
   @phase = :measured(Measurement { started_at: run.started_at, sent, received })
 }
@@ -169,6 +175,11 @@ fn SpeedTest.earlier_report(self, role: Role, attempt: Int) -> Report? {
     :measured(measurement) => if role is :sender { measurement.sent } else { measurement.received }
     else => none
   }
+}
+
+// A spoiled run still keeps the air, since its radios may go on sending.
+pub fn SpeedTest.spoil(edit self) {
+  if @phase is :running(run) { @phase = :running(Run { ..run, is_spoiled: true }) }
 }
 
 // Moves the test on if its deadline has passed.

@@ -6,8 +6,8 @@ import server/store
 import ./allowance { Usage }
 import ./interference { clash, interfere }
 import ./invariants
-import ./mesh { Mesh }
-import ./route { Route }
+import ./mesh { Mesh, Pair }
+import ./route { Route, crosses }
 import ./speed_test { SpeedTest }
 
 pub data TestIndexes {
@@ -71,6 +71,10 @@ pub State is saved_state.Stored {
     kept_air = tx.keeps_rule("a test keeps the air for as long as it may be sending", keep_air)
     proved require kept_air
 
+    stay_put = invariants.channels_stay_put(before, after)
+    kept_channels = tx.keeps_rule("a link keeps its channel while a test runs across it", stay_put)
+    proved require kept_channels
+
     are_accepted = invariants.starts_are_accepted(before, after, tx.user_id)
     kept_accepted = tx.keeps_rule("a test starts only when both ends have accepted", are_accepted)
     proved require kept_accepted
@@ -100,20 +104,37 @@ pub State is saved_state.Stored {
   }
 }
 
-// Returns whether a running test, other than the one with this id, interferes with a route.
-pub fn State.meets_running_test(self, id: Str, route: Route) -> Bool {
-  claim result == any other: Text {
+pub spec fn State.clashes_with_running_test(self, id: Str, route: Route) -> Bool {
+  any other: Text {
     other != id
       and @tests.row(other) is some(test)
       and test.phase is :running(_)
       and clash(@mesh, route, test.plan.route)
   }
+}
+
+// Returns whether a running test, other than the one with this id, interferes with a route.
+pub fn State.meets_running_test(self, id: Str, route: Route) -> Bool {
+  claim result == @clashes_with_running_test(id, route)
 
   for row in @tests.all_with_key(it => it.holds_air, true) {
     test = row.value()
     if row.key() != id and test.is_running() and interfere(@mesh, route, test.plan.route) {
       return true
     }
+  }
+
+  false
+}
+
+pub fn State.runs_across(self, link: Pair) -> Bool {
+  claim result == any id: Text {
+    @tests.row(id) is some(test) and test.phase is :running(_) and crosses(test.plan.route, link)
+  }
+
+  for row in @tests.all_with_key(it => it.holds_air, true) {
+    test = row.value()
+    if test.is_running() and crosses(test.plan.route, link) { return true }
   }
 
   false

@@ -39,7 +39,7 @@ fn next_step(test: SpeedTest, role: Role, now: Moment) -> (Step, Moment)? {
     :offered(offer) if offer.accepted_by == some(role) => (:wait, offer.deadline())
     :offered(offer) => (:accept, offer.deadline())
     :running(run) if run.report_from(role) is not none => (:wait, run.deadline())
-    :running(run) if now < run.send_by() => (:run, run.send_by())
+    :running(run) if now < run.send_by() and not run.is_spoiled => (:run, run.send_by())
     :running(run) => (:report, run.deadline())
     else => none
   }

@@ -1,0 +1,47 @@
+import server/scenarios { wait }
+import ./scenes {
+  admin, ask_for_work, new_channel, new_line, new_test, report_work, set_link, start_work,
+  with_server,
+}
+
+with scenarios
+
+test "running tests that turn out to be within earshot don't count, and are run again apart" {
+  is_by_link = each(false, true)
+  with_server(() => {
+    [a, b] = new_line(["a", "b"], "36") else panic("two radios")
+    [x, y] = new_line(["x", "y"], "36") else panic("two radios")
+    [m, n] = new_line(["m", "n"], "40") else panic("two radios")
+    for route in [["a", "b"], ["x", "y"], ["m", "n"]] { _ = new_test(route) }
+    runs = [(a, b, start_work(a, b)), (x, y, start_work(x, y))]
+    _ = start_work(m, n)
+
+    _ = admin().put("/earshot/b/m", "")
+    expect ask_for_work(a).text_at("step") == "run"
+    _ = if is_by_link { set_link("b", "y", "40") } else { admin().put("/earshot/b/y", "") }
+    expect ask_for_work(m).text_at("step") == "run"
+    for (sender, receiver, work) in runs {
+      expect ask_for_work(sender).text_at("step") == "report"
+      for radio in [sender, receiver] { _ = report_work(radio, work, 100, 10) }
+      shown = admin().get("/tests/{work.text_at("test")}")
+      expect shown.text_at("missed_attempts.0.reason") == "interfered"
+    }
+
+    wait(1m)
+    expect start_work(a, b).text_at("step") == "run"
+    expect ask_for_work(x).status() == 204
+  })
+}
+
+test "a link's channel can't be changed under a running test" {
+  with_server(() => {
+    [a, b] = new_line(["a", "b"], "36") else panic("two radios")
+    new_channel("40")
+    _ = new_test(["b", "a"])
+    work = start_work(a, b)
+    expect set_link("a", "b", "40").text_at("error") == "in_use"
+    expect set_link("a", "b", "36", 2_000_000).status() == 200
+    for radio in [a, b] { _ = report_work(radio, work, 100, 10) }
+    expect set_link("a", "b", "40").status() == 200
+  })
+}
