@@ -2,9 +2,28 @@
 // each of these before a change is saved.
 
 import time
+import ./interference { clash }
 import ./mesh { Mesh, pair }
 import ./speed_test { Plan, Role, Run, SpeedTest }
 import ./state { State }
+
+// This one is about all of the data at once, so it's proved and never run. Two running tests clash
+// only if the map came to show that after they had started, and then neither can count.
+pub spec fn runs_are_apart(state: State) -> Bool {
+  every a: Text {
+    every b: Text {
+      if a != b
+          and state.tests.row(a) is some(one)
+          and state.tests.row(b) is some(other)
+          and one.phase is :running(run)
+          and other.phase is :running(_) {
+        run.is_spoiled or not clash(state.mesh, one.plan.route, other.plan.route)
+      }
+    }
+  }
+}
+
+pub proof fn runs_begin_apart() { claim runs_are_apart(State {}) }
 
 pub fn links_are_within_earshot(before: Mesh, after: Mesh) -> Bool {
   after.links.all_changes(

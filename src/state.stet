@@ -95,6 +95,10 @@ pub State is saved_state.Stored {
     are_traced = invariants.slow_routes_are_traced(before, after)
     kept_traced = tx.keeps_rule("each link of a slow route gets a test of its own", are_traced)
     proved require kept_traced
+
+    if not tx.skips_proof {
+      proved require if invariants.runs_are_apart(before) { invariants.runs_are_apart(after) }
+    }
   }
 
   // A radio's token may be revoked while one of its requests is still on its way.
