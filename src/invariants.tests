@@ -1,0 +1,129 @@
+// Each test breaks a rule on purpose, so that it's noticed if the rule is weakened or removed.
+
+import server/saved_state
+import ./measurement { Measurement, Report }
+import ./mesh { Link, Name }
+import ./route { Route }
+import ./speed_test { Offer, Phase }
+
+const noon = Moment.epoch() + 12h
+const whole = Report { bytes: 500, ms: 10 }  // 400 kbit/s
+
+fn put_test(edit state: State, id: Str, route: Route, phase: Phase) {
+  plan = Plan { route, bytes: 500, slow_below_kbps: 1000 }
+  state.tests.put(id, SpeedTest { plan, queued_at: noon, phase })
+}
+
+// The radios a to d in a line, on one channel, with a test "t" from a to b in this phase.
+fn line_with(phase: Phase) -> State {
+  var state = State {}
+  names: List<Name> = ["a", "b", "c", "d"]
+  state.mesh.add_channel("36")
+  for name in names { state.mesh.add_radio(name, token_hash: name) }
+  for i in 1..4 {
+    state.mesh.put_link(pair(names[i - 1], names[i]), Link {
+      channel: "36",
+      daily_allowance_bytes: 800,
+    })
+  }
+
+  put_test(edit state, "t", ["a", "b"], phase)
+  state
+}
+
+// Returns the name of the rule that a change breaks, or "" if it breaks none.
+fn broken_by(before: State, caller: Str, change: fn(edit State), now: Moment = noon) -> Text {
+  var after = copy before, tx = saved_state.fake_tx(caller, now)
+  change(edit after)
+  saved_state.run_rules(before, after, edit tx)
+  if tx.broken_rule is some(broken) { "{broken}" } else { "" }
+}
+
+fn set_phase(edit state: State, phase: Phase) { put_test(edit state, "t", ["a", "b"], phase) }
+
+fn set_used(edit state: State, bytes: mesh.ByteCount) {
+  state.usage.days.put(("a", "b", time.date(noon)), bytes)
+}
+
+fn start(edit state: State, now: Moment = noon) {
+  set_phase(edit state, :running(Run { started_at: now }))
+  set_used(edit state, 500)
+}
+
+fn accepted_by(role: Role?) -> Phase { :offered(Offer { made_at: noon, accepted_by: role }) }
+
+test "a start takes both ends" {
+  expect broken_by(line_with(accepted_by(:sender)), "b", state => start(edit state)) == ""
+  (phase, caller) =
+    each<(Phase, Str)>((accepted_by(:sender), "a"), (accepted_by(none), "b"), (:waiting, "b"))
+  expect broken_by(line_with(phase), caller, state => start(edit state)).contains("accepted")
+  forged = broken_by(
+    line_with(accepted_by(none)),
+    "b",
+    state => set_phase(edit state, accepted_by(:sender)),
+  )
+  expect forged.contains("accepted")
+}
+
+test "a start takes clear air" {
+  var before = line_with(accepted_by(:sender))
+  put_test(edit before, "other", ["c", "d"], :running(Run { started_at: noon }))
+  expect broken_by(before, "b", state => start(edit state)).contains("interferes")
+}
+
+test "a start is charged in full, to the day that it sends in" {
+  before = line_with(accepted_by(:sender))
+  undercharged = broken_by(before, "b", state => {
+    start(edit state)
+    set_used(edit state, 499)
+  })
+
+  expect undercharged.contains("charged")
+  late = noon + 12h - 30s
+  expect broken_by(before, "b", state => start(edit state, late), now: late).contains("charged")
+}
+
+test "usage isn't refunded, and never passes the allowance" {
+  var before = line_with(:waiting)
+  set_used(edit before, 500)
+  expect broken_by(before, "", state => set_used(edit state, 800)) == ""
+  expect broken_by(before, "", state => set_used(edit state, each(499, 801))).contains("allowance")
+  cut = Link { channel: "36", daily_allowance_bytes: 499 }
+  expect broken_by(before, "", state => state.mesh.put_link(pair("a", "b"), cut))
+    .contains("allowance")
+}
+
+test "a running test keeps the air, and its link's channel" {
+  before = line_with(:running(Run { started_at: noon }))
+  expect broken_by(before, "a", state => set_phase(edit state, :canceled)).contains("keeps the air")
+  expect broken_by(before, "", state => state.mesh.remove_link(pair("a", "b"))).contains("channel")
+  expect broken_by(before, "", state => state.mesh.earshot.remove(pair("a", "b"))).contains("hear")
+}
+
+test "a measurement takes each end's own report on an unspoiled run" {
+  measured: Phase = :measured(Measurement { started_at: noon, sent: whole, received: whole })
+  half = Run { started_at: noon, sent: whole }
+  later = noon + 70s
+  expect broken_by(line_with(:running(half)), "b", state => set_phase(edit state, measured), later)
+    == ""
+  (phase, caller) = each<(Phase, Str)>(
+    (:running(half), "a"),
+    (:running(Run { started_at: noon }), "b"),
+    (:running(Run { ..half, is_spoiled: true }), "b"),
+    (:running(Run { ..half, started_at: noon + 1s }), "b"),
+    (:waiting, "b"),
+  )
+
+  expect broken_by(line_with(phase), caller, state => set_phase(edit state, measured), later)
+    .contains("both ends report")
+  expect broken_by(line_with(measured), "", state => set_phase(edit state, :waiting))
+    .contains("its result")
+}
+
+test "a slow route can't be saved without its narrower tests" {
+  var before = line_with(:waiting)
+  put_test(edit before, "t", ["a", "b", "c"], :running(Run { started_at: noon, sent: whole }))
+  measured: Phase = :measured(Measurement { started_at: noon, sent: whole, received: whole })
+  untraced = broken_by(before, "c", state => put_test(edit state, "t", ["a", "b", "c"], measured))
+  expect untraced.contains("slow route")
+}

@@ -1,0 +1,113 @@
+// The whole service, under faults and under requests that nobody thought of.
+
+import tasks
+import server/access_test { Customer }
+import server/request_search
+import server/scenarios { TestClient, anonymous, move_clock, wait }
+import ./scenes {
+  accept_work, admin, ask_for_work, measure, new_line, new_test, report_work, start_work,
+  with_server,
+}
+
+with scenarios
+
+// Does as a radio should: polls, and takes the step that it's given. Any call may go unanswered.
+// The link between b and c is the slow one.
+fn take_a_step(radio: TestClient) {
+  work = ask_for_work(radio)
+  if work.end is not :status(200) { return }
+  route = work.json_at("route")
+  ms = if route.contains(`"b","c"`) { 20_000 } else { 1000 }
+  match work.text_at("step") {
+    "accept" => _ = accept_work(radio, work)
+    "run" | "report" => _ = report_work(radio, work, 1_000_000, ms)
+    else => {}
+  }
+}
+
+test "whatever fails, each link is charged for just what ran, and the slow link is found" {
+  set_time_limit(120s)
+  with_server(() => {
+    radios = new_line(["a", "b", "c"], "36")
+    id = new_test(["a", "b", "c"])
+    _ = simulate(() => tasks.map([radios[0], radios[2]], radio => {
+      for _ in 0..3 {
+        take_a_step(radio)
+        wait(1s)
+      }
+    }))
+
+    // An attempt that the faults interrupted now lapses, and then its pause passes.
+    for _ in 0..2 {
+      move_clock(2m)
+      wait(3s)
+    }
+
+    for _ in 0..7 {
+      for radio in radios { take_a_step(radio) }
+    }
+
+    result = admin().get("/tests/{id}")
+    expect result.text_at("trace.conclusion") == "slow_links_found"
+    expect result.int_at("trace.suspects.size") == 1
+    expect result.json_at("trace.suspects.0.link") == `["b","c"]`
+    expect admin().get("/tests").int_at("items.size") == 3
+
+    // A long outage can cost the route an attempt that it had been charged for.
+    reruns = result.json_at("missed_attempts").count("unreported")
+    for link in 0..2 {
+      expect admin().get("/links").int_at("items.{link}.used_today_bytes")
+        == (2 + reruns) * 1_000_000
+    }
+  })
+}
+
+test "the administrator's routes refuse radios and strangers" {
+  with_server(() => {
+    [a, _] = new_line(["a", "b"], "36") else panic("two radios")
+    id = new_test(["a", "b"])
+    for line in [
+      "GET /radios",
+      "POST /radios",
+      "POST /radios/b/token",
+      "DELETE /radios/b",
+      "GET /channels",
+      "POST /channels",
+      "DELETE /channels/36",
+      "GET /earshot",
+      "PUT /earshot/a/b",
+      "DELETE /earshot/a/b",
+      "GET /links",
+      "PUT /links/a/b",
+      "DELETE /links/a/b",
+      "GET /tests",
+      "POST /tests",
+      "GET /tests/{id}",
+      "POST /tests/{id}/cancel",
+      "GET /traces",
+    ] {
+      [method, path] = line.words().list() else panic("a method and a path")
+      expect a.call(method, path, "").status() == 403
+      expect anonymous().call(method, path, "").status() == 401
+    }
+
+    expect ask_for_work(admin()).status() == 403 and ask_for_work(anonymous()).status() == 401
+  })
+}
+
+// Leaves a traced route behind, with one of its links' tests running, and little allowance left.
+fn set_up_network(name: Str) -> Customer {
+  (a, b, c) = ("{name}-a", "{name}-b", "{name}-c")
+  radios = new_line([a, b, c], "36", allowance: 2000)
+  _ = admin().put("/earshot/{a}/{c}", "")
+  _ = admin().delete("/earshot/{a}/{c}")
+  _ = admin().put("/earshot/{a}/{c}", "")
+  _ = new_test([a, b, c], 1000)
+  _ = measure(radios[0], radios[2], 100)
+  _ = start_work(radios[0], radios[1])
+  Customer { people: radios, staff: [admin()] }
+}
+
+test "no sequence of requests breaks a rule" (seed: request_search.Seed) {
+  request_search.run(with_server, seed, set_up_network)
+}
