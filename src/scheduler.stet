@@ -3,6 +3,7 @@
 import error
 import time
 import server/saved_state { Tx }
+import ./airspace { Airspace }
 import ./allowance
 import ./interference { interfere }
 import ./measurement { Report }
@@ -17,8 +18,15 @@ pub fn current_test(state: State, radio: Str) -> (Text, SpeedTest)? {
 
 // Returns the oldest test that could be offered now, of those that this radio is an end of.
 pub fn next_test(state: State, radio: Str, now: Moment) -> Text? {
+  if state.tests.count_by(it => it.waiting_end, radio) == 0 { return none }
+  if current_test(state, radio) is not none { return none }
+
+  air = Airspace.of(state)
   for row in state.tests.all_with_key(it => it.waiting_end, radio) {
-    if may_offer(state, row.value(), now) { return row.key() }
+    test = row.value()
+    if air.is_clear_for(state.mesh, test.plan.route) and needs_only_air(state, test, now) {
+      return row.key()
+    }
   }
 
   none
@@ -27,20 +35,19 @@ pub fn next_test(state: State, radio: Str, now: Moment) -> Text? {
 // Offers a test to both of its ends, unless something has got in its way since it was chosen.
 pub fn offer(edit state: State, tx: Tx, id: Str) {
   var test = error.found(state.tests.get(id))
-  if not may_offer(state, test, tx.now) { return }
+  if not needs_only_air(state, test, tx.now) { return }
+  for row in state.tests.all_with_key(it => it.holds_air, true) {
+    if interfere(state.mesh, test.plan.route, row.value().plan.route) { return }
+  }
+
   test.offer(tx.now)
   state.tests.put(id, test)
 }
 
-fn may_offer(state: State, test: SpeedTest, now: Moment) -> Bool {
-  if not test.is_ready(now) { return false }
-  if not allowance.ends_today(now, time_to_accept + time_to_send) { return false }
-  if not state.usage.has_room(state.mesh, test.plan, time.date(now)) { return false }
-  for row in state.tests.all_with_key(it => it.holds_air, true) {
-    if interfere(state.mesh, test.plan.route, row.value().plan.route) { return false }
-  }
-
-  true
+fn needs_only_air(state: State, test: SpeedTest, now: Moment) -> Bool {
+  test.is_ready(now)
+    and allowance.ends_today(now, time_to_accept + time_to_send)
+    and state.usage.has_room(state.mesh, test.plan, time.date(now))
 }
 
 // The map may have changed since the offer, so the air and the allowances are checked again as the

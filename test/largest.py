@@ -1,0 +1,141 @@
+#!/usr/bin/env python3
+"""Fills the built program to every quota, and checks that it still answers each route quickly."""
+
+import http.client
+import itertools
+import json
+import os
+import subprocess
+import threading
+import time
+from concurrent.futures import ThreadPoolExecutor
+
+ADMIN = "the-administrators-token"
+local = threading.local()
+
+
+def call(method, path, body=None, token=ADMIN, expect=(200, 201, 204)):
+    if not hasattr(local, "connection"):
+        local.connection = http.client.HTTPConnection("127.0.0.1", int(os.environ["PORT"]))
+    headers = {"authorization": f"Bearer {token}", "content-type": "application/json"}
+    local.connection.request(method, path, body and json.dumps(body).encode(), headers)
+    reply = local.connection.getresponse()
+    text = reply.read()
+    assert reply.status in expect, (method, path, reply.status, text)
+    return json.loads(text) if text else None
+
+
+def timed(what, *args, **options):
+    began = time.monotonic()
+    reply = call(*args, **options)
+    took = time.monotonic() - began
+    print(f"{what}: {took * 1000:.0f} ms")
+    assert took < 3, what
+    return reply
+
+
+def together(step, items):
+    with ThreadPoolExecutor(16) as pool:
+        return list(pool.map(step, items))
+
+
+def start_server():
+    env = dict(os.environ, ADMIN_TOKEN=ADMIN, DATA="data")
+    server = subprocess.Popen([os.environ["PROGRAM"]], env=env, stderr=open("server.log", "a"))
+    for _ in range(300):
+        vars(local).clear()
+        try:
+            call("GET", "/radios")
+            return server
+        except OSError:
+            time.sleep(0.1)
+    server.kill()
+    raise SystemExit("the server didn't start")
+
+
+def plan(route):
+    return {"route": route, "bytes": 1000, "slow_below_kbps": 1000}
+
+
+def attempt_path(work):
+    return f"/tests/{work['test']}/attempts/{work['attempt']}"
+
+
+# There's one route of the greatest length, some spare radios, and the rest in linked pairs. Every
+# link is on one channel, which is the costliest to check.
+radios = [f"{n:040}" for n in range(1000)]
+route, spares = radios[:32], radios[32:92]
+pairs = list(zip(radios[92::2], radios[93::2]))
+tokens = {}
+
+
+def add_radio(name):
+    tokens[name] = call("POST", "/radios", {"name": name})["token"]
+
+
+def fill_map():
+    together(add_radio, radios)
+    together(lambda n: call("POST", "/channels", {"name": str(n)}), range(1000))
+    links = list(zip(route, route[1:])) + pairs
+    settings = {"channel": "0", "daily_allowance_bytes": 10**12}
+    together(lambda link: call("PUT", "/links/%s/%s" % link, settings), links)
+
+    # The route hears only the last pair, so a search has to go to the end to find that out.
+    heard = [(route[-1], pairs[-1][0])] + list(itertools.product(spares, radios[92:]))
+    together(lambda two: call("PUT", "/earshot/%s/%s" % two), heard[: 50_000 - len(links)])
+    call("POST", "/radios", {"name": "extra"}, expect=[409])
+    call("POST", "/channels", {"name": "extra"}, expect=[409])
+    call("PUT", "/earshot/%s/%s" % heard[-1], expect=[409])
+
+
+def fill_queue():
+    for two in pairs:
+        call("POST", "/tests", plan(two))
+    together(lambda _: call("POST", "/tests", plan(route)), range(10_000 - len(pairs)))
+    call("POST", "/tests", plan(route), expect=[409])
+
+
+def start(ends):
+    work = call("POST", "/work", token=tokens[ends[0]])
+    for end in ends:
+        last = call("POST", attempt_path(work) + "/accept", token=tokens[end])
+    assert last["step"] == "run"
+    return work
+
+
+def report(ends, work):
+    for end in ends:
+        call("POST", attempt_path(work) + "/report", {"bytes": 1000, "ms": 1000}, tokens[end])
+
+
+def check_when_full():
+    runs = together(start, pairs)
+    assert timed("a poll that every test is blocked for", "POST", "/work", token=tokens[route[0]]) is None
+    report(pairs[-1], runs[-1])
+
+    work = timed("a poll that's offered the route", "POST", "/work", token=tokens[route[0]])
+    for end in route[0], route[-1]:
+        timed("an acceptance", "POST", attempt_path(work) + "/accept", token=tokens[end])
+    timed("earshot under a running test", "PUT", f"/earshot/{route[0]}/{route[1]}")
+    report([route[0], route[-1]], work)
+    assert len(call("GET", f"/tests/{work['test']}")["trace"]["suspects"]) == 31
+
+    for name in "radios", "channels", "links", "earshot", "tests", "traces":
+        timed(f"a page of {name}", "GET", f"/{name}?limit=1000")
+    timed("removing a link", "DELETE", "/links/%s/%s" % pairs[-1])
+    timed("removing a radio", "DELETE", f"/radios/{spares[0]}")
+    return work["test"]
+
+
+server = start_server()
+try:
+    fill_map()
+    fill_queue()
+    traced = check_when_full()
+    server.kill()
+    server.wait()
+    server = start_server()
+    assert call("GET", "/traces")["items"][0]["id"] == traced
+finally:
+    server.kill()
+    server.wait()
