@@ -13,3 +13,22 @@
 4. Bytes scheduled across a link never exceed its daily testing allowance.
 5. A slow route is always traced, and none of its links is cleared or called slow without a measurement that shows it.
 6. Only the administrator changes the map or asks for tests, and a radio speaks only for itself.
+
+## Other rules
+- A name is 1 to 40 lower-case letters, digits, hyphens or underscores.
+- Two radios have at most one link. Both directions share its channel and its allowance.
+- Earshot goes both ways. Linking two radios puts them within earshot, and they stay so when the link is removed.
+- A test occupies every radio on its route, relays included, and each link's channel at both ends of that link. Differently named channels never interfere.
+- A poll is offered the oldest test that can run now, of those that the radio is an end of. So a younger test may pass one that's blocked.
+- An offer holds the air for 60 s. A test then has 60 s to send, and 30 s more to report.
+- If the map changes so that an offered test can't start, its second acceptance gets 409 until it can, or the offer lapses.
+- An attempt doesn't count if it's `unaccepted`, `unreported`, `interfered` with, or `mismatched` (more bytes received than sent). The test is tried again after 1, 5, 25 and 125 minutes, and fails after its fifth attempt.
+- A test isn't offered once it's a week old, and expires.
+- Each attempt that starts is charged in full, with no refund. A test that doesn't fit today waits for tomorrow, and one that's larger than a link's whole allowance is refused.
+- Nothing is offered in the last two minutes of a day, so that no test runs past midnight.
+- A link's channel can't be changed while a test is running across it.
+- Speed is the bytes received over the longer of the two ends' times. A test that's exactly at its threshold isn't slow.
+- A report can't be changed, and can't have more bytes than the test or more than 600,000 ms.
+- A slow route's narrower tests are one for each link, with the same size and direction. They join the back of the queue, even if it's full. A slow test of one link is its own evidence.
+- The quotas are 1,000 radios, 1,000 channels, 50,000 pairs within earshot, 32 radios on a route and 10,000 unfinished tests. An allowance is at most 10^12 bytes.
+- Tests and their results are kept for good.
