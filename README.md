@@ -73,11 +73,13 @@ All three calls are safe to repeat. After a 409, go back to polling.
 These are proved for every route and job that changes the data. They're stated in src/invariants.stet.
 - **No overlap.** A test never starts while a running one shares a radio with it, or uses the same channel within earshot. If the map only later shows that two running tests interfere, neither attempt counts. A test stops running only when both ends have reported, or its time to send is over.
 - **Both ends accept.** A test starts only when each end has itself accepted the same offer.
-- **Both ends report.** A measurement is made of each end's own report on one run, and never changes afterward. A report that names any other attempt changes nothing.
+- **Both ends report.** A measurement is made of each end's own report on one run, and never changes afterward.
 - **Allowances hold.** A start adds the test's bytes to that day's usage on every link that it crosses. Usage never goes down, or over the link's allowance.
 - **Slow routes are traced.** A slow result across several links is saved along with a new test of each link.
 
-It's also proved that only a link test's measurement gives the verdict `clear` or `slow`. Gathering those verdicts into a trace's reply is only tested.
+Two more are proved of the functions that decide them, and the routes around those are only tested:
+- An acceptance or a report that names any attempt but the current one changes nothing.
+- A link is called `clear` or `slow` only by its own test's measurement, and is a suspect unless it's `clear`.
 
 That linked radios count as within earshot is checked on every change.
 
