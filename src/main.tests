@@ -109,5 +109,6 @@ fn set_up_network(name: Str) -> Customer {
 }
 
 test "no sequence of requests breaks a rule" (seed: request_search.Seed) {
+  set_time_limit(120s)
   request_search.run(with_server, seed, set_up_network)
 }
