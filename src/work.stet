@@ -3,10 +3,13 @@
 
 import json { Json }
 import server/http { Response }
+import server/saved_state
 import ./access { RadioCaller }
+import ./interference { clash }
+import ./invariants
 import ./route { Route }
 import ./scheduler
-import ./speed_test { Role, SpeedTest, TestSize }
+import ./speed_test { Role, Run, SpeedTest, TestSize }
 import ./state { State, database }
 
 // What a radio should do next.
@@ -37,6 +40,37 @@ fn next_step(test: SpeedTest, role: Role, now: Moment) -> (Step, Moment)? {
 }
 
 fn work_for(state: State, radio: Str, now: Moment) -> Work? {
+  // A radio is only told of a test that it's an end of, with its own role and the planned size.
+  claim if result is some(work) {
+    state.tests.row(work.test) is some(test) and describes(work, test, radio)
+  }
+
+  // It's told to send or receive only in a run that's unspoiled, and that it hasn't reported on.
+  // It has to stop within 60 s of the start, which is the time that was charged to the start's day.
+  claim if result is some(work) and work.step is :run {
+    state.tests.row(work.test)?.phase is some(:running(run))
+      and not run.is_spoiled
+      and not has_reported(run, work.role)
+      and ends_by(work, now, run.started_at + 60s)
+  }
+
+  // No step outlasts the test's hold on the air.
+  claim if result is some(work) {
+    state.tests.row(work.test) is some(test)
+      and held_until(test) is some(end)
+      and ends_by(work, now, end)
+  }
+
+  // While a test holds the air, each of its ends is told its step, and all the time left for it.
+  claim every id: Text {
+    if state.tests.row(id) is some(test)
+        and is_an_end(test, radio)
+        and held_until(test) is some(end)
+        and now < end {
+      result is some(work) and work.test == id and is_due(work, test, now)
+    }
+  }
+
   (id, test) = try scheduler.current_test(state, radio)
   role = test.plan.role_of(radio) else panic("the test was found by one of its ends")
   (step, deadline) = try next_step(test, role, now)
@@ -53,10 +87,83 @@ fn work_for(state: State, radio: Str, now: Moment) -> Work? {
   }
 }
 
+spec fn is_an_end(test: SpeedTest, radio: Str) -> Bool {
+  test.plan.route[0] == radio or test.plan.route[test.plan.route.size - 1] == radio
+}
+
+spec fn describes(work: Work, test: SpeedTest, radio: Str) -> Bool {
+  route = test.plan.route
+  (first, last) = (route[0], route[route.size - 1])
+  work.route == route
+    and work.bytes == test.plan.bytes
+    and work.attempt == test.misses.size + 1
+    and match work.role {
+      :sender => radio == first and work.peer == last
+      :receiver => radio == last and work.peer == first
+    }
+}
+
+spec fn has_reported(run: Run, role: Role) -> Bool {
+  if role is :sender { run.sent is not none } else { run.received is not none }
+}
+
+// The times here are those of NOTES.md, so that a slip in the code's constants is noticed too.
+spec fn held_until(test: SpeedTest) -> Moment? {
+  match test.phase {
+    :offered(offer) => offer.made_at + 60s
+    :running(run) => run.started_at + 90s
+    else => none
+  }
+}
+
+spec fn ends_by(work: Work, now: Moment, end: Moment) -> Bool {
+  0 <= work.ms_left and now.micros() + work.ms_left * 1000 <= end.micros()
+}
+
+spec fn is_due(work: Work, test: SpeedTest, now: Moment) -> Bool {
+  match test.phase {
+    :offered(offer) => work.step
+        == (if offer.accepted_by == some(work.role) { :wait } else { :accept })
+      and work.ms_left == (offer.made_at + 60s - now).ms()
+    :running(run) => if has_reported(run, work.role) {
+      work.step is :wait and work.ms_left == (run.started_at + 90s - now).ms()
+    } else if run.is_spoiled or now >= run.started_at + 60s {
+      work.step is :report and work.ms_left == (run.started_at + 90s - now).ms()
+    } else {
+      work.step is :run and work.ms_left == (run.started_at + 60s - now).ms()
+    }
+    else => false
+  }
+}
+
+// Two radios are never told at once to run tests that interfere.
+pub proof fn told_runs_are_apart(state: State, a: Str, b: Str, now: Moment) {
+  require invariants.runs_are_apart(state)
+
+  claim if work_for(state, a, now) is some(one) and work_for(state, b, now) is some(other) {
+    if one.step is :run and other.step is :run and one.test != other.test {
+      not clash(state.mesh, one.route, other.route)
+    }
+  }
+}
+
 fn respond(work: Work?) -> Response {
+  claim if work is some(found) {
+    identical(result, http.json_of(200, found))
+  } else {
+    result.status == 204
+  }
+
   if work is some(found) { http.json_of(200, found) } else { http.empty(204) }
 }
 
 pub fn tell(radio: RadioCaller) -> Response {
+  // The reply is the caller's own work, by the saved data and the clock as they are now.
+  claim any saved_state.Database<State>.state(_) returned state {
+    any Clock.now() returned now {
+      identical(result, respond(work_for(state, radio.by.id, now)))
+    }
+  }
+
   respond(work_for(database.state(), radio.by.id, Clock.now()))
 }
