@@ -20,7 +20,7 @@
 - Earshot goes both ways. Linking two radios puts them within earshot, and they stay so when the link is removed.
 - A test occupies every radio on its route, relays included, and each link's channel at both ends of that link. Differently named channels never interfere.
 - A poll is offered the oldest test that can run now, of those that the radio is an end of. So a younger test may pass one that's blocked.
-- An offer holds the air for 60 s. A test then has 60 s to send, and 30 s more to report.
+- An offer holds the air for 60 s. A test then has 60 s to send, and 30 s more to report. Even if the clock is set back, `run` never comes with more than 60 s.
 - If the map changes so that an offered test can't start, its second acceptance gets 409 until it can, or the offer lapses.
 - An attempt doesn't count if it's `unaccepted`, `unreported`, `interfered` with, or `mismatched` (more bytes received than sent). The test is tried again after 1, 5, 25 and 125 minutes, and fails after its fifth attempt.
 - A test isn't offered once it's a week old, and expires.

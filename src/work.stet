@@ -9,7 +9,7 @@ import ./interference { clash }
 import ./invariants
 import ./route { Route }
 import ./scheduler
-import ./speed_test { Role, Run, SpeedTest, TestSize }
+import ./speed_test { Role, Run, SpeedTest, TestSize, time_to_send }
 import ./state { State, database }
 
 // What a radio should do next.
@@ -33,7 +33,8 @@ fn next_step(test: SpeedTest, role: Role, now: Moment) -> (Step, Moment)? {
     :offered(offer) if offer.accepted_by == some(role) => (:wait, offer.deadline())
     :offered(offer) => (:accept, offer.deadline())
     :running(run) if run.report_from(role) is not none => (:wait, run.deadline())
-    :running(run) if now < run.send_by() and not run.is_spoiled => (:run, run.send_by())
+    :running(run) if now < run.send_by() and not run.is_spoiled =>
+      (:run, min(run.send_by(), now + time_to_send))  // The clock may have been set back.
     :running(run) => (:report, run.deadline())
     else => none
   }
@@ -53,6 +54,9 @@ fn work_for(state: State, radio: Str, now: Moment) -> Work? {
       and not has_reported(run, work.role)
       and ends_by(work, now, run.started_at + 60s)
   }
+
+  // Whatever the clock says, no radio is let loose for more than a minute.
+  claim if result is some(work) and work.step is :run { work.ms_left <= 60_000 }
 
   // No step outlasts the test's hold on the air.
   claim if result is some(work) {
@@ -130,7 +134,7 @@ spec fn is_due(work: Work, test: SpeedTest, now: Moment) -> Bool {
     } else if run.is_spoiled or now >= run.started_at + 60s {
       work.step is :report and work.ms_left == (run.started_at + 90s - now).ms()
     } else {
-      work.step is :run and work.ms_left == (run.started_at + 60s - now).ms()
+      work.step is :run and work.ms_left == min(run.started_at + 60s - now, 60s).ms()
     }
     else => false
   }
