@@ -4,6 +4,7 @@
 import time
 import ./interference { clash }
 import ./mesh { Mesh, pair }
+import ./route { Route }
 import ./speed_test { Plan, Role, Run, SpeedTest }
 import ./state { State }
 
@@ -24,6 +25,23 @@ pub spec fn runs_are_apart(state: State) -> Bool {
 }
 
 pub proof fn runs_begin_apart() { claim runs_are_apart(State {}) }
+
+// For as long as a test runs, its bytes stand charged to the day in which it may send.
+pub spec fn runs_are_charged(state: State) -> Bool {
+  every id: Text {
+    if state.tests.row(id) is some(test) and test.phase is :running(run) {
+      is_paid_for(state, test.plan.route, test.plan.bytes, run)
+    }
+  }
+}
+
+pub spec fn is_paid_for(state: State, route: Route, bytes: Int, run: Run) -> Bool {
+  day = time.date(run.started_at)
+  time.date(run.started_at + 60s) == day
+    and every i in 1..route.size { state.usage.on(pair(route[i - 1], route[i]), day) >= bytes }
+}
+
+pub proof fn runs_begin_charged() { claim runs_are_charged(State {}) }
 
 pub fn links_are_within_earshot(before: Mesh, after: Mesh) -> Bool {
   after.links.all_changes(
@@ -129,13 +147,14 @@ fn continues(was: Run, run: Run, test: SpeedTest, caller: Str) -> Bool {
     and (run.received == was.received or (was.received is none and is_end(test, :receiver, caller)))
 }
 
-// A running test keeps the air until its time is up, or the last of its ends says that it's done.
+// A running test keeps the air until its time to report is up, or the last of its ends says that
+// it's done. Its time to send isn't enough, since a radio counts that from when the reply arrives.
 pub fn runs_keep_the_air(before: State, after: State, caller: Str, now: Moment) -> Bool {
   after.tests.all_changes(before.tests, (_, old_test, new_test) => {
     was = old_test else return true
     :running(run) = was.phase else return true
     new_test?.phase is some(:running(_))
-      or now >= run.send_by()
+      or now >= run.deadline()
       or (run.sent is not none and is_end(was, :receiver, caller))
       or (run.received is not none and is_end(was, :sender, caller))
   })

@@ -100,10 +100,18 @@ test "a running test keeps the air, and its link's channel" {
   expect broken_by(before, "", state => state.mesh.earshot.remove(pair("a", "b"))).contains("hear")
 }
 
+test "a silent test keeps the air until its time to report is up" {
+  before = line_with(:running(Run { started_at: noon }))
+  expect broken_by(before, "", state => set_phase(edit state, :waiting), noon + 90s) == ""
+  early = noon + each(60s, 90s - 1ms)
+  expect broken_by(before, "", state => set_phase(edit state, :waiting), early)
+    .contains("keeps the air")
+}
+
 test "a measurement takes each end's own report on an unspoiled run" {
   measured: Phase = :measured(Measurement { started_at: noon, sent: whole, received: whole })
   half = Run { started_at: noon, sent: whole }
-  later = noon + 70s
+  later = noon + 90s  // by when the test may give up the air
   expect broken_by(line_with(:running(half)), "b", state => set_phase(edit state, measured), later)
     == ""
   (phase, caller) = each<(Phase, Str)>(

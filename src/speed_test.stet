@@ -46,8 +46,18 @@ pub data Run {
   is_spoiled: Bool = false,  // The map has since shown that another test was interfering.
 }
 
-pub fn Run.send_by(self) -> Moment { @started_at + time_to_send }
-pub fn Run.deadline(self) -> Moment { @send_by() + time_to_report }
+// The rules in invariants.stet call these two, and so wouldn't notice a slip in them.
+pub fn Run.send_by(self) -> Moment {
+  claim result == @started_at + 60s
+
+  @started_at + time_to_send
+}
+
+pub fn Run.deadline(self) -> Moment {
+  claim result == @started_at + 90s
+
+  @send_by() + time_to_report
+}
 
 pub fn Run.report_from(self, role: Role) -> Report? {
   if role is :sender { @sent } else { @received }

@@ -98,6 +98,7 @@ pub State is saved_state.Stored {
 
     if not tx.skips_proof {
       proved require if invariants.runs_are_apart(before) { invariants.runs_are_apart(after) }
+      proved require if invariants.runs_are_charged(before) { invariants.runs_are_charged(after) }
     }
   }
 

@@ -151,6 +151,16 @@ pub proof fn told_runs_are_apart(state: State, a: Str, b: Str, now: Moment) {
   }
 }
 
+// A radio is never told to send more than every link of the route has been charged.
+pub proof fn told_runs_are_charged(state: State, radio: Str, now: Moment) {
+  require invariants.runs_are_charged(state)
+
+  claim if work_for(state, radio, now) is some(work) and work.step is :run {
+    state.tests.row(work.test)?.phase is some(:running(run))
+      and invariants.is_paid_for(state, work.route, work.bytes, run)
+  }
+}
+
 fn respond(work: Work?) -> Response {
   claim if work is some(found) {
     identical(result, http.json_of(200, found))
