@@ -1,6 +1,6 @@
 // Which tests can't be on the air together.
 
-import ./mesh { Mesh, pair }
+import ./mesh { Mesh, Pair, pair }
 import ./route { Route }
 
 // Two routes clash if they share a radio, even as a relay, or if a link of one is on the same
@@ -44,4 +44,25 @@ fn hears_link(mesh: Mesh, radio: Str, one_end: Str, other_end: Str) -> Bool {
 // It doesn't matter which of two tests starts first.
 pub proof fn clashing_is_mutual(mesh: Mesh, a: Route, b: Route) {
   claim clash(mesh, a, b) == clash(mesh, b, a)
+}
+
+// `clash` relies on this of the map, and it's proved of every change. Linked radios are within
+// earshot, and no pair is kept the wrong way round, where nothing would find it.
+pub spec fn map_is_sound(mesh: Mesh) -> Bool {
+  every radios: Pair {
+    (mesh.links.row(radios) is none or mesh.earshot.row(radios) is not none)
+      and (mesh.earshot.row(radios) is none or radios.0 <= radios.1)
+  }
+}
+
+pub proof fn map_begins_sound() { claim map_is_sound(Mesh {}) }
+
+// Tests on one channel at the two ends of a link clash, though nobody has entered any earshot.
+pub proof fn linked_radios_clash(mesh: Mesh, a: Route, b: Route, i: Int, j: Int, x: Str, y: Str) {
+  require map_is_sound(mesh), 1 <= i < a.size, 1 <= j < b.size
+  require x == a[i - 1] or x == a[i], y == b[j - 1] or y == b[j]
+  require mesh.links.row(pair(x, y)) is not none
+  require mesh.channel_between(a[i - 1], a[i]) == mesh.channel_between(b[j - 1], b[j])
+
+  claim clash(mesh, a, b)
 }

@@ -100,6 +100,13 @@ test "a running test keeps the air, and its link's channel" {
   expect broken_by(before, "", state => state.mesh.earshot.remove(pair("a", "b"))).contains("hear")
 }
 
+test "a link can't be saved without putting its radios within earshot" {
+  before = line_with(:waiting)
+  link = Link { channel: "36", daily_allowance_bytes: 800 }
+  expect broken_by(before, "", state => state.mesh.put_link(pair("a", "d"), link)) == ""
+  expect broken_by(before, "", state => state.mesh.links.put(pair("a", "d"), link)).contains("hear")
+}
+
 test "a silent test keeps the air until its time to report is up" {
   before = line_with(:running(Run { started_at: noon }))
   expect broken_by(before, "", state => set_phase(edit state, :waiting), noon + 90s) == ""

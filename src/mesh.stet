@@ -112,6 +112,8 @@ pub fn Mesh.remove_channel(edit self, name: Str) {
 // ## Earshot
 
 pub fn Mesh.add_earshot(edit self, radios: Pair) {
+  claim if succeeds { @earshot.row(radios) is not none }
+
   error.check(radios.0 != radios.1, "two different radios are needed", code: "same_radio")
   if not (@radios.has(radios.0) and @radios.has(radios.1)) { fail unknown_radio() }
   if @earshot.has(radios) { return }

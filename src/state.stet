@@ -4,7 +4,7 @@ import error
 import server/saved_state { Tx }
 import server/store
 import ./allowance { Usage }
-import ./interference { clash, interfere }
+import ./interference { clash, interfere, map_is_sound }
 import ./invariants
 import ./mesh { Mesh, Pair }
 import ./route { Route, crosses }
@@ -57,7 +57,8 @@ pub State is saved_state.Stored {
       after
 
     are_within_earshot = invariants.links_are_within_earshot(before.mesh, after.mesh)
-    tx.guard_rule("linked radios hear each other", are_within_earshot)
+    kept_earshot = tx.keeps_rule("linked radios hear each other", are_within_earshot)
+    proved require kept_earshot
 
     is_kept = invariants.history_is_kept(before, after)
     kept_history = tx.keeps_rule("a test keeps its plan and its result", is_kept)
@@ -99,6 +100,7 @@ pub State is saved_state.Stored {
     if not tx.skips_proof {
       proved require if invariants.runs_are_apart(before) { invariants.runs_are_apart(after) }
       proved require if invariants.runs_are_charged(before) { invariants.runs_are_charged(after) }
+      proved require if map_is_sound(before.mesh) { map_is_sound(after.mesh) }
     }
   }
 
