@@ -53,7 +53,7 @@ pub fn Finding.verdict(self) -> Verdict {
   claim if @test.phase is :measured(measurement) {
     result == if measurement.is_slower_than(@test.plan.slow_below_kbps) { :slow } else { :clear }
   } else {
-    result is :pending | :unmeasured
+    result == if @test.phase is :failed | :expired | :canceled { :unmeasured } else { :pending }
   }
 
   if @test.is_slow() { return :slow }
@@ -62,7 +62,14 @@ pub fn Finding.verdict(self) -> Verdict {
 }
 
 // Every link of a slow route is a suspect until it has been cleared.
-pub data Trace { suspects: List<Finding>, cleared: List<Finding> }
+pub type Trace { pub readonly suspects: List<Finding>, pub readonly cleared: List<Finding> }
+  claim every finding in @suspects { finding.verdict() is not :clear }
+  claim every finding in @cleared { finding.verdict() is :clear }
+
+spec fn Trace.has(self, verdict: Verdict) -> Bool {
+  (any finding in @suspects { finding.verdict() == verdict })
+    or any finding in @cleared { finding.verdict() == verdict }
+}
 
 // Returns none unless the test was slow. A test of one link is its own evidence.
 pub fn trace_of(state: State, id: Str, test: SpeedTest) -> Trace? {
@@ -91,6 +98,15 @@ fn sort_out(findings: [Finding]) -> Trace {
 pub type Conclusion = tracing | slow_links_found | inconclusive | no_single_link
 
 pub fn Trace.conclusion(self) -> Conclusion {
+  // Nothing is concluded early, no link is blamed without being slow, and the links are let off
+  // only if every one of them was measured and fast.
+  claim match result {
+    :tracing => @has(:pending)
+    :slow_links_found => @has(:slow) and not @has(:pending)
+    :inconclusive => @has(:unmeasured) and not @has(:slow) and not @has(:pending)
+    :no_single_link => not @has(:unmeasured) and not @has(:slow) and not @has(:pending)
+  }
+
   if @suspects.any(finding => finding.verdict() is :pending) { return :tracing }
   if @suspects.any(finding => finding.verdict() is :slow) { return :slow_links_found }
   if @suspects.is_empty() { :no_single_link } else { :inconclusive }

@@ -64,6 +64,56 @@ test "a link that couldn't be measured stays a suspect" {
   })
 }
 
+// What becomes of one link's own test.
+table Outcome | verdict: Str {
+  fast        | "clear"
+  slow        | "slow"
+  canceled    | "unmeasured"
+  waiting     | "pending"
+}
+
+test "a trace's conclusion, for each thing that can become of its two links" {
+  (first, second, conclusion) = each<(Outcome, Outcome, Str)>(
+    (:fast, :fast, "no_single_link"),
+    (:fast, :canceled, "inconclusive"),
+    (:canceled, :canceled, "inconclusive"),
+    (:slow, :fast, "slow_links_found"),
+    (:slow, :slow, "slow_links_found"),
+    (:slow, :canceled, "slow_links_found"),
+    (:fast, :waiting, "tracing"),
+    (:slow, :waiting, "tracing"),
+    (:canceled, :waiting, "tracing"),
+    (:waiting, :waiting, "tracing"),
+  )
+
+  outcomes = each([first, second], [second, first])
+  with_server(() => {
+    (radios, id) = measure_route(500)
+    queued = shown(id)
+    var suspects = List<Str>()
+    for i, outcome in outcomes {
+      link_test = queued.text_at("trace.suspects.{i}.test")
+      (outer_end, middle) = (radios[2 - 2 * i], radios[1])
+      match outcome {
+        :fast => expect measure(outer_end, middle, 1000) == link_test
+        :slow => expect measure(outer_end, middle, 999) == link_test
+        :canceled => expect admin().post("/tests/{link_test}/cancel", "").status() == 200
+        :waiting => {}
+      }
+
+      if outcome is not :fast { suspects.push(outcome.verdict) }
+    }
+
+    result = shown(id)
+    expect result.text_at("trace.conclusion") == conclusion
+    expect result.int_at("trace.suspects.size") == suspects.size
+    expect result.int_at("trace.cleared.size") == 2 - suspects.size
+    for i, verdict in suspects {
+      expect result.text_at("trace.suspects.{i}.verdict") == verdict
+    }
+  })
+}
+
 test "a slow test of one link is its own evidence" {
   with_server(() => {
     [a, b] = new_line(["a", "b"], "36") else panic("two radios")
