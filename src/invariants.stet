@@ -43,6 +43,24 @@ pub spec fn is_paid_for(state: State, route: Route, bytes: Int, run: Run) -> Boo
 
 pub proof fn runs_begin_charged() { claim runs_are_charged(State {}) }
 
+// A slow route keeps a test of each of its links for good, in the route's order.
+pub spec fn traces_are_whole(state: State) -> Bool {
+  every id: Text {
+    if state.tests.row(id) is some(test) and was_slow(test) and test.plan.route.size > 2 {
+      test.link_tests.size == test.plan.route.size - 1 and every i in 0..test.link_tests.size {
+        state.tests.row(test.link_tests[i]) is some(link_test)
+          and tests_link(link_test.plan, test.plan, i)
+      }
+    }
+  }
+}
+
+pub spec fn was_slow(test: SpeedTest) -> Bool {
+  test.phase is :measured(measurement) and measurement.is_slower_than(test.plan.slow_below_kbps)
+}
+
+pub proof fn traces_begin_whole() { claim traces_are_whole(State {}) }
+
 pub fn links_are_within_earshot(before: Mesh, after: Mesh) -> Bool {
   after.links.all_changes(
     before.links,
@@ -173,15 +191,18 @@ pub fn slow_routes_are_traced(before: State, after: State) -> Bool {
   })
 }
 
-// It's waiting to test the plan's link at this position, with the same size and threshold.
 pub fn awaits_link(test: SpeedTest, plan: Plan, link: Int) -> Bool {
-  test.phase is :waiting
-    and 0 <= link < plan.route.size - 1
-    and test.plan.route.size == 2
-    and test.plan.route[0] == plan.route[link]
-    and test.plan.route[1] == plan.route[link + 1]
-    and test.plan.bytes == plan.bytes
-    and test.plan.slow_below_kbps == plan.slow_below_kbps
+  test.phase is :waiting and tests_link(test.plan, plan, link)
+}
+
+// The narrower plan is for the link at this position, with the same size and threshold.
+pub fn tests_link(narrower: Plan, plan: Plan, link: Int) -> Bool {
+  0 <= link < plan.route.size - 1
+    and narrower.route.size == 2
+    and narrower.route[0] == plan.route[link]
+    and narrower.route[1] == plan.route[link + 1]
+    and narrower.bytes == plan.bytes
+    and narrower.slow_below_kbps == plan.slow_below_kbps
 }
 
 fn starts(old_test: SpeedTest?, test: SpeedTest) -> Bool {

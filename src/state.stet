@@ -100,6 +100,7 @@ pub State is saved_state.Stored {
     if not tx.skips_proof {
       proved require if invariants.runs_are_apart(before) { invariants.runs_are_apart(after) }
       proved require if invariants.runs_are_charged(before) { invariants.runs_are_charged(after) }
+      proved require if invariants.traces_are_whole(before) { invariants.traces_are_whole(after) }
       proved require if map_is_sound(before.mesh) { map_is_sound(after.mesh) }
     }
   }

@@ -1,6 +1,7 @@
 // A test and its results, as the administrator sees them.
 
 import json { Json }
+import ./invariants { was_slow }
 import ./measurement { Kbps, Report }
 import ./route { Route }
 import ./speed_test { Miss, MissReason, Phase, SpeedTest, TestSize }
@@ -50,6 +51,14 @@ table status(phase: Phase) -> Str {
 }
 
 fn view_measurement(test: SpeedTest) -> MeasurementView? {
+  claim (result is not none) == (test.phase is :measured(_))
+  claim if result is some(shown) and test.phase is :measured(measurement) {
+    shown.sent == measurement.sent
+      and shown.received == measurement.received
+      and shown.is_slow == was_slow(test)
+      and shown.is_slow == (shown.kbps < test.plan.slow_below_kbps)
+  }
+
   :measured(measurement) = test.phase else return none
   MeasurementView {
     attempt: test.attempt(),
@@ -80,10 +89,28 @@ fn view_finding(finding: Finding) -> FindingView {
 }
 
 fn view_trace(found: Trace) -> TraceView {
+  claim result.conclusion == found.conclusion()
+  claim are_shown(found.suspects, result.suspects) and are_shown(found.cleared, result.cleared)
+
+  // No link is shown as cleared or slow without a measurement beside it that says so.
+  claim every link in result.cleared { link.measurement?.is_slow == some(false) }
+  claim every link in result.suspects {
+    link.measurement?.is_slow == if link.verdict is :slow { some(true) } else { none }
+  }
+
   TraceView {
     conclusion: found.conclusion(),
     suspects: found.suspects.map(finding => view_finding(finding)),
     cleared: found.cleared.map(finding => view_finding(finding)),
+  }
+}
+
+spec fn are_shown(findings: [Finding], shown: [FindingView]) -> Bool {
+  shown.size == findings.size and every i in 0..shown.size {
+    shown[i].test == findings[i].id
+      and shown[i].link == findings[i].test.plan.route
+      and shown[i].verdict == findings[i].verdict()
+      and shown[i].measurement == view_measurement(findings[i].test)
   }
 }
 

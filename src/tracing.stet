@@ -4,7 +4,7 @@
 // slow link again at every level, and it's a link's allowance that is scarce.
 
 import server/saved_state { Tx }
-import ./invariants { awaits_link }
+import ./invariants { awaits_link, tests_link, traces_are_whole, was_slow }
 import ./route { Route }
 import ./speed_test { Plan, SpeedTest }
 import ./state { State, Tests }
@@ -66,13 +66,30 @@ pub type Trace { pub readonly suspects: List<Finding>, pub readonly cleared: Lis
   claim every finding in @suspects { finding.verdict() is not :clear }
   claim every finding in @cleared { finding.verdict() is :clear }
 
+spec fn Trace.findings(self) -> [Finding] { @suspects + @cleared }
+
 spec fn Trace.has(self, verdict: Verdict) -> Bool {
-  (any finding in @suspects { finding.verdict() == verdict })
-    or any finding in @cleared { finding.verdict() == verdict }
+  any finding in @findings() { finding.verdict() == verdict }
 }
 
 // Returns none unless the test was slow. A test of one link is its own evidence.
 pub fn trace_of(state: State, id: Str, test: SpeedTest) -> Trace? {
+  claim (result is not none) == was_slow(test)
+
+  // Each link of the route is in the trace, and nothing else is. Each is judged by a saved test of
+  // that link alone.
+  claim if traces_are_whole(state) and state.tests.row(id) == some(test) and result is some(found) {
+    (every link in 0..test.plan.route.size - 1 {
+      any finding in found.findings() { tests_link(finding.test.plan, test.plan, link) }
+    })
+      and every finding in found.findings() {
+        state.tests.row(finding.id) == some(finding.test)
+          and any link in 0..test.plan.route.size - 1 {
+            tests_link(finding.test.plan, test.plan, link)
+          }
+      }
+  }
+
   if not test.is_slow() { return none }
   if test.plan.route.size == 2 { return sort_out([Finding { id, test }]) }
   findings = test.link_tests.map(link_test => Finding {
