@@ -205,6 +205,14 @@ pub fn tests_link(narrower: Plan, plan: Plan, link: Int) -> Bool {
     and narrower.slow_below_kbps == plan.slow_below_kbps
 }
 
+// This takes in the radios' tokens.
+pub fn map_is_unchanged(before: Mesh, after: Mesh) -> Bool {
+  after.radios.all_changes(before.radios, (_, _, _) => false)
+    and after.channels.all_changes(before.channels, (_, _, _) => false)
+    and after.links.all_changes(before.links, (_, _, _) => false)
+    and after.earshot.all_changes(before.earshot, (_, _, _) => false)
+}
+
 fn starts(old_test: SpeedTest?, test: SpeedTest) -> Bool {
   test.phase is :running(_) and old_test?.phase is not some(:running(_))
 }

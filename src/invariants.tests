@@ -1,6 +1,7 @@
 // Each test breaks a rule on purpose, so that it's noticed if the rule is weakened or removed.
 
 import server/saved_state
+import ./access
 import ./measurement { Measurement, Report }
 import ./mesh { Link, Name }
 import ./route { Route }
@@ -31,9 +32,12 @@ fn line_with(phase: Phase) -> State {
   state
 }
 
+const admin = "ADMIN_TOKEN"
+
 // Returns the name of the rule that a change breaks, or "" if it breaks none.
 fn broken_by(before: State, caller: Str, change: fn(edit State), now: Moment = noon) -> Text {
-  var after = copy before, tx = saved_state.fake_tx(caller, now)
+  role = if caller == admin { access.admin_role } else { access.radio_role }
+  var after = copy before, tx = saved_state.fake_tx(caller, now, role)
   change(edit after)
   saved_state.run_rules(before, after, edit tx)
   if tx.broken_rule is some(broken) { "{broken}" } else { "" }
@@ -89,22 +93,25 @@ test "usage isn't refunded, and never passes the allowance" {
   expect broken_by(before, "", state => set_used(edit state, 800)) == ""
   expect broken_by(before, "", state => set_used(edit state, each(499, 801))).contains("allowance")
   cut = Link { channel: "36", daily_allowance_bytes: 499 }
-  expect broken_by(before, "", state => state.mesh.put_link(pair("a", "b"), cut))
+  expect broken_by(before, admin, state => state.mesh.put_link(pair("a", "b"), cut))
     .contains("allowance")
 }
 
 test "a running test keeps the air, and its link's channel" {
   before = line_with(:running(Run { started_at: noon }))
   expect broken_by(before, "a", state => set_phase(edit state, :canceled)).contains("keeps the air")
-  expect broken_by(before, "", state => state.mesh.remove_link(pair("a", "b"))).contains("channel")
-  expect broken_by(before, "", state => state.mesh.earshot.remove(pair("a", "b"))).contains("hear")
+  expect broken_by(before, admin, state => state.mesh.remove_link(pair("a", "b")))
+    .contains("channel")
+  expect broken_by(before, admin, state => state.mesh.earshot.remove(pair("a", "b")))
+    .contains("hear")
 }
 
 test "a link can't be saved without putting its radios within earshot" {
   before = line_with(:waiting)
   link = Link { channel: "36", daily_allowance_bytes: 800 }
-  expect broken_by(before, "", state => state.mesh.put_link(pair("a", "d"), link)) == ""
-  expect broken_by(before, "", state => state.mesh.links.put(pair("a", "d"), link)).contains("hear")
+  expect broken_by(before, admin, state => state.mesh.put_link(pair("a", "d"), link)) == ""
+  expect broken_by(before, admin, state => state.mesh.links.put(pair("a", "d"), link))
+    .contains("hear")
 }
 
 test "a silent test keeps the air until its time to report is up" {
@@ -141,4 +148,22 @@ test "a slow route can't be saved without its narrower tests" {
   measured: Phase = :measured(Measurement { started_at: noon, sent: whole, received: whole })
   untraced = broken_by(before, "c", state => put_test(edit state, "t", ["a", "b", "c"], measured))
   expect untraced.contains("slow route")
+}
+
+fn change_map(edit state: State, part: Int) {
+  match part {
+    0 => state.mesh.add_radio("e", token_hash: "e")
+    1 => state.mesh.replace_token("b", "stolen")
+    2 => state.mesh.add_channel("40")
+    3 => state.mesh.add_earshot(pair("a", "d"))
+    4 => state.mesh.put_link(pair("a", "b"), Link { channel: "36", daily_allowance_bytes: 900 })
+    else => state.mesh.remove_link(pair("c", "d"))
+  }
+}
+
+test "neither a radio nor a job can change any part of the map" {
+  (before, part) = (line_with(:waiting), each(0, 1, 2, 3, 4, 5))
+  expect broken_by(before, admin, state => change_map(edit state, part)) == ""
+  expect broken_by(before, each("a", ""), state => change_map(edit state, part))
+    .contains("changes the map")
 }

@@ -14,6 +14,15 @@ import ./state { database }
 import ./test_api
 import ./work_api
 
+// Every route is the administrator's, apart from the health check and the radios' three calls.
+claim before http.Router.adds(_, route, _) {
+  route.entry is :staff
+    or (route.text == "GET /healthz" and not route.writes)
+    or (route.entry is :credential
+      and route.text is "POST /work" | "POST /tests/:id/attempts/:attempt/accept"
+        | "POST /tests/:id/attempts/:attempt/report")
+}
+
 fn add_routes(edit router: http.Router<Text>) {
   mesh_api.add_routes(edit router)
   test_api.add_routes(edit router)

@@ -6,7 +6,7 @@ import server/request_search
 import server/scenarios { TestClient, anonymous, move_clock, wait }
 import ./scenes {
   accept_work, admin, ask_for_work, measure, new_line, new_test, report_work, start_work,
-  with_server,
+  with_server, with_token,
 }
 
 with scenarios
@@ -62,36 +62,29 @@ test "whatever fails, each link is charged for just what ran, and the slow link 
   })
 }
 
-test "the administrator's routes refuse radios and strangers" {
+const radio_routes = [
+  "POST /work",
+  "POST /tests/:id/attempts/:attempt/accept",
+  "POST /tests/:id/attempts/:attempt/report",
+]
+
+// The routes come from the server, so a new one is taken to be the administrator's.
+test "every route refuses strangers, and whoever else it isn't for" {
   with_server(() => {
     [a, _] = new_line(["a", "b"], "36") else panic("two radios")
-    id = new_test(["a", "b"])
-    for line in [
-      "GET /radios",
-      "POST /radios",
-      "POST /radios/b/token",
-      "DELETE /radios/b",
-      "GET /channels",
-      "POST /channels",
-      "DELETE /channels/36",
-      "GET /earshot",
-      "PUT /earshot/a/b",
-      "DELETE /earshot/a/b",
-      "GET /links",
-      "PUT /links/a/b",
-      "DELETE /links/a/b",
-      "GET /tests",
-      "POST /tests",
-      "GET /tests/{id}",
-      "POST /tests/{id}/cancel",
-      "GET /traces",
-    ] {
-      [method, path] = line.words().list() else panic("a method and a path")
-      expect a.call(method, path, "").status() == 403
-      expect anonymous().call(method, path, "").status() == 401
+    values: List<Text> = ["a", "b", "36", "1", new_test(["a", "b"])]
+    routes = scenarios.served_routes()
+    expect radio_routes.all(line => routes.any(route => "{route.0} {route.1}" == line))
+    for (method, pattern) in routes {
+      if (method, pattern) == ("GET", "/healthz") { continue }
+      other = if radio_routes.has("{method} {pattern}") { admin() } else { copy a }
+      for path in scenarios.fill_in_path(pattern, values) {
+        expect other.call(method, path, "").status() == 403
+        expect anonymous().call(method, path, "").status() == 401
+        expect with_token("guesser", "a-token-that-nobody-has").call(method, path, "").status()
+          == 401
+      }
     }
-
-    expect ask_for_work(admin()).status() == 403 and ask_for_work(anonymous()).status() == 401
   })
 }
 

@@ -3,6 +3,7 @@
 import error
 import server/saved_state { Tx }
 import server/store
+import ./access
 import ./allowance { Usage }
 import ./interference { clash, interfere, map_is_sound }
 import ./invariants
@@ -96,6 +97,11 @@ pub State is saved_state.Stored {
     are_traced = invariants.slow_routes_are_traced(before, after)
     kept_traced = tx.keeps_rule("each link of a slow route gets a test of its own", are_traced)
     proved require kept_traced
+
+    is_admin = tx.role >= access.admin_role
+    may_map = is_admin or invariants.map_is_unchanged(before.mesh, after.mesh)
+    kept_map = tx.keeps_rule("only the administrator changes the map", may_map)
+    proved require kept_map
 
     if not tx.skips_proof {
       proved require if invariants.runs_are_apart(before) { invariants.runs_are_apart(after) }
