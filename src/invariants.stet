@@ -213,6 +213,29 @@ pub fn map_is_unchanged(before: Mesh, after: Mesh) -> Bool {
     and after.earshot.all_changes(before.earshot, (_, _, _) => false)
 }
 
+// All that a radio or a job can add is a narrower test, along with the slow result that it traces.
+pub fn adds_only_link_tests(before: State, after: State) -> Bool {
+  after.tests.all_changes(before.tests, (id, old_test, new_test) => {
+    if old_test is not none { return true }
+    route_id = new_test?.route_test else return false
+    before.tests.get(route_id)?.phase is some(:running(_))
+      and after.tests.get(route_id) is some(route_test)
+      and route_test.is_slow()
+      and route_test.link_tests.has(id)
+  })
+}
+
+// Only its ends can move a test on, until it's overdue, and they can't cancel it.
+pub fn changes_only_own_tests(before: State, after: State, caller: Str, now: Moment) -> Bool {
+  after.tests.all_changes(before.tests, (_, old_test, new_test) => {
+    (some(was), some(test)) = (old_test, new_test) else return true
+    is_overdue = was.deadline() is some(due) and now >= due
+    test == was
+      or (test.phase is not :canceled
+        and (is_end(was, :sender, caller) or is_end(was, :receiver, caller) or is_overdue))
+  })
+}
+
 fn starts(old_test: SpeedTest?, test: SpeedTest) -> Bool {
   test.phase is :running(_) and old_test?.phase is not some(:running(_))
 }

@@ -167,3 +167,27 @@ test "neither a radio nor a job can change any part of the map" {
   expect broken_by(before, each("a", ""), state => change_map(edit state, part))
     .contains("changes the map")
 }
+
+test "neither a radio nor a job can ask for a test, even in the name of a trace" {
+  var before = line_with(:waiting)
+  put_test(edit before, "t", ["a", "b", "c"], :running(Run { started_at: noon }))
+  asked = SpeedTest {
+    plan: Plan { route: ["a", "b"], bytes: 500, slow_below_kbps: 1000 },
+    queued_at: noon,
+    route_test: each<Text?>(none, "t"),
+  }
+
+  expect broken_by(before, admin, state => state.tests.put("new", asked)) == ""
+  expect broken_by(before, each("a", ""), state => state.tests.put("new", asked))
+    .contains("asks for tests")
+}
+
+test "a radio can't cancel its test, or touch another's" {
+  before = line_with(:waiting)
+  expect broken_by(before, admin, state => set_phase(edit state, :canceled)) == ""
+  expect broken_by(before, each("a", "b"), state => set_phase(edit state, accepted_by(none))) == ""
+  (caller, phase) =
+    each<(Str, Phase)>(("a", :canceled), ("c", accepted_by(none)), ("c", :failed), ("", :expired))
+
+  expect broken_by(before, caller, state => set_phase(edit state, phase)).contains("for itself")
+}

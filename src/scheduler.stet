@@ -35,6 +35,7 @@ pub fn next_test(state: State, radio: Str, now: Moment) -> Text? {
 // Offers a test to both of its ends, unless something has got in its way since it was chosen.
 pub fn offer(edit state: State, tx: Tx, id: Str) {
   var test = error.found(state.tests.get(id))
+  _ = callers_role(test, tx)
   if not needs_only_air(state, test, tx.now) { return }
   for row in state.tests.all_with_key(it => it.holds_air, true) {
     if interfere(state.mesh, test.plan.route, row.value().plan.route) { return }

@@ -103,6 +103,14 @@ pub State is saved_state.Stored {
     kept_map = tx.keeps_rule("only the administrator changes the map", may_map)
     proved require kept_map
 
+    may_add = is_admin or invariants.adds_only_link_tests(before, after)
+    kept_asking = tx.keeps_rule("only the administrator asks for tests", may_add)
+    proved require kept_asking
+
+    may_change = is_admin or invariants.changes_only_own_tests(before, after, tx.user_id, tx.now)
+    kept_own = tx.keeps_rule("a radio speaks only for itself", may_change)
+    proved require kept_own
+
     if not tx.skips_proof {
       proved require if invariants.runs_are_apart(before) { invariants.runs_are_apart(after) }
       proved require if invariants.runs_are_charged(before) { invariants.runs_are_charged(after) }

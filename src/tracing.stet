@@ -12,11 +12,12 @@ import ./state { State, Tests }
 // Queues a test of each link, in the route's direction, and returns their ids in the route's order.
 // These ignore the queue's quota, so that a full queue can't lose a trace.
 pub fn queue_link_tests(edit tests: Tests, edit tx: Tx, route_test: Str, plan: Plan) -> List<Text> {
-  claim result.size == plan.route.size - 1 and are_queued(old tests, tests, result, plan)
+  claim result.size == plan.route.size - 1
+  claim are_queued(old tests, tests, result, route_test, plan)
 
   var ids = List<Text>()
   for i in 1..plan.route.size {
-    invariant ids.size == i - 1 and are_queued(old tests, tests, ids, plan)
+    invariant ids.size == i - 1 and are_queued(old tests, tests, ids, route_test, plan)
 
     id = tx.new_id()
     link: Route = [plan.route[i - 1], plan.route[i]]
@@ -33,13 +34,18 @@ pub fn queue_link_tests(edit tests: Tests, edit tx: Tx, route_test: Str, plan: P
 }
 
 // The ids are those of new tests for the plan's first links, and no other test has changed.
-spec fn are_queued(before: Tests, after: Tests, ids: [Text], plan: Plan) -> Bool {
+spec fn are_queued(before: Tests, after: Tests, ids: [Text], route_test: Str, plan: Plan) -> Bool {
   (every i in 0..ids.size {
     before.row(ids[i]) is none and after.row(ids[i]) is some(test) and awaits_link(test, plan, i)
   })
     and every id: Text {
       identical(after.row(id), before.row(id))
-        or (before.row(id) is none and after.row(id) is some(added) and added.phase is :waiting)
+        or (before.row(id) is none
+          and ids.has(id)
+          and after.row(id) is some(added)
+          and added.phase is :waiting
+          and added.route_test is some(parent)
+          and parent == route_test)
     }
 }
 
