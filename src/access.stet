@@ -36,6 +36,12 @@ pub fn admin_token_from_settings() -> Key {
 
 // A radio's id is its name. The administrator's is in capitals, so no radio can share it.
 pub fn sign_in(admin_token: Key, request: http.SignInRequest) -> auth.SignIn<Text> {
+  // The rules tell the administrator by role, and only the administrator's token gives that role.
+  claim if result is :known(caller) and caller.role != 0 {
+    caller.caller_id == "ADMIN_TOKEN"
+      and any auth.verify_key(_, _, key) returned some(_) { identical(key, admin_token) }
+  }
+
   proof = auth.verify_key("ADMIN_TOKEN", request.bearer(), admin_token) catch e {
     return auth.key_unavailable(e)
   }
