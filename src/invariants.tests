@@ -92,6 +92,8 @@ test "usage isn't refunded, and never passes the allowance" {
   set_used(edit before, 500)
   expect broken_by(before, "", state => set_used(edit state, 800)) == ""
   expect broken_by(before, "", state => set_used(edit state, each(499, 801))).contains("allowance")
+  expect broken_by(before, "", state => state.usage.days.remove(("a", "b", time.date(noon))))
+    .contains("allowance")
   cut = Link { channel: "36", daily_allowance_bytes: 499 }
   expect broken_by(before, admin, state => state.mesh.put_link(pair("a", "b"), cut))
     .contains("allowance")
@@ -190,4 +192,11 @@ test "a radio can't cancel its test, or touch another's" {
     each<(Str, Phase)>(("a", :canceled), ("c", accepted_by(none)), ("c", :failed), ("", :expired))
 
   expect broken_by(before, caller, state => set_phase(edit state, phase)).contains("for itself")
+}
+
+test "not even the administrator can remove a test, or change what it asks for" {
+  before = line_with(:waiting)
+  expect broken_by(before, admin, state => state.tests.remove("t")).contains("its plan")
+  expect broken_by(before, admin, state => put_test(edit state, "t", ["b", "a"], :waiting))
+    .contains("its plan")
 }

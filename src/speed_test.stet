@@ -131,6 +131,17 @@ pub fn SpeedTest.accept(edit self, role: Role, attempt: Int, now: Moment) -> Boo
   // Accepting one attempt says nothing about another.
   claim if attempt != (old self).attempt() { fails and identical(self, old self) }
 
+  // An acceptance that comes in time is always taken, and the second end's starts the test.
+  claim if attempt == (old self).attempt() and old @phase is :offered(offer) {
+    if now >= offer.made_at + 60s {
+      fails
+    } else if offer.accepted_by is some(first) and first != role {
+      succeeds and result and @phase == :running(Run { started_at: now })
+    } else {
+      succeeds and not result and @phase == :offered(Offer { ..offer, accepted_by: role })
+    }
+  }
+
   if attempt != @attempt() { fail attempt_over() }
   if @is_running() { return false }
   :offered(offer) = @phase else fail attempt_over()
@@ -156,6 +167,28 @@ pub fn SpeedTest.report(edit self, role: Role, attempt: Int, report: Report, now
       measurement.sent == report and run.received == some(measurement.received)
     } else {
       measurement.received == report and run.sent == some(measurement.sent)
+    }
+  }
+
+  // An end's first report is always taken if it's in time and no larger than the test. The second
+  // end's makes a measurement, unless the run was spoiled or more arrived than was sent.
+  claim if attempt == (old self).attempt()
+      and old @phase is :running(run)
+      and run.report_from(role) is none {
+    if now >= run.started_at + 90s or report.bytes > (old self).plan.bytes {
+      fails
+    } else if run.report_from(role.opposite()) is some(other) {
+      adds_up = if role is :sender {
+        other.bytes <= report.bytes
+      } else {
+        report.bytes <= other.bytes
+      }
+
+      succeeds
+        and not @is_running()
+        and (@phase is :measured(_)) == (adds_up and not run.is_spoiled)
+    } else {
+      succeeds and @phase is :running(held) and held.report_from(role) == some(report)
     }
   }
 
