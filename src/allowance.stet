@@ -27,12 +27,21 @@ pub fn Usage.has_room(self, mesh: Mesh, plan: Plan, day: Date) -> Bool {
 pub fn Usage.charge(edit self, mesh: Mesh, plan: Plan, day: Date) {
   claim if succeeds { is_charged(old self, self, plan, day, plan.route.size) }
 
+  // A test is refused only if one of its links has no room for it.
+  claim if every i in 1..plan.route.size { fits(old self, mesh, plan, day, i) } { succeeds }
+
   for i in 1..plan.route.size {
     invariant every key: (Text, Text, Date) {
       (@days.row(key) else 0) >= ((old @days).row(key) else 0)
     }
 
     invariant is_charged(old self, self, plan, day, i)
+
+    // No link comes twice, so those still to come are as they were.
+    invariant every later in i..plan.route.size {
+      link = pair(plan.route[later - 1], plan.route[later])
+      @on(link, day) == (old self).on(link, day)
+    }
 
     radios = pair(plan.route[i - 1], plan.route[i])
     total = @with_test(mesh, radios, day, plan.bytes) else fail used_up()
@@ -46,6 +55,14 @@ spec fn is_charged(before: Usage, after: Usage, plan: Plan, day: Date, count: In
     radios = pair(plan.route[i - 1], plan.route[i])
     after.on(radios, day) >= before.on(radios, day) + plan.bytes
   }
+}
+
+// The link that leads to the route's radio `i` has room for the test.
+spec fn fits(usage: Usage, mesh: Mesh, plan: Plan, day: Date, i: Int) -> Bool {
+  if not (1 <= i < plan.route.size) { return false }
+  radios = pair(plan.route[i - 1], plan.route[i])
+  mesh.links.row(radios) is some(link)
+    and usage.on(radios, day) + plan.bytes <= link.daily_allowance_bytes
 }
 
 // Returns what a link's usage would be with these bytes added, or none if that's too much.
