@@ -70,19 +70,33 @@ All three calls are safe to repeat. After a 409, go back to polling.
 
 ## What's proved, and what isn't
 
-These are proved for every route and job that changes the data. They're stated in src/invariants.stet.
-- **No overlap.** A test never starts while a running one shares a radio with it, or uses the same channel within earshot. If the map only later shows that two running tests interfere, neither attempt counts. A test stops running only when both ends have reported, or its time to send is over.
+**What's saved.** These are proved for every route and job that changes the data. They're stated in src/invariants.stet.
+- **No overlap.** A test never starts while a running one shares a radio with it, or uses the same channel within earshot. Linked radios always count as within earshot. If the map only later shows that two running tests interfere, neither attempt counts. A test stops running only when both ends have reported, or 90 s have passed.
 - **Both ends accept.** A test starts only when each end has itself accepted the same offer.
 - **Both ends report.** A measurement is made of each end's own report on one run, and never changes afterward.
 - **Allowances hold.** A start adds the test's bytes to that day's usage on every link that it crosses. Usage never goes down, or over the link's allowance.
-- **Slow routes are traced.** A slow result across several links is saved along with a new test of each link.
+- **Slow routes are traced.** A slow result across several links is saved along with a new test of each link, and keeps those tests for good.
+- **The administrator alone** changes the map or a token, cancels a test, or adds one that isn't part of a trace. Nobody else but its two ends can change a test, until it's overdue.
 
-Two more are proved of the functions that decide them, and the routes around those are only tested:
-- An acceptance or a report that names any attempt but the current one changes nothing.
-- A link is called `clear` or `slow` only by its own test's measurement, and is a suspect unless it's `clear`.
+**What a radio is told** (src/work.stet).
+- It's told only of a test that it's an end of, with its own role and the planned size.
+- It's told to `run` only in a running, unspoiled attempt that it hasn't reported on, for no more bytes than each link was charged, and to stop within 60 s of the start. Two radios are never told at once to run tests that interfere.
+- No `ms_left` outlasts the test's hold on the air, and while that lasts, each end is told its step.
 
-That linked radios count as within earshot is checked on every change.
+That's proved of the function that makes the reply, for the data and the clock as it reads them. That the routes send its reply, and the JSON, are only tested. A repeated `run` gives the same `bytes`, which is for the whole attempt, and a reply that has been sent can't be taken back if the attempt is then spoiled.
 
-The rest is only tested: that a test which can run is offered (against a plain model), retries and timeouts, what a radio is told to do, who may call each route, recovery from crashes and disk faults, and speed with every quota full.
+**What a trace shows** (src/tracing.stet and src/test_view.stet).
+- It has every link of the slow route and no other. A link is `clear` or `slow` only by its own test's measurement, which is shown beside it, and is a suspect unless it's `clear`.
+- Its `conclusion` is the one that's described above, so it's `tracing` for as long as any link is pending.
 
-The service can't check that the map is true, that radios stop when they're told and report honestly, or that its own clock doesn't jump ahead during a test.
+Finding the test that was asked for, the lists and the JSON are only tested.
+
+**Who may call** (src/main.stet and src/access.stet). Every route needs the administrator's role, apart from `GET /healthz` and the radios' three calls, which need a token. Only `ADMIN_TOKEN` gives that role. That a radio's token signs in that radio, and stops working when it's replaced, is only tested.
+
+**What's accepted** (src/speed_test.stet and src/allowance.stet). An acceptance or a report that names any attempt but the current one changes nothing. One that's valid and in time is taken, and a test can be charged whenever all of its links have room. These are proved of the functions that decide them. The routes around those are only tested, and may still refuse a start, as when the air is busy.
+
+**Where the proofs stop.** They trust Stet's store and HTTP server. They hold for data that began empty and that only this program has changed, and nothing checks a folder that came from elsewhere. The rules about a single change are also checked at run time, and a change that broke one wouldn't be saved.
+
+The rest is only tested: that a test which can run is offered (against a plain model), retries and the job that times tests out, recovery from crashes and disk faults, and speed with every quota full. So is secrecy: no token is saved, logged or shown again, and a relay can't tell that a test is waiting to cross it.
+
+The service can't check that the map is true, that radios stop when they're told and report honestly, or that its own clock doesn't jump during a test.
