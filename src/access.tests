@@ -5,8 +5,8 @@ import server/scenarios { anonymous, checkpoint, wait }
 import server/two_worlds
 import ./main
 import ./scenes {
-  admin, admin_token, ask_for_test, measure, new_line, new_test, report_work, start_work, status_of,
-  with_server, with_token,
+  admin, admin_token, ask_for_test, ask_for_work, measure, new_line, new_test, report_work,
+  start_work, status_of, with_server, with_token,
 }
 
 with scenarios
@@ -60,6 +60,22 @@ test "a report that's on its way when its token is replaced doesn't count" {
     expect replies[0].text_at("error") == "token_revoked"
     expect report_work(with_token("b", replies[1].text_at("token")), work, 1000, 10).status() == 204
     expect status_of(id) == "measured"
+  })
+}
+
+test "a poll that's on its way when its token is replaced isn't told of a later test" {
+  with_server(() => {
+    [a, b] = new_line(["a", "b"], "36") else panic("two radios")
+    replies = tasks.map([true, false], is_radio => {
+      if is_radio { return b.with_slow_body(2s).post("/work", `{}`) }
+      wait(1s)
+      _ = admin().post("/radios/b/token", "")
+      _ = new_test(["a", "b"])
+      ask_for_work(a)
+    })
+
+    expect replies[1].status() == 200
+    expect replies[0].status() == 401
   })
 }
 
