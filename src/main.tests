@@ -5,8 +5,8 @@ import server/access_test { Customer }
 import server/request_search
 import server/scenarios { TestClient, anonymous, move_clock, wait }
 import ./scenes {
-  accept_work, admin, ask_for_work, measure, new_line, new_test, report_work, start_work,
-  with_server, with_token,
+  accept_work, admin, ask_for_work, measure, new_line, new_radio, new_test, report_work, set_link,
+  start_work, with_server, with_token,
 }
 
 with scenarios
@@ -85,6 +85,44 @@ test "every route refuses strangers, and whoever else it isn't for" {
           == 401
       }
     }
+  })
+}
+
+type Revocation = new_token | new_radio
+
+// Takes radio b's token away, leaves a test from a to b waiting, and returns b's new client.
+fn revoke(how: Revocation, waiting: Str) -> TestClient {
+  if how is :new_token {
+    return with_token("b", admin().post("/radios/b/token", "").text_at("token"))
+  }
+
+  _ = admin().post("/tests/{waiting}/cancel", "")
+  for path in ["/links/a/b", "/radios/b"] { expect admin().delete(path).status() == 204 }
+  b = new_radio("b")
+  _ = set_link("a", "b", "36")
+  _ = new_test(["a", "b"])
+  b
+}
+
+test "no call that's on its way when its token is revoked is told anything, or changes anything" {
+  (line, how) = (radio_routes[each(0..radio_routes.size)], each(Revocation.all))
+  stage = each("waiting", "offered", "running")
+  with_server(() => {
+    [a, b] = new_line(["a", "b"], "36") else panic("two radios")
+    id = new_test(["a", "b"])
+    path = line.trim_prefix("POST ").replace(":id", id).replace(":attempt", "1")
+    replies = tasks.map([true, false], is_radio => {
+      if is_radio { return b.with_slow_body(2s).post(path, `{"bytes":1,"ms":1}`) }
+      wait(1s)
+      new_b = revoke(how, id)
+      if stage == "offered" { _ = ask_for_work(a) }
+      if stage == "running" { _ = start_work(a, new_b) }
+      admin().get("/tests")
+    })
+
+    expect replies[1].text_at("items.0.status") == stage
+    expect replies[0].status() == 401 and replies[0].text_at("error") == "token_revoked"
+    expect admin().get("/tests").body == replies[1].body
   })
 }
 
