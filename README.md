@@ -81,6 +81,7 @@ All three calls are safe to repeat. After a 409, go back to polling.
 **What a radio is told** (src/work.stet).
 - It's told only of a test that it's an end of, with its own role and the planned size.
 - It's told to `run` only in a running, unspoiled attempt that it hasn't reported on, for no more bytes than each link was charged, and to stop within 60 s of the start. Two radios are never told at once to run tests that interfere.
+- It's told nothing if the token that it signed in with has since been revoked.
 - No `ms_left` outlasts the test's hold on the air, and while that lasts, each end is told its step.
 
 That's proved of the function that makes the reply, for the data and the clock as it reads them. That the routes send its reply, and the JSON, are only tested. A repeated `run` gives the same `bytes`, which is for the whole attempt, and a reply that has been sent can't be taken back if the attempt is then spoiled.

@@ -23,7 +23,7 @@ claim before http.Router.adds(_, route, _) {
         | "POST /tests/:id/attempts/:attempt/report")
 }
 
-fn add_routes(edit router: http.Router<Text>) {
+fn add_routes(edit router: http.Router<access.Caller>) {
   mesh_api.add_routes(edit router)
   test_api.add_routes(edit router)
   work_api.add_routes(edit router)

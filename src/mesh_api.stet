@@ -6,13 +6,13 @@ import time
 import server/auth
 import server/http { Created, Reply, Request, Response }
 import server/verbs { Verbs }
-import ./access { Admin }
+import ./access { Admin, Caller }
 import ./map_changes
 import ./mesh { ByteCount, Link, Name, Pair, pair }
 import ./paging { Listed, Paging }
 import ./state { State, database }
 
-pub fn add_routes(edit router: http.Router<Text>) {
+pub fn add_routes(edit router: http.Router<Caller>) {
   router.read("GET /radios", list_radios)
   router.write("POST /radios", add_radio)
   router.write("POST /radios/:name/token", replace_token)

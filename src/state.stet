@@ -119,11 +119,13 @@ pub State is saved_state.Stored {
     }
   }
 
-  // A radio's token may be revoked while one of its requests is still on its way.
-  fn check_caller(self, user: saved_state.AppUser, _now: Moment) {
-    hash = user.key_hash else return
-    if @mesh.radio_with_token(hash) is none { fail error.new(401, code: "token_revoked") }
-  }
+  fn check_caller(self, user: saved_state.AppUser, _now: Moment) { @check_token(user.key_hash) }
+}
+
+// A radio's token may be revoked while one of its requests is still on its way.
+pub fn State.check_token(self, token_hash: Text?) {
+  hash = token_hash else return
+  if @mesh.radio_with_token(hash) is none { fail error.new(401, code: "token_revoked") }
 }
 
 pub spec fn State.clashes_with_running_test(self, id: Str, route: Route) -> Bool {

@@ -4,7 +4,7 @@ import error
 import json { Json }
 import server/http { Created, Reply, Request, Response }
 import server/verbs { Verbs }
-import ./access { Admin }
+import ./access { Admin, Caller }
 import ./measurement { Kbps }
 import ./paging { Listed, Paging }
 import ./queue
@@ -13,7 +13,7 @@ import ./speed_test { Plan, TestSize }
 import ./state { State, database }
 import ./test_view { TestView, view }
 
-pub fn add_routes(edit router: http.Router<Text>) {
+pub fn add_routes(edit router: http.Router<Caller>) {
   router.read("GET /tests", list_tests)
   router.read("GET /tests/:id", show_test)
   router.write("POST /tests", add_test)

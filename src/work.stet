@@ -172,12 +172,20 @@ fn respond(work: Work?) -> Response {
 }
 
 pub fn tell(radio: RadioCaller) -> Response {
-  // The reply is the caller's own work, by the saved data and the clock as they are now.
+  // The reply is the caller's own work, by the saved data and the clock as they are now. It's
+  // refused just if that same data no longer has the caller's token.
   claim any saved_state.Database<State>.state(_) returned state {
-    any Clock.now() returned now {
-      identical(result, respond(work_for(state, radio.by.id, now)))
+    if radio.by.id.token_hash is some(hash) and state.mesh.radio_with_token(hash) is none {
+      fails
+    } else {
+      succeeds
+        and any Clock.now() returned now {
+          identical(result, respond(work_for(state, radio.name(), now)))
+        }
     }
   }
 
-  respond(work_for(database.state(), radio.by.id, Clock.now()))
+  state = database.state()
+  state.check_token(radio.by.id.token_hash)
+  respond(work_for(state, radio.name(), Clock.now()))
 }

@@ -4,14 +4,14 @@
 import json { Json }
 import server/http { Request, Response }
 import server/verbs { Verbs }
-import ./access { RadioCaller }
+import ./access { Caller, RadioCaller }
 import ./measurement { Elapsed, Report }
 import ./mesh { ByteCount }
 import ./scheduler
 import ./state { database }
 import ./work
 
-pub fn add_routes(edit router: http.Router<Text>) {
+pub fn add_routes(edit router: http.Router<Caller>) {
   router.write("POST /work", poll)
   router.write("POST /tests/:id/attempts/:attempt/accept", accept)
   router.write("POST /tests/:id/attempts/:attempt/report", report)
@@ -20,7 +20,7 @@ pub fn add_routes(edit router: http.Router<Text>) {
 // Most polls have nothing to offer, so the search is a read, which holds up no other radio.
 fn poll(radio: RadioCaller, request: Request) -> Response {
   now = Clock.now()
-  id = database.read(request, state => scheduler.next_test(state, radio.by.id, now))
+  id = database.read(request, state => scheduler.next_test(state, radio.name(), now))
   if id is some(chosen) {
     database.change(radio.by, (state, tx) => scheduler.offer(edit state, tx, chosen))
   }
