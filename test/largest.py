@@ -1,65 +1,9 @@
 #!/usr/bin/env python3
 """Fills the built program to every quota, and checks that it still answers each route quickly."""
 
-import http.client
 import itertools
-import json
-import os
-import subprocess
-import threading
-import time
-from concurrent.futures import ThreadPoolExecutor
 
-ADMIN = "the-administrators-token"
-local = threading.local()
-
-
-def call(method, path, body=None, token=ADMIN, expect=(200, 201, 204)):
-    if not hasattr(local, "connection"):
-        local.connection = http.client.HTTPConnection("127.0.0.1", int(os.environ["PORT"]))
-    headers = {"authorization": f"Bearer {token}", "content-type": "application/json"}
-    local.connection.request(method, path, body and json.dumps(body).encode(), headers)
-    reply = local.connection.getresponse()
-    text = reply.read()
-    assert reply.status in expect, (method, path, reply.status, text)
-    return json.loads(text) if text else None
-
-
-def timed(what, *args, **options):
-    began = time.monotonic()
-    reply = call(*args, **options)
-    took = time.monotonic() - began
-    print(f"{what}: {took * 1000:.0f} ms")
-    assert took < 3, what
-    return reply
-
-
-def together(step, items):
-    with ThreadPoolExecutor(16) as pool:
-        return list(pool.map(step, items))
-
-
-def start_server():
-    env = dict(os.environ, ADMIN_TOKEN=ADMIN, DATA="data")
-    server = subprocess.Popen([os.environ["PROGRAM"]], env=env, stderr=open("server.log", "a"))
-    for _ in range(300):
-        vars(local).clear()
-        try:
-            call("GET", "/radios")
-            return server
-        except OSError:
-            time.sleep(0.1)
-    server.kill()
-    raise SystemExit("the server didn't start")
-
-
-def plan(route):
-    return {"route": route, "bytes": 1000, "slow_below_kbps": 1000}
-
-
-def attempt_path(work):
-    return f"/tests/{work['test']}/attempts/{work['attempt']}"
-
+from service import attempt_path, call, plan, start_server, timed, together
 
 # There's one route of the greatest length, some spare radios, and the rest in linked pairs. Every
 # link is on one channel, which is the costliest to check.
