@@ -1,6 +1,8 @@
 #!/usr/bin/env python3
 """Tests every link of a full map, and checks that the radios' polls are still answered."""
 
+import timeit
+
 from service import call, plan, start_server, together
 
 # The radios stand along a valley, each linked to the next. The last two are far from the rest.
@@ -35,10 +37,30 @@ def fill_earshot():
     together(lambda two: call("PUT", "/earshot/%s/%s" % two), heard)
 
 
+def keep_far_test_waiting():
+    set_link(far, 0, 1000)
+    call("POST", "/tests", plan(far))
+    set_link(far, 0, 0)
+
+
+# Times it while the valley's air is full, by the best of many tries, as the machine may be busy.
+def time_far_poll():
+    offered = {work["test"] for work in together(poll, valley) if work}
+    best = min(timeit.repeat(lambda: poll(far[0]), number=1, repeat=300))
+    together(lambda test: call("POST", f"/tests/{test}/cancel"), offered)
+    return best
+
+
 server = start_server()
 try:
     fill_queue()
+    keep_far_test_waiting()
+    before = time_far_poll()
     fill_earshot()
+    after = time_far_poll()
+    print(f"a far radio's poll: {before * 1000:.1f} ms, and then {after * 1000:.1f} ms")
+    assert after < 3 * before, "a poll pays for earshot that has nothing to do with its tests"
+
     for _ in range(3):
         assert any(together(poll, valley, at_once=500))
 finally:
