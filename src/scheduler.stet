@@ -21,7 +21,7 @@ pub fn next_test(state: State, radio: Str, now: Moment) -> Text? {
   if state.tests.count_by(it => it.waiting_end, radio) == 0 { return none }
   if current_test(state, radio) is not none { return none }
 
-  air = Airspace.of(state)
+  var air = Airspace.of(state)
   for row in state.tests.all_with_key(it => it.waiting_end, radio) {
     test = row.value()
     if air.is_clear_for(state.mesh, test.plan.route) and needs_only_air(state, test, now) {
