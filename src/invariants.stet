@@ -171,11 +171,18 @@ pub fn runs_keep_the_air(before: State, after: State, caller: Str, now: Moment) 
   after.tests.all_changes(before.tests, (_, old_test, new_test) => {
     was = old_test else return true
     :running(run) = was.phase else return true
-    new_test?.phase is some(:running(_))
-      or now >= run.deadline()
-      or (run.sent is not none and is_end(was, :receiver, caller))
+    if new_test?.phase is some(:running(_)) or now >= run.deadline() { return true }
+    is_last_end = (run.sent is not none and is_end(was, :receiver, caller))
       or (run.received is not none and is_end(was, :sender, caller))
+
+    is_last_end and new_test is some(test) and has_both_reports(test, was.misses.size)
   })
+}
+
+// Of the attempt that came after this many misses, and that has now ended.
+fn has_both_reports(test: SpeedTest, earlier_misses: Int) -> Bool {
+  miss = test.misses.get(earlier_misses) else return test.phase is :measured(_)
+  miss.run is some(run) and run.sent is not none and run.received is not none
 }
 
 pub fn slow_routes_are_traced(before: State, after: State) -> Bool {

@@ -5,7 +5,7 @@ import ./access
 import ./measurement { Measurement, Report }
 import ./mesh { Link, Name }
 import ./route { Route }
-import ./speed_test { Offer, Phase }
+import ./speed_test { Miss, Offer, Phase }
 
 const noon = Moment.epoch() + 12h
 const whole = Report { bytes: 500, ms: 10 }  // 400 kbit/s
@@ -52,6 +52,13 @@ fn set_used(edit state: State, bytes: mesh.ByteCount) {
 fn start(edit state: State, now: Moment = noon) {
   set_phase(edit state, :running(Run { started_at: now }))
   set_used(edit state, 500)
+}
+
+fn miss(edit state: State, run: Run) {
+  _ = state.tests.update("t", test => {
+    test.phase = :waiting
+    test.misses.push(Miss { reason: :interfered, ended_at: noon, run })
+  })
 }
 
 fn accepted_by(role: Role?) -> Phase { :offered(Offer { made_at: noon, accepted_by: role }) }
@@ -122,6 +129,14 @@ test "a silent test keeps the air until its time to report is up" {
   early = noon + each(60s, 90s - 1ms)
   expect broken_by(before, "", state => set_phase(edit state, :waiting), early)
     .contains("keeps the air")
+}
+
+test "the last end gives up the air only with its report" {
+  half = Run { started_at: noon, received: whole }
+  before = line_with(:running(half))
+  expect broken_by(before, "a", state => miss(edit state, Run { ..half, sent: whole })) == ""
+  expect broken_by(before, "a", state => miss(edit state, half)).contains("keeps the air")
+  expect broken_by(before, "a", state => set_phase(edit state, :waiting)).contains("keeps the air")
 }
 
 test "a measurement takes each end's own report on an unspoiled run" {
