@@ -34,6 +34,10 @@ pub fn next_test(state: State, radio: Str, now: Moment) -> Text? {
 
 // Offers a test to both of its ends, unless something has got in its way since it was chosen.
 pub fn offer(edit state: State, tx: Tx, id: Str) {
+  // Asking for work isn't accepting it.
+  claim identical(state.tests.row(id), (old state).tests.row(id))
+    or (state.tests.row(id)?.phase is some(:offered(made)) and made.accepted_by is none)
+
   var test = error.found(state.tests.get(id))
   _ = callers_role(test, tx)
   if not needs_only_air(state, test, tx.now) { return }
@@ -54,6 +58,8 @@ fn needs_only_air(state: State, test: SpeedTest, now: Moment) -> Bool {
 // The map may have changed since the offer, so the air and the allowances are checked again as the
 // test starts. If either refuses, the offer stands, and may be accepted again.
 pub fn accept(edit state: State, tx: Tx, id: Str, attempt: Int) {
+  claim changes_only_attempt(old state, state, id, attempt)
+
   var test = error.found(state.tests.get(id))
   starts = test.accept(callers_role(test, tx), attempt, tx.now)
   if starts {
@@ -70,6 +76,8 @@ pub fn accept(edit state: State, tx: Tx, id: Str, attempt: Int) {
 
 // A slow route's narrower tests are queued in the same change as its result.
 pub fn report(edit state: State, edit tx: Tx, id: Str, attempt: Int, new_report: Report) {
+  claim changes_only_attempt(old state, state, id, attempt)
+
   var test = error.found(state.tests.get(id))
   was_running = test.is_running()
   test.report(callers_role(test, tx), attempt, new_report, tx.now)
@@ -78,6 +86,12 @@ pub fn report(edit state: State, edit tx: Tx, id: Str, attempt: Int, new_report:
   }
 
   state.tests.put(id, test)
+}
+
+// What a radio says about one attempt is never applied to another.
+spec fn changes_only_attempt(before: State, after: State, id: Str, attempt: Int) -> Bool {
+  identical(after.tests.row(id), before.tests.row(id))
+    or (before.tests.row(id) is some(test) and attempt == test.misses.size + 1)
 }
 
 pub fn time_out(edit state: State, edit tx: Tx, id: Str) {

@@ -19,6 +19,8 @@ pub fn add_routes(edit router: http.Router<Caller>) {
 
 // Most polls have nothing to offer, so the search is a read, which holds up no other radio.
 fn poll(radio: RadioCaller, request: Request) -> Response {
+  claim scheduler.accept never called
+
   now = Clock.now()
   id = database.read(request, state => scheduler.next_test(state, radio.name(), now))
   if id is some(chosen) {
@@ -29,6 +31,8 @@ fn poll(radio: RadioCaller, request: Request) -> Response {
 }
 
 fn accept(radio: RadioCaller, id: Str, attempt: Int) -> Response {
+  claim before scheduler.accept(_, _, test, named) { test == id and named == attempt }
+
   database.change(radio.by, (state, tx) => scheduler.accept(edit state, tx, id, attempt))
   work.tell(radio)
 }
@@ -36,6 +40,10 @@ fn accept(radio: RadioCaller, id: Str, attempt: Int) -> Response {
 data NewReport is Json { bytes: ByteCount, ms: Elapsed }
 
 fn report(radio: RadioCaller, id: Str, attempt: Int, new: NewReport) {
+  claim before scheduler.report(_, _, test, named, saved) {
+    test == id and named == attempt and saved.bytes == new.bytes and saved.ms == new.ms
+  }
+
   database.change(radio.by, (state, tx) => {
     scheduler.report(edit state, edit tx, id, attempt, Report { bytes: new.bytes, ms: new.ms })
   })
