@@ -23,6 +23,13 @@ claim before http.Router.adds(_, route, _) {
         | "POST /tests/:id/attempts/:attempt/report")
 }
 
+// A staff route lets the administrator in, and no radio.
+claim before http.serve(config: served) {
+  access.radio_role < served.staff_role <= access.admin_role
+}
+
+const http_config = http.Config { max_body: 8192, staff_role: access.admin_role }
+
 fn add_routes(edit router: http.Router<access.Caller>) {
   mesh_api.add_routes(edit router)
   test_api.add_routes(edit router)
@@ -38,7 +45,6 @@ fn main() {
   host = settings.host("HOST") else "127.0.0.1"
   port = settings.port("PORT") else 8080
   admin_token = access.admin_token_from_settings()
-  http_config = http.Config { max_body: 8192, staff_role: access.admin_role }
 
   // Check the settings first, since opening the data may upgrade it, and that can't be undone.
   http_config.validate(host)
