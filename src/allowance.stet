@@ -53,7 +53,7 @@ pub fn Usage.charge(edit self, mesh: Mesh, plan: Plan, day: Date) {
 spec fn is_charged(before: Usage, after: Usage, plan: Plan, day: Date, count: Int) -> Bool {
   every i in 1..min(count, plan.route.size) {
     radios = pair(plan.route[i - 1], plan.route[i])
-    after.on(radios, day) >= before.on(radios, day) + plan.bytes
+    after.on(radios, day) == before.on(radios, day) + plan.bytes
   }
 }
 

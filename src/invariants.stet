@@ -120,7 +120,7 @@ pub fn starts_are_charged(before: State, after: State, now: Moment) -> Bool {
     route = test.plan.route
     run.started_at == now and time.date(run.send_by()) == today and every i in 1..route.size {
       after.usage.on(pair(route[i - 1], route[i]), today)
-        >= before.usage.on(pair(route[i - 1], route[i]), today) + test.plan.bytes
+        == before.usage.on(pair(route[i - 1], route[i]), today) + test.plan.bytes
     }
   })
 }

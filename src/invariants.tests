@@ -82,14 +82,14 @@ test "a start takes clear air" {
   expect broken_by(before, "b", state => start(edit state)).contains("interferes")
 }
 
-test "a start is charged in full, to the day that it sends in" {
+test "a start is charged just its bytes, to the day that it sends in" {
   before = line_with(accepted_by(:sender))
-  undercharged = broken_by(before, "b", state => {
+  mischarged = broken_by(before, "b", state => {
     start(edit state)
-    set_used(edit state, 499)
+    set_used(edit state, each(499, 501))
   })
 
-  expect undercharged.contains("charged")
+  expect mischarged.contains("charged")
   late = noon + 12h - 30s
   expect broken_by(before, "b", state => start(edit state, late), now: late).contains("charged")
 }
