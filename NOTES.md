@@ -1,6 +1,12 @@
 # Notes
 
 ## Open questions
+- **Can the server's clock be trusted not to jump?** Every deadline goes by it. A jump forward of 90 s frees the air while radios are still sending, so two tests can overlap. A jump back holds the air, and goes on answering `run`, for that much longer. If it can jump, as on a board with no battery, holds should also go by a timer that begins afresh at each restart.
+- **Should an old test keep younger ones waiting?** It reserves neither air nor allowance, so it can expire while younger tests use up one of its links each day. Reserving would stop that, but would leave links idle for radios that may be down.
+- **Should a silent radio's tests be paused together?** Each is offered five times, and each offer holds the air for 60 s. Ten tests to a dead radio hold up its peer for about half an hour. The alternative is to offer a test only if both ends have polled lately.
+- **Should a result that says little about the link count?** These all count as slow: a sender's report of 0 bytes, a time that's longer than the run, and a test too small to reach its threshold in 1 ms (`bytes` × 8 < `slow_below_kbps`). They could be refused, though a dead route also sends 0 bytes.
+- **Should new earshot cast doubt on a test that has ended?** It doesn't, so if one of two overlapping tests has ended by then, both count. The alternative is to spoil the one that's running, and to flag the other.
+- **How long should history be kept?** Tests and each day's usage are kept for good, in memory, at about 100 to 500 bytes a test. Once three quarters of memory is used, writes that add data get 507, and no route frees any. The alternative is to remove them at some age.
 - **What if the administrator says that two radios hear each other while tests are running on both?** The overlap has already happened, and refusing the news would only cause more. So the map takes it, both attempts are spoiled, and they're run again apart.
 - **What if an allowance is cut below what today has already used?** The day would then be over its allowance, so the cut is refused. Cutting it to exactly what's been used stops tests for the day.
 - **Whose day is it?** The spec names no time zone, so days are UTC.
@@ -29,6 +35,6 @@
 - A link's channel can't be changed while a test is running across it.
 - Speed is the bytes received over the longer of the two ends' times. A test that's exactly at its threshold isn't slow.
 - A report can't be changed, and can't have more bytes than the test or more than 600,000 ms.
+- Replacing a radio's token refuses its calls that are still on their way. What it had already accepted or reported stands.
 - A slow route's narrower tests are one for each link, with the same size and direction. They join the back of the queue, even if it's full. A slow test of one link is its own evidence.
 - The quotas are 1,000 radios, 1,000 channels, 50,000 pairs within earshot, 32 radios on a route and 10,000 unfinished tests. An allowance is at most 10^12 bytes.
-- Tests and their results are kept for good.

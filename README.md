@@ -64,17 +64,17 @@ Call `POST /work` every few seconds. 204 means that there's nothing to do. Other
 | `accept` | `POST /tests/:test/attempts/:attempt/accept`, which replies as a poll does. A receiver should start listening first. To decline, do nothing |
 | `wait` | Keep polling, and send nothing |
 | `run` | Send or receive at most `bytes`, stop within `ms_left`, and then report |
-| `report` | Stop, and `POST /tests/:test/attempts/:attempt/report` with the `bytes` that were sent or received, even if that's 0, and the `ms` that it took |
+| `report` | Stop, and `POST /tests/:test/attempts/:attempt/report` with the `bytes` that were sent or received, even if that's 0, and the `ms` that it took, which is at least 1. A sender that was never told to `run` shouldn't report, since its 0 bytes would count as slow. The test is then tried again |
 
-All three calls are safe to repeat. After a 409, go back to polling.
+All three calls are safe to repeat. After a 409, go back to polling. After a 503 or a 504, try again.
 
 ## What's proved, and what isn't
 
 **What's saved.** These are proved for every route and job that changes the data. They're stated in src/invariants.stet.
 - **No overlap.** A test never starts while a running one shares a radio with it, or uses the same channel within earshot. Linked radios always count as within earshot. If the map only later shows that two running tests interfere, neither attempt counts. A test stops running only when both ends have reported, or 90 s have passed.
-- **Both ends accept.** A test starts only when each end has itself accepted the same offer.
+- **Both ends accept.** A test starts only when each end has itself accepted the same offer. A poll accepts nothing (src/scheduler.stet).
 - **Both ends report.** A measurement is made of each end's own report on one run, and never changes afterward.
-- **Allowances hold.** A start adds the test's bytes to that day's usage on every link that it crosses. Usage never goes down, or over the link's allowance.
+- **Allowances hold.** A start adds exactly the test's bytes to that day's usage on every link that it crosses. Usage never goes down, or over the allowance that the link has that day.
 - **Slow routes are traced.** A slow result across several links is saved along with a new test of each link, and keeps those tests for good.
 - **The administrator alone** changes the map or a token, cancels a test, or adds one that isn't part of a trace. Nobody else but its two ends can change a test, until it's overdue.
 
@@ -92,12 +92,12 @@ That's proved of the function that makes the reply, for the data and the clock a
 
 Finding the test that was asked for, the lists and the JSON are only tested.
 
-**Who may call** (src/main.stet and src/access.stet). Every route needs the administrator's role, apart from `GET /healthz` and the radios' three calls, which need a token. Only `ADMIN_TOKEN` gives that role. That a radio's token signs in that radio, and stops working when it's replaced, is only tested.
+**Who may call** (src/main.stet and src/access.stet). Every route needs the administrator's role, apart from `GET /healthz` and the radios' three calls, which need a token. Only `ADMIN_TOKEN` gives that role. That a radio's token signs in that radio, and can change nothing once it's replaced, is only tested.
 
-**What's accepted** (src/speed_test.stet and src/allowance.stet). An acceptance or a report that names any attempt but the current one changes nothing. One that's valid and in time is taken, and a test can be charged whenever all of its links have room. These are proved of the functions that decide them. The routes around those are only tested, and may still refuse a start, as when the air is busy.
+**What's accepted** (src/work_api.stet, src/scheduler.stet, src/speed_test.stet and src/allowance.stet). An acceptance or a report that names any attempt but the current one leaves its test as it was, which is proved from the route's handler down. One that's valid and in time is taken, and a test can be charged whenever all of its links have room. Those two are proved of the functions that decide them. The routes around those are only tested, and may still refuse a start, as when the air is busy.
 
 **Where the proofs stop.** They trust Stet's store and HTTP server. They hold for data that began empty and that only this program has changed, and nothing checks a folder that came from elsewhere. The rules about a single change are also checked at run time, and a change that broke one wouldn't be saved.
 
-The rest is only tested: that a test which can run is offered (against a plain model), retries and the job that times tests out, recovery from crashes and disk faults, and speed with every quota full. So is secrecy: no token is saved, logged or shown again, and a relay can't tell that a test is waiting to cross it.
+The rest is only tested: that a test which can run is offered (against a plain model), retries and the job that times tests out, recovery from crashes and disk faults, and speed with every quota full or with 500 radios polling at once. So is secrecy: no token is saved, logged or shown again, and a relay can't tell that a test is waiting to cross it.
 
 The service can't check that the map is true, that radios stop when they're told and report honestly, or that its own clock doesn't jump during a test.
