@@ -3,7 +3,7 @@
 import tasks
 import server/access_test { Customer }
 import server/request_search
-import server/scenarios { TestClient, anonymous, move_clock, wait }
+import server/scenarios { TestClient, anonymous, becomes_true, move_clock, wait }
 import ./scenes {
   accept_work, admin, ask_for_work, measure, new_line, new_radio, new_test, report_work, set_link,
   start_work, with_server, with_token,
@@ -25,6 +25,11 @@ fn take_a_step(radio: TestClient) {
   }
 }
 
+fn is_air_free() -> Bool {
+  tests = admin().get("/tests").json_at("items")
+  not tests.contains(`"offered"`) and not tests.contains(`"running"`)
+}
+
 test "whatever fails, each link is charged for just what ran, and the slow link is found" {
   set_time_limit(120s)
   with_server(() => {
@@ -37,11 +42,11 @@ test "whatever fails, each link is charged for just what ran, and the slow link 
       }
     }))
 
-    // An attempt that the faults interrupted now lapses, and then its pause passes.
-    for _ in 0..2 {
-      move_clock(2m)
-      wait(3s)
-    }
+    // An attempt that the faults interrupted now lapses, and then its pause passes. The job may
+    // not notice the jump, and then acts when the attempt's own time is up.
+    move_clock(2m)
+    expect becomes_true(93s, is_air_free)
+    move_clock(2m)
 
     for _ in 0..7 {
       for radio in radios { take_a_step(radio) }
