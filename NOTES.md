@@ -2,15 +2,8 @@
 
 ## Open questions
 - **Can the server's clock be trusted not to jump?** Every deadline goes by it. A jump forward of 90 s frees the air while radios are still sending, so two tests can overlap. A jump back holds the air, and goes on answering `run`, for that much longer. If it can jump, as on a board with no battery, holds should also go by a timer that begins afresh at each restart.
-- **Should an old test keep younger ones waiting?** It reserves neither air nor allowance, so it can expire while younger tests use up one of its links each day. Reserving would stop that, but would leave links idle for radios that may be down.
 - **Should a silent radio's tests be paused together?** Each is offered five times, and each offer holds the air for 60 s. Ten tests to a dead radio hold up its peer for about half an hour. The alternative is to offer a test only if both ends have polled lately.
-- **Should a result that says little about the link count?** These all count as slow: a sender's report of 0 bytes, a time that's longer than the run, and a test too small to reach its threshold in 1 ms (`bytes` × 8 < `slow_below_kbps`). They could be refused, though a dead route also sends 0 bytes.
-- **Should new earshot cast doubt on a test that has ended?** It doesn't, so if one of two overlapping tests has ended by then, both count. The alternative is to spoil the one that's running, and to flag the other.
-- **How long should history be kept?** Tests and each day's usage are kept for good, in memory, at about 100 to 500 bytes a test. Once three quarters of memory is used, writes that add data get 507, and no route frees any. The alternative is to remove them at some age.
-- **What if the administrator says that two radios hear each other while tests are running on both?** The overlap has already happened, and refusing the news would only cause more. So the map takes it, both attempts are spoiled, and they're run again apart.
-- **What if an allowance is cut below what today has already used?** The day would then be over its allowance, so the cut is refused. Cutting it to exactly what's been used stops tests for the day.
-- **Whose day is it?** The spec names no time zone, so days are UTC.
-- **How slow is slow?** The spec doesn't say, so each test is given its own threshold, which its narrower tests inherit.
+- **Should a result that says little about the link count?** These both count as slow: a time that's longer than the run, and a test too small to reach its threshold in 1 ms (`bytes` × 8 < `slow_below_kbps`). They could be refused.
 
 ## Rules that must always hold
 1. Tests that share a radio, or use the same channel within earshot, never overlap.
@@ -25,16 +18,21 @@
 - Two radios have at most one link. Both directions share its channel and its allowance.
 - Earshot goes both ways. Linking two radios puts them within earshot, and they stay so when the link is removed.
 - A test occupies every radio on its route, relays included, and each link's channel at both ends of that link. Differently named channels never interfere.
-- A poll is offered the oldest test that can run now, of those that the radio is an end of. So a younger test may pass one that's blocked.
+- A poll is offered the oldest test that can run now, of those that the radio is an end of. So a younger test may pass one that's blocked. An old test reserves neither air nor allowance, and may expire while younger ones use them.
+- New earshot spoils the tests that it shows to be interfering while they run together, and they're run again apart. It casts no doubt once one of them has ended.
 - An offer holds the air for 60 s. A test then has 60 s to send, and 30 s more to report. Even if the clock is set back, `run` never comes with more than 60 s.
 - If the map changes so that an offered test can't start, its second acceptance gets 409 until it can, or the offer lapses.
 - An attempt doesn't count if it's `unaccepted`, `unreported`, `interfered` with, or `mismatched` (more bytes received than sent). The test is tried again after 1, 5, 25 and 125 minutes, and fails after its fifth attempt.
 - A test isn't offered once it's a week old, and expires.
 - Each attempt that starts is charged in full, with no refund. A test that doesn't fit today waits for tomorrow, and one that's larger than a link's whole allowance is refused.
-- Nothing is offered in the last two minutes of a day, so that no test runs past midnight.
+- An allowance can't be cut below today's use. Cutting it to exactly that stops tests for the day.
+- Days are UTC. Nothing is offered in the last two minutes of a day, so that no test runs past midnight.
 - A link's channel can't be changed while a test is running across it.
-- Speed is the bytes received over the longer of the two ends' times. A test that's exactly at its threshold isn't slow.
+- Speed is the bytes received over the longer of the two ends' times. A sender's 0 bytes counts as slow.
+- Each test has its own threshold, which its narrower tests inherit. A test that's exactly at its threshold isn't slow.
 - A report can't be changed, and can't have more bytes than the test or more than 600,000 ms.
 - Replacing a radio's token refuses its calls that are still on their way. What it had already accepted or reported stands.
 - A slow route's narrower tests are one for each link, with the same size and direction. They join the back of the queue, even if it's full. A slow test of one link is its own evidence.
+- Tests and each day's usage are kept for good, in memory. Once three quarters of memory is used, writes that add data get 507.
+- A data folder is never imported from elsewhere, so none is checked against the rules as it's opened.
 - The quotas are 1,000 radios, 1,000 channels, 50,000 pairs within earshot, 32 radios on a route and 10,000 unfinished tests. An allowance is at most 10^12 bytes.
