@@ -1,0 +1,52 @@
+// The journal in test/old_data was written by a build that took any size of test, and reports of up
+// to 600,000 ms. Its tests, newest first, are:
+// 0. barn, silo, mill: 100 bytes against 1,000 kbit/s, waiting
+// 1. pond, well: running, and pond has reported 5,000,000 bytes in 600,000 ms
+// 2. barn, silo: measured, with that same report
+// 3. barn, silo: 100 bytes against 1,000 kbit/s, measured in 1 ms
+
+import server/scenarios { TestClient, checkpoint, move_clock, start }
+import ./main
+import ./scenes { admin, admin_token, ask_for_work, measure, report_work, with_token }
+
+with scenarios
+
+const old_data: [(Str, [u8])] = embed "../test/old_data/"
+const saved_at_ms = 1_799_252_748_000
+
+fn with_old_data(scene: fn()) {
+  files = [("data/state.0", old_data[0].1), ("data/state.1", old_data[1].1)]
+  scenarios.run(main.main, autostart: false, files: files, () => {
+    move_clock(Duration.from_ms(saved_at_ms - checkpoint().at))
+    start(["ADMIN_TOKEN={admin_token}"])
+    scene()
+  })
+}
+
+fn old_radio(name: Str) -> TestClient {
+  with_token(name, admin().post("/radios/{name}/token", "").text_at("token"))
+}
+
+test "an earlier build's results and reports stay as they are" {
+  with_old_data(() => {
+    well = old_radio("well")
+    expect report_work(well, ask_for_work(well), 5_000_000, 1000).status() == 204
+    tests = admin().get("/tests")
+    for (at, ms, kbps) in [(1, 600_000, 66), (2, 600_000, 66), (3, 1, 800)] {
+      expect tests.int_at("items.{at}.measurement.sent.ms") == ms
+      expect tests.int_at("items.{at}.measurement.kbps") == kbps
+      expect tests.text_at("items.{at}.trace.conclusion") == "slow_links_found"
+    }
+  })
+}
+
+test "an earlier build's test runs and is traced, though it's too small to pass" {
+  with_old_data(() => {
+    (barn, silo, mill) = (old_radio("barn"), old_radio("silo"), old_radio("mill"))
+    id = measure(barn, mill, 800)
+    for end in [barn, mill] { _ = measure(end, silo, 800) }
+    shown = admin().get("/tests/{id}")
+    expect shown.text_at("trace.conclusion") == "slow_links_found"
+    expect shown.int_at("trace.suspects.size") == 2
+  })
+}
