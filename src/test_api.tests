@@ -1,5 +1,5 @@
 import server/scenarios
-import ./scenes { admin, ask_for_test, new_line, new_test, status_of, with_server }
+import ./scenes { admin, ask_for_test, measure, new_line, new_test, status_of, with_server }
 
 with scenarios
 
@@ -34,5 +34,20 @@ test "a link can't be removed until the tests that cross it have ended" {
     expect admin().delete("/links/barn/silo").text_at("error") == "in_use"
     expect admin().post("/tests/{id}/cancel", "").text_at("status") == "canceled"
     expect admin().delete("/links/barn/silo").status() == 204
+  })
+}
+
+test "a test has to be large enough to reach its threshold" {
+  with_server(() => {
+    [barn, silo] = new_line(["barn", "silo"], "36") else panic("two radios")
+    refused = ask_for_test(["barn", "silo"], 124)
+    expect refused.status() == 400 and refused.text_at("error") == "too_small"
+    expect admin().get("/tests").int_at("items.size") == 0
+
+    expect ask_for_test(["barn", "silo"], 125).status() == 201
+    shown = admin().get("/tests/{measure(barn, silo, 1000)}")
+    expect shown.json_at("measurement.sent") == `{"bytes":125,"ms":1}`
+    expect shown.int_at("measurement.kbps") == 1000
+    expect shown.json_at("measurement.is_slow") == "false"
   })
 }
