@@ -3,6 +3,7 @@
 
 import time
 import ./interference { clash }
+import ./measurement { Measurement, Report }
 import ./mesh { Mesh, pair }
 import ./route { Route }
 import ./speed_test { Plan, Role, Run, SpeedTest }
@@ -84,6 +85,17 @@ pub fn history_is_kept(before: State, after: State) -> Bool {
     test = new_test else return false
     was = old_test else return test.phase is :waiting
     test.plan == was.plan and (was.is_open() or test == was)
+  })
+}
+
+// A perfect route would pass each test that's asked for. A narrower test is let off, since it
+// inherits its size, perhaps from a test that's older than this rule.
+pub fn new_tests_can_pass(before: State, after: State) -> Bool {
+  after.tests.all_changes(before.tests, (_, old_test, new_test) => {
+    (none, some(test)) = (old_test, new_test) else return true
+    best = Report { bytes: test.plan.bytes, ms: 1 }
+    perfect = Measurement { started_at: test.queued_at, sent: best, received: best }
+    test.route_test is not none or not perfect.is_slower_than(test.plan.slow_below_kbps)
   })
 }
 

@@ -63,6 +63,13 @@ fn miss(edit state: State, run: Run) {
 
 fn accepted_by(role: Role?) -> Phase { :offered(Offer { made_at: noon, accepted_by: role }) }
 
+test "not even the administrator can ask for a test that a perfect link would fail" {
+  before = line_with(:waiting)
+  plan = Plan { route: ["a", "b"], bytes: 124, slow_below_kbps: 1000 }
+  asked = SpeedTest { plan, queued_at: noon }
+  expect broken_by(before, admin, state => state.tests.put("new", asked)).contains("can be passed")
+}
+
 test "a start takes both ends" {
   expect broken_by(line_with(accepted_by(:sender)), "b", state => start(edit state)) == ""
   (phase, caller) =

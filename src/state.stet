@@ -65,6 +65,10 @@ pub State is saved_state.Stored {
     kept_history = tx.keeps_rule("a test keeps its plan and its result", is_kept)
     proved require kept_history
 
+    can_pass = invariants.new_tests_can_pass(before, after)
+    kept_passable = tx.keeps_rule("a test that's asked for can be passed", can_pass)
+    proved require kept_passable
+
     are_clear = invariants.starts_are_clear(before, after)
     kept_clear = tx.keeps_rule("a test starts only if no running test interferes", are_clear)
     proved require kept_clear
