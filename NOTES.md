@@ -3,7 +3,7 @@
 ## Open questions
 - **Can the server's clock be trusted not to jump?** Every deadline goes by it. A jump forward of 90 s frees the air while radios are still sending, so two tests can overlap. A jump back holds the air, and goes on answering `run`, for that much longer. If it can jump, as on a board with no battery, holds should also go by a timer that begins afresh at each restart.
 - **Should a silent radio's tests be paused together?** Each is offered five times, and each offer holds the air for 60 s. Ten tests to a dead radio hold up its peer for about half an hour. The alternative is to offer a test only if both ends have polled lately.
-- **Should a result that says little about the link count?** These both count as slow: a time that's longer than the run, and a test too small to reach its threshold in 1 ms (`bytes` × 8 < `slow_below_kbps`). They could be refused.
+- **Should a result that says little about the link count?** A time that's longer than the run counts as slow. It could be refused.
 
 ## Rules that must always hold
 1. Tests that share a radio, or use the same channel within earshot, never overlap.

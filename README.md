@@ -42,7 +42,7 @@ That was 1,000 kbit/s, so both links are now suspects, and a test of each is wai
 | `PUT /links/:a/:b` | `channel`, `daily_allowance_bytes` | Adds or changes the link between two radios |
 | `PUT /earshot/:a/:b` | | Says that two radios can hear each other |
 | `DELETE /radios/:name`, `/channels/:name`, `/links/:a/:b`, `/earshot/:a/:b` | | Removes one, unless a link or an unfinished test needs it |
-| `POST /tests` | `route`, `bytes`, `slow_below_kbps` | Queues a test from the route's first radio to its last |
+| `POST /tests` | `route`, `bytes`, `slow_below_kbps` | Queues a test from the route's first radio to its last. It gets 400 `too_small` if `bytes` × 8 is less than `slow_below_kbps`, since it could never pass |
 | `POST /tests/:id/cancel` | | Cancels a test that's waiting or offered |
 | `GET /tests/:id` | | Shows its `status`, `measurement`, `missed_attempts` and, if it was slow, its `trace` |
 | `GET /radios`, `/channels`, `/links`, `/earshot`, `/tests`, `/traces` | | Lists `items` in pages. Pass `limit`, and the last page's `next` as `from` |

@@ -77,7 +77,7 @@ test "a test that doesn't fit today waits for tomorrow, and both directions shar
 
     // Setting the clock back doesn't bring back the day's allowance.
     move_clock(-24h)
-    _ = new_test(["a", "b"], 1)
+    _ = new_test(["a", "b"], 1, slow_below: 8)
     expect ask_for_work(a).status() == 204
   })
 }

@@ -10,6 +10,10 @@ const max_open_tests = 10_000
 
 // Returns the new test's id.
 pub fn add(edit state: State, edit tx: Tx, take plan: Plan) -> Text {
+  // A report takes at least 1 ms. This isn't a `where` on Plan, since older saved plans break it.
+  can_pass = plan.bytes * 8 >= plan.slow_below_kbps
+  error.check(can_pass, "the test is too small to reach its threshold", code: "too_small")
+
   for radios in links_along(plan.route) {
     link = state.mesh.links.get(radios)
       else fail error.new(404, "two radios in a row have no link", code: "unknown_link")

@@ -44,16 +44,15 @@ pub fn new_line(names: [Str], channel: Str, allowance: Int = 1_000_000_000) -> L
   radios
 }
 
-// Asks for a test that's slow below 1,000 kbit/s.
-pub fn ask_for_test(route: [Str], bytes: Int = 1_000_000) -> Reply {
+pub fn ask_for_test(route: [Str], bytes: Int = 1_000_000, slow_below: Int = 1000) -> Reply {
   names: List<Text> = route.map(name => copy name)
-  plan = json.object().put("route", names).put("bytes", bytes).put("slow_below_kbps", 1000)
+  plan = json.object().put("route", names).put("bytes", bytes).put("slow_below_kbps", slow_below)
   admin().post("/tests", plan.finish())
 }
 
 // Returns the new test's id.
-pub fn new_test(route: [Str], bytes: Int = 1_000_000) -> Text {
-  ask_for_test(route, bytes).text_at("id")
+pub fn new_test(route: [Str], bytes: Int = 1_000_000, slow_below: Int = 1000) -> Text {
+  ask_for_test(route, bytes, slow_below).text_at("id")
 }
 
 pub fn status_of(id: Str) -> Text { admin().get("/tests/{id}").text_at("status") }
