@@ -137,3 +137,23 @@ test "reports that can't both be true don't count, and the test is run again" {
     expect accept_work(a, first).text_at("error") == "attempt_over"
   })
 }
+
+test "a report of a longer time than any attempt lasts is refused, and may be made again" {
+  with_server(() => {
+    [barn, silo] = new_line(["barn", "silo"], "36") else panic("two radios")
+    for (ms, kbps, is_slow) in [(1000, 40_000, "false"), (90_000, 444, "true")] {
+      id = new_test(["barn", "silo"], 5_000_000, slow_below: 2000)
+      work = start_work(barn, silo)
+      for radio in [barn, silo] {
+        before = admin().get("/tests/{id}")
+        expect report_work(radio, work, 5_000_000, 90_001).status() == 400
+        expect admin().get("/tests/{id}").body == before.body
+        expect report_work(radio, work, 5_000_000, ms).status() == 204
+      }
+
+      shown = admin().get("/tests/{id}")
+      expect shown.int_at("measurement.attempt") == 1 and shown.int_at("measurement.kbps") == kbps
+      expect shown.json_at("measurement.is_slow") == is_slow
+    }
+  })
+}
