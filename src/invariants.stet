@@ -177,6 +177,26 @@ fn continues(was: Run, run: Run, test: SpeedTest, caller: Str) -> Bool {
     and (run.received == was.received or (was.received is none and is_end(test, :receiver, caller)))
 }
 
+// No report that could count is taken with a longer time than its run can last.
+pub fn reported_times_are_possible(before: State, after: State) -> Bool {
+  after.tests.all_changes(before.tests, (_, old_test, new_test) => {
+    some(:running(was)) = old_test?.phase else return true
+    match new_test?.phase {
+      some(:running(run)) =>
+        fits_run(was, :sender, run.sent) and fits_run(was, :receiver, run.received)
+      some(:measured(result)) =>
+        fits_run(was, :sender, result.sent) and fits_run(was, :receiver, result.received)
+      else => true
+    }
+  })
+}
+
+// A report that the run already had may be older than the rule.
+fn fits_run(run: Run, role: Role, report: Report?) -> Bool {
+  ms = report?.ms else return true
+  report == run.report_from(role) or ms <= 90s.ms()
+}
+
 // A running test keeps the air until its time to report is up, or the last of its ends says that
 // it's done. Its time to send isn't enough, since a radio counts that from when the reply arrives.
 pub fn runs_keep_the_air(before: State, after: State, caller: Str, now: Moment) -> Bool {

@@ -166,6 +166,18 @@ test "a measurement takes each end's own report on an unspoiled run" {
     .contains("its result")
 }
 
+test "neither end can add a time that's longer than a run" {
+  (half, endless) = (Run { started_at: noon, sent: whole }, Report { bytes: 500, ms: 90_001 })
+  (was, caller, phase) = each<(Run, Str, Phase)>(
+    (Run { started_at: noon }, "a", :running(Run { started_at: noon, sent: endless })),
+    (Run { started_at: noon }, "b", :running(Run { started_at: noon, received: endless })),
+    (half, "b", :measured(Measurement { started_at: noon, sent: whole, received: endless })),
+  )
+
+  expect broken_by(line_with(:running(was)), caller, state => set_phase(edit state, phase))
+    .contains("reported time")
+}
+
 test "a slow route can't be saved without its narrower tests" {
   var before = line_with(:waiting)
   put_test(edit before, "t", ["a", "b", "c"], :running(Run { started_at: noon, sent: whole }))

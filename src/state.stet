@@ -90,6 +90,10 @@ pub State is saved_state.Stored {
       tx.keeps_rule("a test counts only when both ends report on one attempt", are_paired)
     proved require kept_paired
 
+    are_possible = invariants.reported_times_are_possible(before, after)
+    kept_possible = tx.keeps_rule("a reported time fits in its attempt", are_possible)
+    proved require kept_possible
+
     are_charged = invariants.starts_are_charged(before, after, tx.now)
     kept_charged = tx.keeps_rule("a test is charged to every link that it crosses", are_charged)
     proved require kept_charged
