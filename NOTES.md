@@ -3,7 +3,6 @@
 ## Open questions
 - **Can the server's clock be trusted not to jump?** Every deadline goes by it. A jump forward of 90 s frees the air while radios are still sending, so two tests can overlap. A jump back holds the air, and goes on answering `run`, for that much longer. If it can jump, as on a board with no battery, holds should also go by a timer that begins afresh at each restart.
 - **Should a silent radio's tests be paused together?** Each is offered five times, and each offer holds the air for 60 s. Ten tests to a dead radio hold up its peer for about half an hour. The alternative is to offer a test only if both ends have polled lately.
-- **Should a result that says little about the link count?** A time that's longer than the run counts as slow. It could be refused.
 
 ## Rules that must always hold
 1. Tests that share a radio, or use the same channel within earshot, never overlap.
@@ -12,6 +11,7 @@
 4. Bytes scheduled across a link never exceed its daily testing allowance.
 5. A slow route is always traced, and none of its links is cleared or called slow without a measurement that shows it.
 6. Only the administrator changes the map or asks for tests, and a radio speaks only for itself.
+7. No test is asked for that a perfect link would fail, and no report is taken with a longer time than an attempt lasts.
 
 ## Other rules
 - A name is 1 to 40 lower-case letters, digits, hyphens or underscores.
@@ -30,7 +30,8 @@
 - A link's channel can't be changed while a test is running across it.
 - Speed is the bytes received over the longer of the two ends' times. A sender's 0 bytes counts as slow.
 - Each test has its own threshold, which its narrower tests inherit. A test that's exactly at its threshold isn't slow.
-- A report can't be changed, and can't have more bytes than the test or more than 600,000 ms.
+- A report can't be changed, and can't have more bytes than the test.
+- A test or a report that an earlier build saved stands, even if it would now be refused. Such a test is still run and traced, and such a report still counts once the other end's comes.
 - Replacing a radio's token refuses its calls that are still on their way. What it had already accepted or reported stands.
 - A slow route's narrower tests are one for each link, with the same size and direction. They join the back of the queue, even if it's full. A slow test of one link is its own evidence.
 - Tests and each day's usage are kept for good, in memory. Once three quarters of memory is used, writes that add data get 507.

@@ -64,7 +64,7 @@ Call `POST /work` every few seconds. 204 means that there's nothing to do. Other
 | `accept` | `POST /tests/:test/attempts/:attempt/accept`, which replies as a poll does. A receiver should start listening first. To decline, do nothing |
 | `wait` | Keep polling, and send nothing |
 | `run` | Send or receive at most `bytes`, stop within `ms_left`, and then report |
-| `report` | Stop, and `POST /tests/:test/attempts/:attempt/report` with the `bytes` that were sent or received, even if that's 0, and the `ms` that it took, which is at least 1. A sender that was never told to `run` shouldn't report, since its 0 bytes would count as slow. The test is then tried again |
+| `report` | Stop, and `POST /tests/:test/attempts/:attempt/report` with the `bytes` that were sent or received, even if that's 0, and the `ms` that it took, which is 1 to 90,000. Any other gets 400, and may be reported again. A sender that was never told to `run` shouldn't report, since its 0 bytes would count as slow. The test is then tried again |
 
 All three calls are safe to repeat. After a 409, go back to polling. After a 503 or a 504, try again.
 

@@ -3,7 +3,9 @@
 import ./mesh { ByteCount }
 
 pub type Kbps = Int where 1 <= it <= 1_000_000_000
-pub type Elapsed = Int where 1 <= it <= 600_000  // milliseconds
+
+// Milliseconds. This allows more than a radio may report, since older saved reports have to open.
+pub type Elapsed = Int where 1 <= it <= 600_000
 
 // The bytes that one end sent or received, and how long that took it.
 pub data Report { bytes: ByteCount, ms: Elapsed }

@@ -5,7 +5,7 @@ import json { Json }
 import server/http { Request, Response }
 import server/verbs { Verbs }
 import ./access { Caller, RadioCaller }
-import ./measurement { Elapsed, Report }
+import ./measurement { Report }
 import ./mesh { ByteCount }
 import ./scheduler
 import ./state { database }
@@ -37,7 +37,9 @@ fn accept(radio: RadioCaller, id: Str, attempt: Int) -> Response {
   work.tell(radio)
 }
 
-data NewReport is Json { bytes: ByteCount, ms: Elapsed }
+type TimeInAttempt = Int where 1 <= it <= 90_000  // milliseconds
+
+data NewReport is Json { bytes: ByteCount, ms: TimeInAttempt }
 
 fn report(radio: RadioCaller, id: Str, attempt: Int, new: NewReport) {
   claim before scheduler.report(_, _, test, named, saved) {
