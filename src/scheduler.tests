@@ -1,6 +1,6 @@
 import server/scenarios { becomes_true, kill, move_clock, start, wait }
 import ./scenes {
-  accept_work, admin, ask_for_work, new_line, new_test, report_work, start_work, status_of,
+  accept_work, admin, ask_for_work, measure, new_line, new_test, report_work, start_work, status_of,
   with_server,
 }
 
@@ -90,5 +90,37 @@ test "a test that nobody polls for expires after a week" {
     expect status_of(id) == "waiting"
     skip(1h)
     expect status_of(id) == "expired"
+  })
+}
+
+test "a dead radio holds up its peer for one offer, and gets its tests when it comes back" {
+  with_server(() => {
+    [barn, silo, mill, _] =
+      new_line(["barn", "silo", "mill", "pond"], "36") else panic("four radios")
+    to_mill = List.filled_by(10, _ => new_test(["silo", "mill"]))
+    to_barn = new_test(["silo", "barn"])
+    _ = accept_work(silo, ask_for_work(silo))
+    wait(61s)
+    expect ask_for_work(silo).text_at("test") == to_barn
+    expect measure(silo, barn, 1000) == to_barn
+
+    kill()
+    start([])
+    for _ in 0..60 {
+      expect ask_for_work(silo).status() == 204
+      skip(3m)
+    }
+
+    for i, id in to_mill {
+      shown = admin().get("/tests/{id}")
+      expect shown.text_at("status") == "waiting"
+      expect shown.int_at("missed_attempts.size") == if i == 0 { 1 } else { 0 }
+      if i == 0 {
+        expect shown.text_at("missed_attempts.0.reason") == "unaccepted"
+      }
+    }
+
+    work = ask_for_work(mill)
+    expect work.text_at("test") == to_mill[0] and work.int_at("attempt") == 2
   })
 }
