@@ -52,6 +52,7 @@ data Model {
   heard: List<(Int, Int)> = [],
   tests: List<ModelTest> = [],
   starts: List<(Int, Int)> = [],  // the link and the day of every 1,000 bytes
+  silent: Set<Int> = Set(),
   now: Int = 0,
 }
 
@@ -84,6 +85,7 @@ fn Model.may_ask(self, test: ModelTest) -> Bool {
 
   test.stage is :queued
     and @now >= test.since
+    and not @silent.any(radio => test.has_end(radio))
     and @now % day + 120 < day
     and not @tests.any(other => other.is_live() and @collide(test, other))
 }
@@ -118,6 +120,7 @@ fn World.add_test(edit self, from: Int, to: Int) {
 }
 
 fn World.poll(edit self, radio: Int) {
+  @model.silent.retain(other => other != radio)
   expected = @model.tests.find_where(test => test.has_end(radio) and @model.may_ask(test))
   expect scheduler.next_test(@state, names[radio], @now()) == expected.map(at => @id(at))
   at = expected else return
@@ -180,7 +183,12 @@ fn World.pass_time(edit self, seconds: Int) {
   for id in @state.tests.all().keys() { scheduler.time_out(edit @state, edit tx, id) }
   for edit test in @model.tests {
     limit = if test.stage is :asked { 60 } else { 90 }
-    if test.is_live() and now >= test.since + limit { test.try_later(now) }
+    if not test.is_live() or now < test.since + limit { continue }
+    for end in [test.from, test.to] {
+      if test.stage is :asked and not test.answered.has(end) { @model.silent.add(end) }
+    }
+
+    test.try_later(now)
   }
 }
 
