@@ -2,7 +2,6 @@
 
 ## Open questions
 - **Can the server's clock be trusted not to jump?** Every deadline goes by it. A jump forward of 90 s frees the air while radios are still sending, so two tests can overlap. A jump back holds the air, and goes on answering `run`, for that much longer. If it can jump, as on a board with no battery, holds should also go by a timer that begins afresh at each restart.
-- **Should a silent radio's tests be paused together?** Each is offered five times, and each offer holds the air for 60 s. Ten tests to a dead radio hold up its peer for about half an hour. The alternative is to offer a test only if both ends have polled lately.
 
 ## Rules that must always hold
 1. Tests that share a radio, or use the same channel within earshot, never overlap.
@@ -12,6 +11,7 @@
 5. A slow route is always traced, and none of its links is cleared or called slow without a measurement that shows it.
 6. Only the administrator changes the map or asks for tests, and a radio speaks only for itself.
 7. No test is asked for that a perfect link would fail, and no report is taken with a longer time than an attempt lasts.
+8. No test is offered while one of its ends is silent, and a poll always ends that radio's silence.
 
 ## Other rules
 - A name is 1 to 40 lower-case letters, digits, hyphens or underscores.

@@ -66,6 +66,8 @@ Call `POST /work` every few seconds. 204 means that there's nothing to do. Other
 | `run` | Send or receive at most `bytes`, stop within `ms_left`, and then report |
 | `report` | Stop, and `POST /tests/:test/attempts/:attempt/report` with the `bytes` that were sent or received, even if that's 0, and the `ms` that it took, which is 1 to 90,000. Any other gets 400, and may be reported again. A sender that was never told to `run` shouldn't report, since its 0 bytes would count as slow. The test is then tried again |
 
+When an offer lapses, each end that hadn't accepted it is *silent* until it next polls, even across a restart. No test is offered while one of its ends is silent. It keeps its place and its attempts, and still expires after its week. A silent relay holds nothing up.
+
 All three calls are safe to repeat. After a 409, go back to polling. After a 503 or a 504, try again.
 
 ## What's proved, and what isn't

@@ -1,4 +1,4 @@
-// The changes to the map that affect tests which are already under way.
+// The changes to the map that affect tests which are already under way, or silent radios.
 
 import error
 import time
@@ -6,6 +6,11 @@ import ./mesh { Link, Pair }
 import ./route { crosses, touches }
 import ./speed_test { Run, SpeedTest }
 import ./state { State, Tests }
+
+pub fn remove_radio(edit state: State, name: Str) {
+  state.mesh.remove_radio(name)
+  state.silent.remove(name)
+}
 
 pub fn put_link(edit state: State, radios: Pair, link: Link, now: Moment) {
   if link.daily_allowance_bytes < state.usage.on(radios, time.date(now)) {

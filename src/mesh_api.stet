@@ -59,7 +59,7 @@ fn replace_token(admin: Admin, request: Request, name: Name) -> Response {
 
 fn remove_radio(admin: Admin, request: Request, name: Name) -> Response {
   database.write(request, admin, (state, _) => {
-    state.mesh.remove_radio(name)
+    map_changes.remove_radio(edit state, name)
     http.empty(204)
   })
 }

@@ -8,7 +8,7 @@ import ./allowance
 import ./interference { interfere }
 import ./measurement { Report }
 import ./speed_test { Role, SpeedTest, time_to_accept, time_to_send }
-import ./state { State }
+import ./state { Silence, State }
 import ./tracing
 
 // Returns the offered or running test that this radio is an end of.
@@ -51,6 +51,8 @@ pub fn offer(edit state: State, tx: Tx, id: Str) {
 
 fn needs_only_air(state: State, test: SpeedTest, now: Moment) -> Bool {
   test.is_ready(now)
+    and not state.silent.has(test.plan.radio_for(:sender))
+    and not state.silent.has(test.plan.radio_for(:receiver))
     and allowance.ends_today(now, time_to_accept + time_to_send)
     and state.usage.has_room(state.mesh, test.plan, time.date(now))
 }
@@ -96,9 +98,19 @@ spec fn changes_only_attempt(before: State, after: State, id: Str, attempt: Int)
 
 pub fn time_out(edit state: State, edit tx: Tx, id: Str) {
   var test = state.tests.get(id) else panic("a test that's due is there")
+  if test.phase is :offered(lapsed) and tx.now >= lapsed.deadline() {
+    for role in Role.all {
+      if lapsed.accepted_by != some(role) {
+        state.silent.put(test.plan.radio_for(role), Silence {})
+      }
+    }
+  }
+
   test.time_out(tx.now)
   state.tests.put(id, test)
 }
+
+pub fn end_silence(edit state: State, tx: Tx) { state.silent.remove(tx.user_id) }
 
 // To a radio that isn't one of its ends, a test doesn't exist.
 fn callers_role(test: SpeedTest, tx: Tx) -> Role { error.found(test.plan.role_of(tx.user_id)) }

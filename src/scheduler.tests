@@ -66,13 +66,13 @@ test "a silent test keeps the air through a restart, until its time is up" {
 
 test "a test fails after five attempts, with longer and longer pauses between them" {
   with_server(() => {
-    [a, _] = new_line(["a", "b"], "36") else panic("two radios")
+    [a, b] = new_line(["a", "b"], "36") else panic("two radios")
     id = new_test(["a", "b"])
     for pause in [1m, 5m, 25m, 125m] {
       expect ask_for_work(a).status() == 200
       skip(1m)
       skip(pause - 10s)
-      expect ask_for_work(a).status() == 204
+      for radio in [b, a] { expect ask_for_work(radio).status() == 204 }
       skip(10s)
     }
 

@@ -120,6 +120,7 @@ fn World.add_test(edit self, from: Int, to: Int) {
 }
 
 fn World.poll(edit self, radio: Int) {
+  scheduler.end_silence(edit @state, @tx(names[radio]))
   @model.silent.retain(other => other != radio)
   expected = @model.tests.find_where(test => test.has_end(radio) and @model.may_ask(test))
   expect scheduler.next_test(@state, names[radio], @now()) == expected.map(at => @id(at))
@@ -216,5 +217,8 @@ test "the scheduler agrees with a plain model, across a midnight" (seed: u64) {
     }
 
     expect world.stages() == world.model.tests.map(test => test.stage)
+    for i, name in names {
+      expect world.state.silent.has(name) == world.model.silent.has(i)
+    }
   }
 }

@@ -41,10 +41,15 @@ pub TestIndexes is store.Indexes<Text, SpeedTest> {
 
 pub type Tests = store.Table<Text, SpeedTest, store.InMemory, TestIndexes>
 
+// A radio is silent from when it lets an offer lapse until it next polls. That's kept apart from
+// the map, which only the administrator changes.
+pub data Silence {}
+
 pub data State {
   mesh: Mesh = Mesh {},
   usage: Usage = Usage {},
   tests: Tests = store.Table(),  // oldest first
+  silent: store.Table<Text, Silence> = store.Table(),
 }
 
 pub State is store.Tables
@@ -54,8 +59,12 @@ pub const database = saved_state.Database<State>.new()
 pub State is saved_state.Stored {
   fn rules(before: State, after: State, edit tx: Tx) {
     // A new table won't compile until it's listed here.
-    State { mesh: Mesh { radios: _, channels: _, links: _, earshot: _ }, usage: _, tests: _ } =
-      after
+    State {
+      mesh: Mesh { radios: _, channels: _, links: _, earshot: _ },
+      usage: _,
+      tests: _,
+      silent: _,
+    } = after
 
     are_within_earshot = invariants.links_are_within_earshot(before.mesh, after.mesh)
     kept_earshot = tx.keeps_rule("linked radios hear each other", are_within_earshot)

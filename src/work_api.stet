@@ -21,6 +21,10 @@ pub fn add_routes(edit router: http.Router<Caller>) {
 fn poll(radio: RadioCaller, request: Request) -> Response {
   claim scheduler.accept never called
 
+  if database.state().silent.has(radio.name()) {
+    database.change(radio.by, (state, tx) => scheduler.end_silence(edit state, tx))
+  }
+
   now = Clock.now()
   id = database.read(request, state => scheduler.next_test(state, radio.name(), now))
   if id is some(chosen) {
