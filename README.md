@@ -45,7 +45,7 @@ That was 1,000 kbit/s, so both links are now suspects, and a test of each is wai
 | `POST /tests` | `route`, `bytes`, `slow_below_kbps` | Queues a test from the route's first radio to its last. It gets 400 `too_small` if `bytes` × 8 is less than `slow_below_kbps`, since it could never pass |
 | `POST /tests/:id/cancel` | | Cancels a test that's waiting or offered |
 | `GET /tests/:id` | | Shows its `status`, `measurement`, `missed_attempts` and, if it was slow, its `trace` |
-| `GET /radios`, `/channels`, `/links`, `/earshot`, `/tests`, `/traces` | | Lists `items` in pages. Pass `limit`, and the last page's `next` as `from` |
+| `GET /radios`, `/silent-radios`, `/channels`, `/links`, `/earshot`, `/tests`, `/traces` | | Lists `items` in pages. Pass `limit`, and the last page's `next` as `from` |
 
 A test is `waiting`, `offered` or `running`, and ends as `measured`, `failed`, `expired` or `canceled`. A refusal looks like `{"error": "in_use", "message": "…"}`.
 

@@ -17,6 +17,7 @@ pub fn add_routes(edit router: http.Router<Caller>) {
   router.write("POST /radios", add_radio)
   router.write("POST /radios/:name/token", replace_token)
   router.write("DELETE /radios/:name", remove_radio)
+  router.read("GET /silent-radios", list_silent_radios)
 
   router.read("GET /channels", list_channels)
   router.write("POST /channels", add_channel)
@@ -38,6 +39,12 @@ data Named is Json { name: Name }
 fn list_radios(_: Admin, request: Request, paging: Paging) -> Listed<Text> {
   database.read(request, state => {
     Listed.of(state.mesh.radios.all().page(paging.from, paging.limit, (name, _) => some(copy name)))
+  })
+}
+
+fn list_silent_radios(_: Admin, request: Request, paging: Paging) -> Listed<Text> {
+  database.read(request, state => {
+    Listed.of(state.silent.all().page(paging.from, paging.limit, (name, _) => some(copy name)))
   })
 }
 

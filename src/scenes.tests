@@ -57,6 +57,8 @@ pub fn new_test(route: [Str], bytes: Int = 1_000_000, slow_below: Int = 1000) ->
 
 pub fn status_of(id: Str) -> Text { admin().get("/tests/{id}").text_at("status") }
 
+pub fn silent_radios() -> Text { admin().get("/silent-radios").json_at("items") }
+
 pub fn ask_for_work(radio: TestClient) -> Reply { radio.post("/work", "") }
 
 fn attempt_path(work: Reply) -> Text {

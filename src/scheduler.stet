@@ -110,7 +110,10 @@ pub fn time_out(edit state: State, edit tx: Tx, id: Str) {
   state.tests.put(id, test)
 }
 
-pub fn end_silence(edit state: State, tx: Tx) { state.silent.remove(tx.user_id) }
+pub fn end_silence(edit state: State, edit tx: Tx) {
+  tx.allow_when_full()
+  state.silent.remove(tx.user_id)
+}
 
 // To a radio that isn't one of its ends, a test doesn't exist.
 fn callers_role(test: SpeedTest, tx: Tx) -> Role { error.found(test.plan.role_of(tx.user_id)) }

@@ -1,7 +1,7 @@
-import server/scenarios { becomes_true, kill, move_clock, start, wait }
+import server/scenarios { becomes_true, kill, move_clock, set_disk_fault, start, wait }
 import ./scenes {
-  accept_work, admin, ask_for_work, measure, new_line, new_test, report_work, start_work, status_of,
-  with_server,
+  accept_work, admin, ask_for_work, measure, new_line, new_test, new_radio, report_work,
+  silent_radios, start_work, status_of, with_server,
 }
 
 with scenarios
@@ -101,6 +101,7 @@ test "a dead radio holds up its peer for one offer, and gets its tests when it c
     to_barn = new_test(["silo", "barn"])
     _ = accept_work(silo, ask_for_work(silo))
     wait(61s)
+    expect silent_radios() == `["mill"]`
     expect ask_for_work(silo).text_at("test") == to_barn
     expect measure(silo, barn, 1000) == to_barn
 
@@ -122,5 +123,82 @@ test "a dead radio holds up its peer for one offer, and gets its tests when it c
 
     work = ask_for_work(mill)
     expect work.text_at("test") == to_mill[0] and work.int_at("attempt") == 2
+    expect silent_radios() == "[]"
+  })
+}
+
+test "when neither end accepts, both have to poll before the next offer" {
+  with_server(() => {
+    [barn, _, mill] = new_line(["barn", "silo", "mill"], "36") else panic("three radios")
+    _ = new_test(["barn", "silo", "mill"])
+    expect ask_for_work(barn).status() == 200
+    wait(61s)
+    expect silent_radios() == `["barn","mill"]`
+    wait(1m)
+    expect ask_for_work(barn).status() == 204 and silent_radios() == `["mill"]`
+    expect ask_for_work(mill).int_at("attempt") == 2
+  })
+}
+
+test "a silent relay holds nothing up" {
+  with_server(() => {
+    [barn, _, mill] = new_line(["barn", "silo", "mill"], "36") else panic("three radios")
+    _ = new_test(["mill", "silo"])
+    _ = accept_work(mill, ask_for_work(mill))
+    wait(61s)
+    across = new_test(["barn", "silo", "mill"])
+    expect measure(barn, mill, 1000) == across and silent_radios() == `["silo"]`
+  })
+}
+
+test "a canceled offer, an unreported run and an expiry make nobody silent" {
+  with_server(() => {
+    [a, b] = new_line(["a", "b"], "36") else panic("two radios")
+    (first, second) = (new_test(["a", "b"]), new_test(["a", "b"]))
+    expect ask_for_work(a).text_at("test") == first
+    _ = admin().post("/tests/{first}/cancel", "")
+    wait(61s)
+    expect silent_radios() == "[]"
+    _ = start_work(a, b)
+    wait(91s)
+    skip(168h)
+    expect status_of(second) == "expired" and silent_radios() == "[]"
+  })
+}
+
+test "only a poll ends a silence, and a silent radio's test still expires" {
+  with_server(() => {
+    [a, b] = new_line(["a", "b"], "36") else panic("two radios")
+    id = new_test(["a", "b"])
+    work = ask_for_work(a)
+    wait(61s)
+    expect accept_work(b, work).status() == 409 and report_work(b, work, 1, 1).status() == 409
+    _ = admin().post("/radios/b/token", "")
+    expect ask_for_work(b).status() == 401
+    skip(168h)
+    expect status_of(id) == "expired" and silent_radios() == `["a","b"]`
+
+    // While nothing at all can be saved, a poll is refused, and doesn't seem to have worked.
+    set_disk_fault(:full)
+    expect ask_for_work(a).status() == 507
+    set_disk_fault(:ok)
+    expect ask_for_work(a).status() == 204 and silent_radios() == `["b"]`
+  })
+}
+
+test "silent radios are listed by name in pages, and one that's removed isn't silent again" {
+  with_server(() => {
+    [silo, _] = new_line(["silo", "barn"], "36") else panic("two radios")
+    id = new_test(["silo", "barn"])
+    _ = ask_for_work(silo)
+    wait(61s)
+    first = admin().get("/silent-radios?limit=1")
+    expect first.json_at("items") == `["barn"]`
+    expect admin().get("/silent-radios?from={first.text_at("next")}").body == `{"items":["silo"]}`
+
+    _ = admin().post("/tests/{id}/cancel", "")
+    for path in ["/links/barn/silo", "/radios/barn"] { expect admin().delete(path).status() == 204 }
+    _ = new_radio("barn")
+    expect silent_radios() == `["silo"]`
   })
 }

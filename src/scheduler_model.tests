@@ -120,12 +120,13 @@ fn World.add_test(edit self, from: Int, to: Int) {
 }
 
 fn World.poll(edit self, radio: Int) {
-  scheduler.end_silence(edit @state, @tx(names[radio]))
+  var tx = @tx(names[radio])
+  scheduler.end_silence(edit @state, edit tx)
   @model.silent.retain(other => other != radio)
   expected = @model.tests.find_where(test => test.has_end(radio) and @model.may_ask(test))
   expect scheduler.next_test(@state, names[radio], @now()) == expected.map(at => @id(at))
   at = expected else return
-  scheduler.offer(edit @state, @tx(names[radio]), @id(at))
+  scheduler.offer(edit @state, tx, @id(at))
   @model.tests[at].begin(:asked, @model.now)
 }
 

@@ -22,7 +22,7 @@ fn poll(radio: RadioCaller, request: Request) -> Response {
   claim scheduler.accept never called
 
   if database.state().silent.has(radio.name()) {
-    database.change(radio.by, (state, tx) => scheduler.end_silence(edit state, tx))
+    database.change(radio.by, (state, tx) => scheduler.end_silence(edit state, edit tx))
   }
 
   now = Clock.now()
