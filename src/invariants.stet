@@ -99,6 +99,31 @@ pub fn new_tests_can_pass(before: State, after: State) -> Bool {
   })
 }
 
+pub fn offers_skip_silent_ends(before: State, after: State) -> Bool {
+  after.tests.all_changes(before.tests, (_, old_test, new_test) => {
+    test = new_test else return true
+    if test.phase is not :offered(_) or old_test?.phase is some(:offered(_)) { return true }
+    route = test.plan.route
+    not after.silent.has(route[0]) and not after.silent.has(route[route.size - 1])
+  })
+}
+
+// A silence begins only with a lapsed offer, and ends only by the radio's own call or its removal.
+pub fn silences_have_causes(before: State, after: State, caller: Str, now: Moment) -> Bool {
+  after.silent.all_changes(before.silent, (radio, _, silence) => {
+    if silence is none { return radio == caller or not after.mesh.radios.has(radio) }
+    not after.tests.all_changes(before.tests, (_, old_test, _) => {
+      was = old_test else return true
+      not lets_lapse(was, :sender, radio, now) and not lets_lapse(was, :receiver, radio, now)
+    })
+  })
+}
+
+fn lets_lapse(test: SpeedTest, role: Role, radio: Str, now: Moment) -> Bool {
+  :offered(offer) = test.phase else return false
+  is_end(test, role, radio) and offer.accepted_by != some(role) and now >= offer.made_at + 60s
+}
+
 pub fn starts_are_clear(before: State, after: State) -> Bool {
   after.tests.all_changes(before.tests, (id, old_test, new_test) => {
     test = new_test else return true

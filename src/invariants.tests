@@ -6,6 +6,7 @@ import ./measurement { Measurement, Report }
 import ./mesh { Link, Name }
 import ./route { Route }
 import ./speed_test { Miss, Offer, Phase }
+import ./state { Silence }
 
 const noon = Moment.epoch() + 12h
 const whole = Report { bytes: 500, ms: 10 }  // 400 kbit/s
@@ -70,6 +71,31 @@ test "not even the administrator can ask for a test that a perfect link would fa
   expect broken_by(before, admin, state => state.tests.put("new", asked)).contains("can be passed")
 }
 
+test "a test can't be offered while either end is silent" {
+  var before = line_with(:waiting)
+  before.silent.put(each("a", "b"), Silence {})
+  expect broken_by(before, "a", state => set_phase(edit state, accepted_by(none)))
+    .contains("is silent")
+}
+
+fn lapse(edit state: State, silent: Str) {
+  set_phase(edit state, :waiting)
+  state.silent.put(silent, Silence {})
+}
+
+test "only an end that lets an offer lapse falls silent, and nobody else can end that" {
+  var before = line_with(accepted_by(:sender))
+  expect broken_by(before, "", state => lapse(edit state, "b"), noon + 60s) == ""
+  (radio, after) = each<(Str, Duration)>(("a", 60s), ("c", 60s), ("b", 60s - 1ms))
+  expect broken_by(before, "", state => lapse(edit state, radio), noon + after)
+    .contains("a silence")
+
+  lapse(edit before, "b")
+  expect broken_by(before, "b", state => state.silent.remove("b")) == ""
+  expect broken_by(before, each("a", "", admin), state => state.silent.remove("b"))
+    .contains("a silence")
+}
+
 test "a start takes both ends" {
   expect broken_by(line_with(accepted_by(:sender)), "b", state => start(edit state)) == ""
   (phase, caller) =
@@ -130,7 +156,7 @@ test "a link can't be saved without putting its radios within earshot" {
     .contains("hear")
 }
 
-test "a silent test keeps the air until its time to report is up" {
+test "an unreported test keeps the air until its time to report is up" {
   before = line_with(:running(Run { started_at: noon }))
   expect broken_by(before, "", state => set_phase(edit state, :waiting), noon + 90s) == ""
   early = noon + each(60s, 90s - 1ms)

@@ -111,6 +111,8 @@ pub fn time_out(edit state: State, edit tx: Tx, id: Str) {
 }
 
 pub fn end_silence(edit state: State, edit tx: Tx) {
+  claim state.silent.row(tx.user_id) is none
+
   tx.allow_when_full()
   state.silent.remove(tx.user_id)
 }

@@ -50,7 +50,7 @@ test "reports on different attempts are never paired, and each attempt is charge
   })
 }
 
-test "a silent test keeps the air through a restart, until its time is up" {
+test "an unreported test keeps the air through a restart, until its time is up" {
   with_server(() => {
     [a, b, c] = new_line(["a", "b", "c"], "36") else panic("three radios")
     _ = new_test(["a", "b"])

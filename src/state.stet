@@ -78,6 +78,14 @@ pub State is saved_state.Stored {
     kept_passable = tx.keeps_rule("a test that's asked for can be passed", can_pass)
     proved require kept_passable
 
+    skip_silent = invariants.offers_skip_silent_ends(before, after)
+    kept_skipping = tx.keeps_rule("no test is offered while an end is silent", skip_silent)
+    proved require kept_skipping
+
+    have_causes = invariants.silences_have_causes(before, after, tx.user_id, tx.now)
+    kept_causes = tx.keeps_rule("a silence is the radio's own doing", have_causes)
+    proved require kept_causes
+
     are_clear = invariants.starts_are_clear(before, after)
     kept_clear = tx.keeps_rule("a test starts only if no running test interferes", are_clear)
     proved require kept_clear

@@ -3,12 +3,13 @@
 
 import json { Json }
 import server/http { Request, Response }
+import server/saved_state
 import server/verbs { Verbs }
 import ./access { Caller, RadioCaller }
 import ./measurement { Report }
 import ./mesh { ByteCount }
 import ./scheduler
-import ./state { database }
+import ./state { State, database }
 import ./work
 
 pub fn add_routes(edit router: http.Router<Caller>) {
@@ -20,6 +21,13 @@ pub fn add_routes(edit router: http.Router<Caller>) {
 // Most polls have nothing to offer, so the search is a read, which holds up no other radio.
 fn poll(radio: RadioCaller, request: Request) -> Response {
   claim scheduler.accept never called
+
+  // A poll that's answered has ended its radio's silence, if it had one.
+  claim if succeeds {
+    scheduler.end_silence returned _ or any saved_state.Database<State>.state(_) returned state {
+      state.silent.row(radio.name()) is none
+    }
+  }
 
   if database.state().silent.has(radio.name()) {
     database.change(radio.by, (state, tx) => scheduler.end_silence(edit state, edit tx))
