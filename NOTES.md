@@ -1,7 +1,7 @@
 # Notes
 
 ## Open questions
-- **Can the server's clock be trusted not to jump?** Every deadline goes by it. A jump forward of 90 s frees the air while radios are still sending, so two tests can overlap. A jump back holds the air, and goes on answering `run`, for that much longer. If it can jump, as on a board with no battery, holds should also go by a timer that begins afresh at each restart.
+None.
 
 ## Rules that must always hold
 1. Tests that share a radio, or use the same channel within earshot, never overlap.
@@ -12,6 +12,7 @@
 6. Only the administrator changes the map or asks for tests, and a radio speaks only for itself.
 7. No test is asked for that a perfect link would fail, and no report is taken with a longer time than an attempt lasts.
 8. No test is offered while one of its ends is silent, and a poll always ends that radio's silence.
+9. While the service runs, no jump of its clock lets interfering tests overlap.
 
 ## Other rules
 - A name is 1 to 40 lower-case letters, digits, hyphens or underscores.
@@ -21,6 +22,9 @@
 - A poll is offered the oldest test that can run now, of those that the radio is an end of. So a younger test may pass one that's blocked. An old test reserves neither air nor allowance, and may expire while younger ones use them.
 - New earshot spoils the tests that it shows to be interfering while they run together, and they're run again apart. It casts no doubt once one of them has ended.
 - An offer holds the air for 60 s. A test then has 60 s to send, and 30 s more to report. Even if the clock is set back, `run` never comes with more than 60 s.
+- A jump back of the clock prolongs a run, and `run` with it. Each `run` keeps the air for its `ms_left` and 30 s more in real time, even if the clock is then put right.
+- A jump forward can lapse an offer early, which makes its ends silent as any lapse does. An end whose acceptance got 409 hasn't accepted.
+- Accepting, reporting or getting a new token doesn't end a silence. Nor does a poll that's refused because nothing can be saved.
 - If the map changes so that an offered test can't start, its second acceptance gets 409 until it can, or the offer lapses.
 - An attempt doesn't count if it's `unaccepted`, `unreported`, `interfered` with, or `mismatched` (more bytes received than sent). The test is tried again after 1, 5, 25 and 125 minutes, and fails after its fifth attempt.
 - A test isn't offered once it's a week old, and expires.

@@ -10,6 +10,8 @@ An HTTP service that pairs rooftop radios for speed tests. It keeps interfering 
 
 It listens on `HOST:PORT` (127.0.0.1:8080), and keeps its data in the folder `DATA` (./data). Tokens are sent as bearer tokens, so put it behind TLS before radios call it over the air.
 
+If the server's clock jumps forward, a test that has started still keeps the air until both ends have reported, or 90 s have really passed. The jump may cost it that attempt. **Across a restart the service goes by the clock alone,** so a test that was running then can lose the air early if the clock jumps. To rule that out, leave the service stopped for 90 s.
+
 This enters three radios in a line, and runs one test across them:
 
     call() { curl -s -H "authorization: Bearer $1" -X "$2" "127.0.0.1:8080$3" ${4:+--json "$4"}; echo; }

@@ -1,9 +1,12 @@
 // The server's clock may jump either way, while the radios go on in real time.
 
 import random
-import server/scenarios { Reply, TestClient, checkpoint, becomes_true, move_clock, wait }
+import server/scenarios {
+  Reply, TestClient, becomes_true, checkpoint, kill, move_clock, set_disk_fault, start, wait,
+}
 import ./scenes {
-  accept_work, admin, ask_for_work, new_line, new_test, report_work, start_work, with_server,
+  accept_work, admin, ask_for_work, new_line, new_test, report_work, start_work, status_of,
+  with_server,
 }
 
 with scenarios
@@ -26,6 +29,53 @@ test "a test keeps the air for 90 real seconds when the clock jumps forward" {
     wait(2s)
     expect ask_for_work(mill).text_at("test") == second
     expect admin().get("/tests/{first}").text_at("missed_attempts.0.reason") == "unreported"
+  })
+}
+
+test "a radio that's told to run by a clock that was set back keeps the air once that's put right" {
+  (is_poll, restarts) = (each(true, false), each(false, true))
+  with_server(() => {
+    [a, b, c] = new_line(["a", "b", "c"], "36") else panic("three radios")
+    (_, second) = (new_test(["a", "b"]), new_test(["b", "c"]))
+    work = start_work(a, b)
+    if restarts {
+      kill()
+      start([])
+    }
+
+    move_clock(-1h)
+    wait(100s)
+    told = if is_poll { ask_for_work(a) } else { accept_work(a, work) }
+    expect told.text_at("step") == "run" and told.int_at("ms_left") == 60_000
+    move_clock(1h)
+    wait(89s)
+    expect ask_for_work(c).status() == 204
+    wait(2s)
+    expect ask_for_work(c).text_at("test") == second
+  })
+}
+
+test "both reports give up the air at once, though the run's timer has time left" {
+  with_server(() => {
+    [a, b, c] = new_line(["a", "b", "c"], "36") else panic("three radios")
+    (_, second) = (new_test(["a", "b"]), new_test(["b", "c"]))
+    work = start_work(a, b)
+    move_clock(80s)
+    for radio in [a, b] { expect report_work(radio, work, 1000, 1).status() == 204 }
+    expect ask_for_work(c).text_at("test") == second
+  })
+}
+
+test "a run that can't be timed out while the disk is full is timed out afterward" {
+  with_server(() => {
+    [a, b] = new_line(["a", "b"], "36") else panic("two radios")
+    id = new_test(["a", "b"])
+    _ = start_work(a, b)
+    set_disk_fault(:full)
+    wait(100s)
+    expect status_of(id) == "running"
+    set_disk_fault(:ok)
+    expect becomes_true(15s, () => status_of(id) == "waiting")
   })
 }
 

@@ -12,6 +12,7 @@ import ./mesh_api
 import ./scheduler
 import ./state { database }
 import ./test_api
+import ./timers
 import ./work_api
 
 // Every route is the administrator's, apart from the health check and the radios' three calls.
@@ -35,6 +36,7 @@ fn add_routes(edit router: http.Router<access.Caller>) {
   test_api.add_routes(edit router)
   work_api.add_routes(edit router)
   router.health("/healthz", () => true)
+  router.background(timers.time_out_runs)
   router.background(() => {
     jobs.when_due(database, state => state.tests.times(it => it.deadline), scheduler.time_out)
   })

@@ -7,7 +7,7 @@ import ./airspace { Airspace }
 import ./allowance
 import ./interference { interfere }
 import ./measurement { Report }
-import ./speed_test { Role, SpeedTest, time_to_accept, time_to_send }
+import ./speed_test { Role, SpeedTest, time_to_accept, time_to_report, time_to_send }
 import ./state { Silence, State }
 import ./tracing
 
@@ -71,6 +71,7 @@ pub fn accept(edit state: State, tx: Tx, id: Str, attempt: Int) {
 
     if not allowance.ends_today(tx.now, time_to_send) { fail allowance.used_up() }
     state.usage.charge(state.mesh, test.plan, time.date(tx.now))
+    state.timers.put(id, Clock.monotonic() + time_to_send + time_to_report)
   }
 
   state.tests.put(id, test)
@@ -83,6 +84,7 @@ pub fn report(edit state: State, edit tx: Tx, id: Str, attempt: Int, new_report:
   var test = error.found(state.tests.get(id))
   was_running = test.is_running()
   test.report(callers_role(test, tx), attempt, new_report, tx.now)
+  if not test.is_running() { state.timers.remove(id) }
   if was_running and test.is_slow() and test.plan.route.size > 2 {
     test.link_tests = tracing.queue_link_tests(edit state.tests, edit tx, id, test.plan)
   }
@@ -97,6 +99,8 @@ spec fn changes_only_attempt(before: State, after: State, id: Str, attempt: Int)
 }
 
 pub fn time_out(edit state: State, edit tx: Tx, id: Str) {
+  if Clock.monotonic() < state.timer_end(id) { return }
+
   var test = state.tests.get(id) else panic("a test that's due is there")
   if test.phase is :offered(lapsed) and tx.now >= lapsed.deadline() {
     for role in Role.all {
@@ -107,6 +111,7 @@ pub fn time_out(edit state: State, edit tx: Tx, id: Str) {
   }
 
   test.time_out(tx.now)
+  if not test.is_running() { state.timers.remove(id) }
   state.tests.put(id, test)
 }
 

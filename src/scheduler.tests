@@ -35,7 +35,7 @@ test "reports on different attempts are never paired, and each attempt is charge
     id = new_test(["a", "b"], 500)
     first = start_work(a, b)
     _ = report_work(a, first, 500, 10)
-    skip(90s)
+    wait(91s)
     expect admin().get("/tests/{id}").text_at("missed_attempts.0.reason") == "unreported"
 
     skip(1m)

@@ -2,6 +2,7 @@
 // model calls nothing of the code's, and says what must be offered as well as what mustn't.
 
 import random
+import tasks
 import server/saved_state
 import ./map_changes
 import ./measurement { Report }
@@ -179,6 +180,7 @@ fn World.add_earshot(edit self, a: Int, b: Int) {
 }
 
 fn World.pass_time(edit self, seconds: Int) {
+  _ = tasks.sleep(1s * seconds)  // for the runs' timers
   @model.now += seconds
   now = @model.now
   var tx = @tx("")

@@ -8,7 +8,7 @@ import ./route { Route }
 const time_in_queue = 168h
 pub const time_to_accept = 60s
 pub const time_to_send = 60s
-const time_to_report = 30s  // after the time to send
+pub const time_to_report = 30s  // after the time to send
 
 // The pause after each attempt that didn't count. The test fails when there are none left.
 const retry_pauses = [1m, 5m, 25m, 125m]
@@ -263,6 +263,6 @@ pub fn SpeedTest.cancel(edit self) {
   }
 }
 
-fn attempt_over() -> error.Error {
+pub fn attempt_over() -> error.Error {
   error.conflict("that attempt isn't under way", code: "attempt_over")
 }

@@ -23,7 +23,7 @@ pub data TestIndexes {
 pub TestIndexes is store.Indexes<Text, SpeedTest> {
   fn add_keys(edit self, _id: Text, test: SpeedTest) {
     (sender, receiver) = (test.plan.radio_for(:sender), test.plan.radio_for(:receiver))
-    @deadline.add(test.deadline())
+    if not test.is_running() { @deadline.add(test.deadline()) }  // timers.stet times runs out.
     if test.is_slow() and test.route_test is none { @has_trace.add(true) }
     if test.is_open() { @is_open.add(true) }
     if test.phase is :waiting {
@@ -50,6 +50,7 @@ pub data State {
   usage: Usage = Usage {},
   tests: Tests = store.Table(),  // oldest first
   silent: store.Table<Text, Silence> = store.Table(),
+  timers: store.Table<Text, MonotonicTime, store.Unsaved> = store.Table(),  // by running test
 }
 
 pub State is store.Tables
@@ -64,6 +65,7 @@ pub State is saved_state.Stored {
       usage: _,
       tests: _,
       silent: _,
+      timers: _,
     } = after
 
     are_within_earshot = invariants.links_are_within_earshot(before.mesh, after.mesh)
@@ -151,6 +153,11 @@ pub State is saved_state.Stored {
 pub fn State.check_token(self, token_hash: Text?) {
   hash = token_hash else return
   if @mesh.radio_with_token(hash) is none { fail error.new(401, code: "token_revoked") }
+}
+
+// Timers don't outlast a restart, and a run that has lost its own goes by the clock alone.
+pub fn State.timer_end(self, id: Str) -> MonotonicTime {
+  @timers.get(id) else MonotonicTime.distant_past()
 }
 
 pub spec fn State.clashes_with_running_test(self, id: Str, route: Route) -> Bool {

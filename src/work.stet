@@ -9,8 +9,9 @@ import ./interference { clash }
 import ./invariants
 import ./route { Route }
 import ./scheduler
-import ./speed_test { Role, Run, SpeedTest, TestSize, time_to_send }
+import ./speed_test { Role, Run, SpeedTest, TestSize, time_to_report, time_to_send }
 import ./state { State, database }
+import ./timers
 
 // What a radio should do next.
 type Step = accept | wait | run | report
@@ -187,5 +188,12 @@ pub fn tell(radio: RadioCaller) -> Response {
 
   state = database.state()
   state.check_token(radio.by.id.token_hash)
-  respond(work_for(state, radio.name(), Clock.now()))
+  steady = Clock.monotonic()
+  work = work_for(state, radio.name(), Clock.now())
+  if work is some(told) and told.step is :run {
+    end = steady + Duration.from_ms(told.ms_left) + time_to_report
+    timers.keep_air(radio, state, told.test, told.attempt, end)
+  }
+
+  respond(work)
 }
