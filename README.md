@@ -75,20 +75,24 @@ All three calls are safe to repeat. After a 409, go back to polling. After a 503
 ## What's proved, and what isn't
 
 **What's saved.** These are proved for every route and job that changes the data. They're stated in src/invariants.stet.
-- **No overlap.** A test never starts while a running one shares a radio with it, or uses the same channel within earshot. Linked radios always count as within earshot. If the map only later shows that two running tests interfere, neither attempt counts. A test stops running only when both ends have reported, or 90 s have passed.
+- **No overlap.** A test never starts while a running one shares a radio with it, or uses the same channel within earshot. Linked radios always count as within earshot. If the map only later shows that two running tests interfere, neither attempt counts. A test stops running only when both ends have reported, or 90 s have passed by the server's clock.
 - **Both ends accept.** A test starts only when each end has itself accepted the same offer. A poll accepts nothing (src/scheduler.stet).
 - **Both ends report.** A measurement is made of each end's own report on one run, and never changes afterward.
 - **Allowances hold.** A start adds exactly the test's bytes to that day's usage on every link that it crosses. Usage never goes down, or over the allowance that the link has that day.
 - **Slow routes are traced.** A slow result across several links is saved along with a new test of each link, and keeps those tests for good.
+- **Silent ends wait.** No test is offered while one of its ends is silent. A radio falls silent only when an offer that it hadn't accepted is 60 s old, and only its own call or its removal ends that. A poll that's answered has made the change that ends its caller's silence, if it found one (src/work_api.stet). That every lapse begins a silence, and that a removal ends one and the radio's other calls don't, is only tested.
+- **No impossible tests or times.** A perfect link would pass any test that's added, apart from a trace's, which copies its route's size. No time of over 90 s is added to a run or its measurement.
 - **The administrator alone** changes the map or a token, cancels a test, or adds one that isn't part of a trace. Nobody else but its two ends can change a test, until it's overdue.
 
 **What a radio is told** (src/work.stet).
 - It's told only of a test that it's an end of, with its own role and the planned size.
 - It's told to `run` only in a running, unspoiled attempt that it hasn't reported on, for no more bytes than each link was charged, and to stop within 60 s of the start. Two radios are never told at once to run tests that interfere.
 - It's told nothing if the token that it signed in with has since been revoked.
-- No `ms_left` outlasts the test's hold on the air, and while that lasts, each end is told its step.
+- No `ms_left` outlasts the offer's or the run's deadline, and until then each end is told its step. The exception is a `run` whose timer can't be extended, which is refused.
 
 That's proved of the function that makes the reply, for the data and the clock as it reads them. That the routes send its reply, and the JSON, are only tested. A repeated `run` gives the same `bytes`, which is for the whole attempt, and a reply that has been sent can't be taken back if the attempt is then spoiled.
+
+**When the clock jumps** (src/scheduler.stet, src/timers.stet and src/work.stet). A start sets a timer for at least 90 s of real time, and nothing shortens it while the test runs. A radio is told to `run` only once the timer covers its `ms_left` and 30 s more. Timing a test out does nothing until its timer has ended. That no other change ends an unreported run before then isn't proved, but is checked on every change. That all this keeps radios apart under any mix of jumps is only tested.
 
 **What a trace shows** (src/tracing.stet and src/test_view.stet).
 - It has every link of the slow route and no other. A link is `clear` or `slow` only by its own test's measurement, which is shown beside it, and is a suspect unless it's `clear`.
@@ -102,6 +106,6 @@ Finding the test that was asked for, the lists and the JSON are only tested.
 
 **Where the proofs stop.** They trust Stet's store and HTTP server. They hold for data that began empty and that only this program has changed, and nothing checks a folder that came from elsewhere. The rules about a single change are also checked at run time, and a change that broke one wouldn't be saved.
 
-The rest is only tested: that a test which can run is offered (against a plain model), retries and the job that times tests out, recovery from crashes and disk faults, and speed with every quota full or with 500 radios polling at once. So is secrecy: no token is saved, logged or shown again, and a relay can't tell that a test is waiting to cross it.
+The rest is only tested: that a test which can run is offered (against a plain model), retries and the jobs that time tests out, opening an earlier build's data, recovery from crashes and disk faults, and speed with every quota full or with 500 radios polling at once. So is secrecy: no token is saved, logged or shown again, and a relay can't tell that a test is waiting to cross it.
 
-The service can't check that the map is true, that radios stop when they're told and report honestly, or that its own clock doesn't jump during a test.
+The service can't check that the map is true, or that radios stop when they're told and report honestly.

@@ -236,6 +236,29 @@ pub fn runs_keep_the_air(before: State, after: State, caller: Str, now: Moment) 
   })
 }
 
+// A run is given a timer as it starts, which is never cut short while it runs.
+pub fn runs_keep_their_timers(before: State, after: State) -> Bool {
+  are_set = after.tests.all_changes(before.tests, (id, old_test, new_test) => {
+    test = new_test else return true
+    not starts(old_test, test) or after.timers.has(id)
+  })
+
+  are_set and after.timers.all_changes(before.timers, (id, old_end, new_end) => {
+    was = old_end else return true
+    (new_end is some(end) and end >= was) or after.tests.get(id)?.phase is not some(:running(_))
+  })
+}
+
+// Whatever the date says, a run that lacks a report keeps the air until its timer has run out.
+pub fn runs_outlast_their_timers(before: State, after: State, steady: MonotonicTime) -> Bool {
+  after.tests.all_changes(before.tests, (id, old_test, new_test) => {
+    (some(was), some(test)) = (old_test, new_test) else return true
+    if was.phase is not :running(_) or test.phase is :running(_) { return true }
+    end = before.timers.get(id) else return true
+    steady >= end or has_both_reports(test, was.misses.size)
+  })
+}
+
 // Of the attempt that came after this many misses, and that has now ended.
 fn has_both_reports(test: SpeedTest, earlier_misses: Int) -> Bool {
   miss = test.misses.get(earlier_misses) else return test.phase is :measured(_)

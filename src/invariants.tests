@@ -53,6 +53,7 @@ fn set_used(edit state: State, bytes: mesh.ByteCount) {
 fn start(edit state: State, now: Moment = noon) {
   set_phase(edit state, :running(Run { started_at: now }))
   set_used(edit state, 500)
+  state.timers.put("t", Clock.monotonic() + 90s)
 }
 
 fn miss(edit state: State, run: Run) {
@@ -162,6 +163,22 @@ test "an unreported test keeps the air until its time to report is up" {
   early = noon + each(60s, 90s - 1ms)
   expect broken_by(before, "", state => set_phase(edit state, :waiting), early)
     .contains("keeps the air")
+}
+
+test "a run has a timer from its start, which nothing cuts short or overrules" {
+  var before = line_with(accepted_by(:sender))
+  untimed = broken_by(before, "b", state => {
+    start(edit state)
+    state.timers.remove("t")
+  })
+
+  expect untimed.contains("keeps its timer")
+  start(edit before)
+  expect broken_by(before, "", state => state.timers.remove("t")).contains("keeps its timer")
+  sooner = before.timer_end("t") - 1ms
+  expect broken_by(before, "", state => state.timers.put("t", sooner)).contains("keeps its timer")
+  expect broken_by(before, "", state => set_phase(edit state, :waiting), noon + 1h)
+    .contains("before its timer ends")
 }
 
 test "the last end gives up the air only with its report" {

@@ -62,6 +62,14 @@ fn needs_only_air(state: State, test: SpeedTest, now: Moment) -> Bool {
 pub fn accept(edit state: State, tx: Tx, id: Str, attempt: Int) {
   claim changes_only_attempt(old state, state, id, attempt)
 
+  // A start sets the run's timer for 90 s of real time.
+  claim if (old state).tests.row(id)?.phase is some(:offered(_))
+      and state.tests.row(id)?.phase is some(:running(_)) {
+    any Clock.monotonic() returned steady {
+      state.timers.row(id) is some(end) and end >= steady + 90s
+    }
+  }
+
   var test = error.found(state.tests.get(id))
   starts = test.accept(callers_role(test, tx), attempt, tx.now)
   if starts {
@@ -71,7 +79,7 @@ pub fn accept(edit state: State, tx: Tx, id: Str, attempt: Int) {
 
     if not allowance.ends_today(tx.now, time_to_send) { fail allowance.used_up() }
     state.usage.charge(state.mesh, test.plan, time.date(tx.now))
-    state.timers.put(id, Clock.monotonic() + time_to_send + time_to_report)
+    state.extend_timer(id, Clock.monotonic() + time_to_send + time_to_report)
   }
 
   state.tests.put(id, test)
@@ -99,6 +107,11 @@ spec fn changes_only_attempt(before: State, after: State, id: Str, attempt: Int)
 }
 
 pub fn time_out(edit state: State, edit tx: Tx, id: Str) {
+  // Whatever the date is, a test is left alone until its timer has run out.
+  claim if (old state).timers.row(id) is some(end) {
+    identical(state, old state) or any Clock.monotonic() returned steady { steady >= end }
+  }
+
   if Clock.monotonic() < state.timer_end(id) { return }
 
   var test = state.tests.get(id) else panic("a test that's due is there")

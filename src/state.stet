@@ -96,6 +96,14 @@ pub State is saved_state.Stored {
     kept_air = tx.keeps_rule("a test keeps the air for as long as it may be sending", keep_air)
     proved require kept_air
 
+    keep_timers = invariants.runs_keep_their_timers(before, after)
+    kept_timers = tx.keeps_rule("a running test keeps its timer", keep_timers)
+    proved require kept_timers
+
+    // This is only guarded, since a proof doesn't know that the steady clock never goes back.
+    outlast = invariants.runs_outlast_their_timers(before, after, Clock.monotonic())
+    tx.guard_rule("a test isn't timed out before its timer ends", outlast)
+
     stay_put = invariants.channels_stay_put(before, after)
     kept_channels = tx.keeps_rule("a link keeps its channel while a test runs across it", stay_put)
     proved require kept_channels
@@ -158,6 +166,10 @@ pub fn State.check_token(self, token_hash: Text?) {
 // Timers don't outlast a restart, and a run that has lost its own goes by the clock alone.
 pub fn State.timer_end(self, id: Str) -> MonotonicTime {
   @timers.get(id) else MonotonicTime.distant_past()
+}
+
+pub fn State.extend_timer(edit self, id: Str, end: MonotonicTime) {
+  @timers.put(id, max(@timer_end(id), end))
 }
 
 pub spec fn State.clashes_with_running_test(self, id: Str, route: Route) -> Bool {

@@ -13,14 +13,22 @@ const longest_sleep = 1s  // A new run, or a jump of the clock, is noticed withi
 // Keeps an attempt on the air until `end`, or fails if it's over. Its timer usually lasts that long
 // already, but not if the clock has been set back or the service has restarted.
 pub fn keep_air(radio: RadioCaller, seen: State, id: Str, attempt: Int, end: MonotonicTime) {
+  claim if succeeds {
+    seen.timer_end(id) >= end or extend(id: id, attempt: attempt, end: end) returned _
+  }
+
   if seen.timer_end(id) >= end { return }
   database.change(radio.by, (state, _) => extend(edit state, id, attempt, end))
 }
 
 fn extend(edit state: State, id: Str, attempt: Int, end: MonotonicTime) {
+  claim succeeds
+    == (state.tests.row(id) is some(run) and run.is_running() and run.attempt() == attempt)
+  claim if succeeds { state.timer_end(id) >= end }
+
   test = state.tests.get(id) else panic("tests are never removed")
   if not test.is_running() or test.attempt() != attempt { fail attempt_over() }
-  state.timers.put(id, max(state.timer_end(id), end))
+  state.extend_timer(id, end)
 }
 
 // This goes on until the server stops. `jobs.when_due` can't do it, as it goes by the clock alone.

@@ -174,15 +174,29 @@ fn respond(work: Work?) -> Response {
 
 pub fn tell(radio: RadioCaller) -> Response {
   // The reply is the caller's own work, by the saved data and the clock as they are now. It's
-  // refused just if that same data no longer has the caller's token.
+  // refused just if that same data no longer has the caller's token, or the air can't be kept for
+  // it.
   claim any saved_state.Database<State>.state(_) returned state {
     if radio.by.id.token_hash is some(hash) and state.mesh.radio_with_token(hash) is none {
+      fails
+    } else if timers.keep_air failed {
       fails
     } else {
       succeeds
         and any Clock.now() returned now {
           identical(result, respond(work_for(state, radio.name(), now)))
         }
+    }
+  }
+
+  // No radio is told to run until the timer covers its time to send, and 30 s more.
+  claim before respond(sent) {
+    if sent is some(told) and told.step is :run {
+      any Clock.monotonic() returned steady {
+        any timers.keep_air(_, _, id, attempt, end) returned _ {
+          id == told.test and attempt == told.attempt and end == steady + 1ms * told.ms_left + 30s
+        }
+      }
     }
   }
 
