@@ -1,3 +1,4 @@
+import tasks
 import server/scenarios { becomes_true, kill, move_clock, set_disk_fault, start, wait }
 import ./scenes {
   accept_work, admin, ask_for_work, measure, new_line, new_test, new_radio, report_work,
@@ -200,5 +201,16 @@ test "silent radios are listed by name in pages, and one that's removed isn't si
     for path in ["/links/barn/silo", "/radios/barn"] { expect admin().delete(path).status() == 204 }
     _ = new_radio("barn")
     expect silent_radios() == `["silo"]`
+  })
+}
+
+test "when both silent ends poll at once, both silences end and their test is offered" {
+  with_server(() => {
+    radios = new_line(["a", "b"], "36")
+    id = new_test(["a", "b"])
+    _ = ask_for_work(radios[0])
+    wait(121s)
+    _ = simulate(only: [], () => tasks.map(radios, radio => ask_for_work(radio)))
+    expect silent_radios() == "[]" and status_of(id) == "offered"
   })
 }
