@@ -40,7 +40,7 @@ pub fn time_out_runs() {
     })
 
     soonest = runs.map(((_, left)) => left).filter(left => 0s < left < longest_sleep).min()
-    if tasks.sleep(soonest else longest_sleep) is not :woke { return }
+    if tasks.sleep(soonest else longest_sleep) is :canceled { return }
   }
 }
 
