@@ -12,10 +12,11 @@ import ./scenes { admin, admin_token, ask_for_work, measure, report_work, with_t
 with scenarios
 
 const old_data: [(Str, [u8])] = embed "../test/old_data/"
-const saved_at_ms = 1_799_252_748_000
 
-fn with_old_data(scene: fn()) {
-  files = [("data/state.0", old_data[0].1), ("data/state.1", old_data[1].1)]
+fn with_old_data(scene: fn()) { with_journal(old_data, 1_799_252_748_000, scene) }
+
+fn with_journal(saved: [(Str, [u8])], saved_at_ms: Int, scene: fn()) {
+  files = [("data/state.0", saved[0].1), ("data/state.1", saved[1].1)]
   scenarios.run(main.main, autostart: false, files: files, () => {
     move_clock(Duration.from_ms(saved_at_ms - checkpoint().at))
     start(["ADMIN_TOKEN={admin_token}"])
@@ -48,5 +49,21 @@ test "an earlier build's test runs and is traced, though it's too small to pass"
     shown = admin().get("/tests/{id}")
     expect shown.text_at("trace.conclusion") == "slow_links_found"
     expect shown.int_at("trace.suspects.size") == 2
+  })
+}
+
+// The journal in test/old_traces was written by the last build without watches, and traces.json is
+// what that build showed. Its tests have 1,000,000 bytes against 1,000 kbit/s. Newest first:
+// 0. barn, silo: fast
+// 1. silo, mill: waiting, to trace test 3
+// 2. barn, silo: slow, to trace test 3, and measured a minute after test 0
+// 3. barn, silo, mill: slow
+const old_traces: [(Str, [u8])] = embed "../test/old_traces/"
+
+fn with_old_traces(scene: fn()) { with_journal(old_traces, 1_799_298_908_000, scene) }
+
+test "an earlier build's traces are shown just as they were" {
+  with_old_traces(() => {
+    expect admin().get("/traces").body == old_traces[2].1.utf8_lossy().trim()
   })
 }
