@@ -13,6 +13,7 @@ import ./scheduler
 import ./state { database }
 import ./test_api
 import ./timers
+import ./watch_api
 import ./work_api
 
 // Every route is the administrator's, apart from the health check and the radios' three calls.
@@ -34,6 +35,7 @@ const http_config = http.Config { max_body: 8192, staff_role: access.admin_role 
 fn add_routes(edit router: http.Router<access.Caller>) {
   mesh_api.add_routes(edit router)
   test_api.add_routes(edit router)
+  watch_api.add_routes(edit router)
   work_api.add_routes(edit router)
   router.health("/healthz", () => true)
   router.background(timers.time_out_runs)

@@ -3,13 +3,13 @@
 import error
 import server/saved_state { Tx }
 import ./route { links_along }
-import ./speed_test { Plan, SpeedTest }
+import ./speed_test { Plan, SpeedTest, WatchTag }
 import ./state { State }
 
 const max_open_tests = 10_000
 
 // Returns the new test's id.
-pub fn add(edit state: State, edit tx: Tx, take plan: Plan) -> Text {
+pub fn add(edit state: State, edit tx: Tx, take plan: Plan, take watch: WatchTag? = none) -> Text {
   // A report takes at least 1 ms. This isn't a `where` on Plan, since older saved plans break it.
   can_pass = plan.bytes * 8 >= plan.slow_below_kbps
   error.check(can_pass, "the test is too small to reach its threshold", code: "too_small")
@@ -28,7 +28,7 @@ pub fn add(edit state: State, edit tx: Tx, take plan: Plan) -> Text {
   }
 
   id = tx.new_id()
-  state.tests.insert(id, SpeedTest { plan, queued_at: tx.now })
+  state.tests.insert(id, SpeedTest { plan, queued_at: tx.now, watch })
   id
 }
 

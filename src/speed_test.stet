@@ -2,7 +2,7 @@
 
 import error
 import ./measurement { Kbps, Measurement, Report }
-import ./mesh { ByteCount }
+import ./mesh { ByteCount, Name }
 import ./route { Route }
 
 const time_in_queue = 168h
@@ -77,6 +77,10 @@ pub type Phase =
   | expired
   | canceled
 
+// The watch that queued a test. A name may be used again once its watch is deleted, but an id
+// isn't.
+pub data WatchTag { id: Text, name: Name }
+
 pub data SpeedTest {
   plan: Plan,
   queued_at: Moment,
@@ -84,6 +88,7 @@ pub data SpeedTest {
   misses: List<Miss> = [],
   link_tests: List<Text> = [],  // the narrower tests that were queued because this one was slow
   route_test: Text? = none,     // the slow test that this one was queued to trace
+  watch: WatchTag? = none,
 }
 
 // The number of the attempt that's under way, or that counted, or else of the next one.

@@ -10,6 +10,7 @@ import ./invariants
 import ./mesh { Mesh, Pair }
 import ./route { Route, crosses }
 import ./speed_test { SpeedTest }
+import ./watch { Watch }
 
 pub data TestIndexes {
   is_open: store.Index<Bool>,
@@ -51,6 +52,7 @@ pub data State {
   tests: Tests = store.Table(),  // oldest first
   silent: store.Table<Text, Silence> = store.Table(),
   timers: store.Table<Text, MonotonicTime, store.Unsaved> = store.Table(),  // by running test
+  watches: store.Table<Text, Watch> = store.Table(),
 }
 
 pub State is store.Tables
@@ -66,6 +68,7 @@ pub State is saved_state.Stored {
       tests: _,
       silent: _,
       timers: _,
+      watches: _,
     } = after
 
     are_within_earshot = invariants.links_are_within_earshot(before.mesh, after.mesh)

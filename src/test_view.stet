@@ -19,6 +19,7 @@ pub data TestView is Json {
   missed_attempts: List<MissView>,
   trace: TraceView?,
   route_test: Text?,
+  watch: Text?,
 }
 
 pub data MeasurementView {
@@ -126,5 +127,6 @@ pub fn view(state: State, id: Str, test: SpeedTest) -> TestView {
     missed_attempts: test.misses.map(miss => view_miss(miss)),
     trace: tracing.trace_of(state, id, test).map(found => view_trace(found)),
     route_test: test.route_test,
+    watch: test.watch?.name,
   }
 }

@@ -1,0 +1,70 @@
+// The network that the tests of watches share: gw, ridge and mast in a line, and the homes h1 to h8
+// behind the mast. It's all on one channel, and each scene begins at 06:00.
+
+import json
+import time
+import server/scenarios { Reply, TestClient, checkpoint, move_clock, start, wait }
+import ./main
+import ./scenes { admin, admin_token, measure, new_line, new_radio, set_link }
+
+pub const allowance = 50_000_000
+pub const size = 5_000_000
+pub const threshold = 5000
+pub const fast = 20_000  // kbit/s, which takes 2,000 ms
+pub const slow = 2000
+
+pub data Network { radios: Map<Text, TestClient> }
+
+// A time of the scene's first day, such as "06:20".
+pub fn at(time_of_day: Str) -> Moment {
+  time.parse("2027-03-01T{time_of_day}:00Z") else panic("a time of day")
+}
+
+pub fn now() -> Moment { Moment.from_ms(checkpoint().at) }
+
+// Jobs notice a jump of the clock within 2 s.
+pub fn set_clock(moment: Moment) {
+  move_clock(moment - now())
+  wait(3s)
+}
+
+pub fn with_homes(scene: fn(Network)) {
+  scenarios.run(main.main, autostart: false, () => {
+    move_clock(at("06:00") - now())
+    start(["ADMIN_TOKEN={admin_token}"])
+    trunk = ["gw", "ridge", "mast"]
+    var radios = Map<Text, TestClient>()
+    for i, radio in new_line(trunk, "36", allowance) { radios[trunk[i]] = radio }
+    for n in 1..=8 {
+      radios["h{n}"] = new_radio("h{n}")
+      expect set_link("mast", "h{n}", "36", allowance).status() == 200
+    }
+
+    scene(Network { radios })
+  })
+}
+
+// Runs the next test of two radios to its end, at this speed, and returns its id.
+pub fn Network.measure(self, first: Str, second: Str, kbps: Int) -> Text {
+  measure(@radio(first), @radio(second), kbps)
+}
+
+pub fn Network.radio(self, name: Str) -> TestClient { @radios.get(name) else panic("a radio") }
+
+pub fn watch_body(name: Str, route: [Str], every_hours: Int = 24, bytes: Int = size) -> Text {
+  names: List<Text> = route.map(radio => copy radio)
+  json.object()
+    .put("name", name)
+    .put("route", names)
+    .put("bytes", bytes)
+    .put("slow_below_kbps", threshold)
+    .put("every_hours", every_hours)
+    .finish()
+}
+
+// The watch has its home's name, and runs from gw to that home.
+pub fn watch_home(home: Str, every_hours: Int = 24, bytes: Int = size) -> Reply {
+  admin().post("/watches", watch_body(home, ["gw", "ridge", "mast", home], every_hours, bytes))
+}
+
+pub fn count_of(list: Str) -> Int { admin().get("{list}?limit=1000").int_at("items.size") }
