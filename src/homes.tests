@@ -68,3 +68,7 @@ pub fn watch_home(home: Str, every_hours: Int = 24, bytes: Int = size) -> Reply 
 }
 
 pub fn count_of(list: Str) -> Int { admin().get("{list}?limit=1000").int_at("items.size") }
+
+pub fn cancel(id: Str) {
+  expect admin().post("/tests/{id}/cancel", "").status() == 200
+}

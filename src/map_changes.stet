@@ -1,4 +1,4 @@
-// The changes to the map that affect tests which are already under way, or silent radios.
+// The changes to the map that affect tests which are already under way, watches or silent radios.
 
 import error
 import time
@@ -30,6 +30,12 @@ pub fn remove_link(edit state: State, radios: Pair) {
   for row in state.tests.all_with_key(it => it.is_open, true) {
     if crosses(row.value().plan.route, radios) {
       fail error.conflict("a test that hasn't ended crosses the link", code: "in_use")
+    }
+  }
+
+  for row in state.watches.all() {
+    if crosses(row.value().plan.route, radios) {
+      fail error.conflict("a watch crosses the link", code: "in_use")
     }
   }
 

@@ -19,6 +19,7 @@ pub data TestIndexes {
   working_end: store.Index<Text>,
   deadline: store.Due,
   has_trace: store.Index<Bool>,
+  watch_id: store.Index<Text>,
 }
 
 pub TestIndexes is store.Indexes<Text, SpeedTest> {
@@ -26,6 +27,7 @@ pub TestIndexes is store.Indexes<Text, SpeedTest> {
     (sender, receiver) = (test.plan.radio_for(:sender), test.plan.radio_for(:receiver))
     if not test.is_running() { @deadline.add(test.deadline()) }  // timers.stet times runs out.
     if test.is_slow() and test.route_test is none { @has_trace.add(true) }
+    if test.watch is some(tag) { @watch_id.add(tag.id) }
     if test.is_open() { @is_open.add(true) }
     if test.phase is :waiting {
       @waiting_end.add(sender)

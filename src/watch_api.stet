@@ -18,7 +18,9 @@ import ./watching
 pub fn add_routes(edit router: http.Router<Caller>) {
   router.read("GET /watches", list_watches)
   router.read("GET /watches/:name", show_watch)
+  router.read("GET /watches/:name/tests", list_tests)
   router.write("POST /watches", add_watch)
+  router.write("DELETE /watches/:name", remove_watch)
 }
 
 data WatchView is Json {
@@ -63,6 +65,17 @@ fn show_watch(_: Admin, request: Request, name: Name) -> WatchView {
   database.read(request, state => find_view(state, name))
 }
 
+// The newest test comes first.
+fn list_tests(_: Admin, request: Request, name: Name, paging: Paging) -> Listed<TestView> {
+  database.read(request, state => {
+    watch = error.found(state.watches.get(name))
+    tests = state.tests.all_with_key(it => it.watch_id, watch.id).reversed()
+    Listed.of(
+      tests.page(paging.from, paging.limit, (id, test) => some(test_view.view(state, id, test)))
+    )
+  })
+}
+
 data NewWatch is Json {
   name: Name,
   route: Route,
@@ -76,5 +89,12 @@ fn add_watch(admin: Admin, request: Request, new: NewWatch) -> Response {
     plan = Plan { route: new.route, bytes: new.bytes, slow_below_kbps: new.slow_below_kbps }
     watching.add(edit state, edit tx, new.name, plan, new.every_hours)
     Created(find_view(state, new.name)).respond()
+  })
+}
+
+fn remove_watch(admin: Admin, request: Request, name: Name) -> Response {
+  database.write(request, admin, (state, _) => {
+    watching.remove(edit state, name)
+    http.empty(204)
   })
 }

@@ -1,8 +1,8 @@
 import tasks
 import time
 import server/scenarios { power_loss, start }
-import ./homes { count_of, fast, size, slow, watch_body, watch_home, with_homes }
-import ./scenes { admin, new_test }
+import ./homes { cancel, count_of, fast, size, slow, watch_body, watch_home, with_homes }
+import ./scenes { admin, new_test, status_of }
 
 with scenarios
 
@@ -83,5 +83,45 @@ test "a watch's slow test is listed as a trace, and no other test names the watc
     for other in [network.measure("gw", "ridge", fast), new_test(["gw", "ridge"], size)] {
       expect not admin().get("/tests/{other}").body.contains("watch")
     }
+  })
+}
+
+test "a watch's history has the tests that it queued, and not their narrower tests" {
+  with_homes(network => {
+    for home in ["h1", "h2"] { _ = watch_home(home) }
+    id = network.measure("gw", "h1", slow)
+    expect admin().get("/watches/h1/tests").json_at("items")
+      == "[{admin().get("/tests/{id}").body}]"
+    expect admin().get("/watches/h3/tests").status() == 404
+  })
+}
+
+test "a deleted watch's test goes on, and a new watch of that name has no history" {
+  with_homes(network => {
+    first = watch_home("h1").text_at("latest.id")
+    expect admin().delete("/watches/h1").status() == 204
+    for path in ["/watches/h1", "/watches/h1/tests"] { expect admin().get(path).status() == 404 }
+    expect admin().delete("/watches/h1").status() == 404
+    expect count_of("/watches") == 0 and status_of(first) == "waiting"
+
+    again = watch_home("h1")
+    expect network.measure("gw", "h1", fast) == first
+    expect admin().get("/tests/{first}").text_at("watch") == "h1"
+    expect admin().get("/watches/h1").body == again.body
+    expect admin().get("/watches/h1/tests").json_at("items") == "[{again.json_at("latest")}]"
+  })
+}
+
+test "a link can't be removed while a watch crosses it, in either direction" {
+  with_homes(_ => {
+    cancel(watch_home("h1").text_at("latest.id"))
+    for link in ["gw/ridge", "mast/ridge", "mast/h1"] {
+      refused = admin().delete("/links/{link}")
+      expect refused.status() == 409 and refused.text_at("error") == "in_use"
+    }
+
+    expect admin().delete("/links/mast/h2").status() == 204
+    expect admin().delete("/watches/h1").status() == 204
+    expect admin().delete("/links/mast/h1").status() == 204
   })
 }

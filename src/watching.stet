@@ -1,4 +1,4 @@
-// Making watches, and queuing their tests.
+// Making and deleting watches, and queuing their tests.
 
 import error
 import server/saved_state { Tx }
@@ -24,4 +24,10 @@ pub fn add(edit state: State, edit tx: Tx, name: Name, plan: Plan, every_hours: 
 
   next_at = tx.now + 1h * every_hours
   state.watches.insert(name, Watch { id, plan, every_hours, next_at, latest })
+}
+
+// Its tests stay, and an unfinished one goes on.
+pub fn remove(edit state: State, name: Str) {
+  if not state.watches.has(name) { fail error.not_found() }
+  state.watches.remove(name)
 }
