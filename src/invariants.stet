@@ -300,11 +300,17 @@ pub fn map_is_unchanged(before: Mesh, after: Mesh) -> Bool {
     and after.earshot.all_changes(before.earshot, (_, _, _) => false)
 }
 
-// All that a radio or a job can add is a narrower test, along with the slow result that it traces.
-pub fn adds_only_link_tests(before: State, after: State) -> Bool {
+// All that a radio or a job can add is a watch's own test once its turn has come, or a narrower
+// test along with the slow result that it traces.
+pub fn adds_only_due_tests(before: State, after: State, now: Moment) -> Bool {
   after.tests.all_changes(before.tests, (id, old_test, new_test) => {
-    if old_test is not none { return true }
-    route_id = new_test?.route_test else return false
+    (none, some(test)) = (old_test, new_test) else return true
+    if test.watch is some(tag) {
+      watch = before.watches.get(tag.name) else return false
+      return test.plan == watch.plan and watch.next_at <= now
+    }
+
+    route_id = test.route_test else return false
     before.tests.get(route_id)?.phase is some(:running(_))
       and after.tests.get(route_id) is some(route_test)
       and route_test.is_slow()

@@ -5,8 +5,9 @@ import ./access
 import ./measurement { Measurement, Report }
 import ./mesh { Link, Name }
 import ./route { Route }
-import ./speed_test { Miss, Offer, Phase }
+import ./speed_test { Miss, Offer, Phase, WatchTag }
 import ./state { Silence }
+import ./watch { Watch }
 
 const noon = Moment.epoch() + 12h
 const whole = Report { bytes: 500, ms: 10 }  // 400 kbit/s
@@ -276,4 +277,39 @@ test "not even the administrator can remove a test, or change what it asks for" 
   expect broken_by(before, admin, state => state.tests.remove("t")).contains("its plan")
   expect broken_by(before, admin, state => put_test(edit state, "t", ["b", "a"], :waiting))
     .contains("its plan")
+}
+
+const watch_tag = WatchTag { id: "1", name: "w" }
+
+// The test "t" is the latest of the hourly watch "w", whose next turn is at noon.
+fn watched_line(phase: Phase) -> State {
+  var state = line_with(phase)
+  _ = state.tests.update("t", test => { test.watch = watch_tag })
+  plan = Plan { route: ["a", "b"], bytes: 500, slow_below_kbps: 1000 }
+  state.watches.put("w", Watch { id: "1", plan, every_hours: 1, next_at: noon, latest: "t" })
+  state
+}
+
+fn queue_for_watch(edit state: State, id: Str, route: Route = ["a", "b"]) {
+  put_test(edit state, id, route, :waiting)
+  _ = state.tests.update(id, test => { test.watch = watch_tag })
+}
+
+fn take_turn(edit state: State, route: Route = ["a", "b"]) {
+  queue_for_watch(edit state, "new", route)
+  _ = state.watches.update("w", watch => {
+    watch.latest = "new"
+    watch.next_at += 1h
+  })
+}
+
+test "a job can add only a watch's own test, and only once its turn has come" {
+  before = watched_line(:canceled)
+  expect broken_by(before, "", state => take_turn(edit state)) == ""
+  expect broken_by(before, "", state => take_turn(edit state), noon - 1ms)
+    .contains("asks for tests")
+  expect broken_by(before, "", state => take_turn(edit state, ["b", "a"]))
+    .contains("asks for tests")
+  expect broken_by(line_with(:canceled), "", state => take_turn(edit state))
+    .contains("asks for tests")
 }

@@ -14,6 +14,7 @@ import ./state { database }
 import ./test_api
 import ./timers
 import ./watch_api
+import ./watching
 import ./work_api
 
 // Every route is the administrator's, apart from the health check and the radios' three calls.
@@ -41,6 +42,10 @@ fn add_routes(edit router: http.Router<access.Caller>) {
   router.background(timers.time_out_runs)
   router.background(() => {
     jobs.when_due(database, state => state.tests.times(it => it.deadline), scheduler.time_out)
+  })
+
+  router.background(() => {
+    jobs.when_due(database, state => state.watches.times(it => it.next_turn), watching.take_turn)
   })
 }
 

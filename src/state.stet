@@ -10,7 +10,7 @@ import ./invariants
 import ./mesh { Mesh, Pair }
 import ./route { Route, crosses }
 import ./speed_test { SpeedTest }
-import ./watch { Watch }
+import ./watch { Watch, WatchIndexes }
 
 pub data TestIndexes {
   is_open: store.Index<Bool>,
@@ -54,7 +54,7 @@ pub data State {
   tests: Tests = store.Table(),  // oldest first
   silent: store.Table<Text, Silence> = store.Table(),
   timers: store.Table<Text, MonotonicTime, store.Unsaved> = store.Table(),  // by running test
-  watches: store.Table<Text, Watch> = store.Table(),
+  watches: store.Table<Text, Watch, store.InMemory, WatchIndexes> = store.Table(),
 }
 
 pub State is store.Tables
@@ -143,7 +143,7 @@ pub State is saved_state.Stored {
     kept_map = tx.keeps_rule("only the administrator changes the map", may_map)
     proved require kept_map
 
-    may_add = is_admin or invariants.adds_only_link_tests(before, after)
+    may_add = is_admin or invariants.adds_only_due_tests(before, after, tx.now)
     kept_asking = tx.keeps_rule("only the administrator asks for tests", may_add)
     proved require kept_asking
 

@@ -4,6 +4,7 @@ import error
 import server/saved_state { Tx }
 import ./mesh { Name }
 import ./queue
+import ./scheduler
 import ./speed_test { Plan, WatchTag }
 import ./state { State }
 import ./watch { Hours, Watch }
@@ -30,4 +31,29 @@ pub fn add(edit state: State, edit tx: Tx, name: Name, plan: Plan, every_hours: 
 pub fn remove(edit state: State, name: Str) {
   if not state.watches.has(name) { fail error.not_found() }
   state.watches.remove(name)
+}
+
+// Tries the last of the turns that have come.
+pub fn take_turn(edit state: State, edit tx: Tx, name: Str) {
+  var watch = state.watches.get(name) else panic("a watch that's due is there")
+  if tx.now < watch.next_at { return }  // The clock has just been set back.
+  watch.pass_turns(tx.now)
+
+  // After a stop, the previous test may be overdue too, and its own job may run after this one.
+  scheduler.time_out(edit state, edit tx, watch.latest)
+  if queue_next_test(edit state, edit tx, name, watch) is some(id) {
+    watch.latest = id
+  } else {
+    watch.skipped += 1
+  }
+
+  state.watches.put(name, watch)
+}
+
+// Returns none if the watch's previous test is unfinished, or the queue refuses another.
+fn queue_next_test(edit state: State, edit tx: Tx, name: Name, watch: Watch) -> Text? {
+  previous = state.tests.get(watch.latest) else panic("tests are never removed")
+  if previous.is_open() { return none }
+  tag = WatchTag { id: watch.id, name }
+  queue.add(edit state, edit tx, watch.plan, tag) catch error.Error(_) { return none }
 }
