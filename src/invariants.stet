@@ -79,12 +79,16 @@ pub fn channels_stay_put(before: State, after: State) -> Bool {
   })
 }
 
-// A test begins in the queue, keeps its plan, and is never removed. Once it ends, it's final.
+// A test begins in the queue, keeps its plan and its origin, and is never removed. Once it ends,
+// it's final.
 pub fn history_is_kept(before: State, after: State) -> Bool {
   after.tests.all_changes(before.tests, (_, old_test, new_test) => {
     test = new_test else return false
     was = old_test else return test.phase is :waiting
-    test.plan == was.plan and (was.is_open() or test == was)
+    test.plan == was.plan
+      and test.route_test == was.route_test
+      and test.watch == was.watch
+      and (was.is_open() or test == was)
   })
 }
 
@@ -298,6 +302,55 @@ pub fn map_is_unchanged(before: Mesh, after: Mesh) -> Bool {
     and after.channels.all_changes(before.channels, (_, _, _) => false)
     and after.links.all_changes(before.links, (_, _, _) => false)
     and after.earshot.all_changes(before.earshot, (_, _, _) => false)
+}
+
+// A test that's queued for a watch is the one that it asks for, and takes over as its latest.
+pub fn watches_track_their_tests(before: State, after: State) -> Bool {
+  after.tests.all_changes(before.tests, (id, old_test, new_test) => {
+    (none, some(test)) = (old_test, new_test) else return true
+    tag = test.watch else return true
+    watch = after.watches.get(tag.name) else return false
+    watch.id == tag.id
+      and watch.plan == test.plan
+      and watch.latest == id
+      and before.watches.get(tag.name)?.latest != some(id)
+  })
+}
+
+// A watch's latest test gives way only to a new one, and only once it has ended.
+pub fn watches_wait_for_their_tests(before: State, after: State) -> Bool {
+  after.watches.all_changes(before.watches, (name, old_watch, new_watch) => {
+    watch = new_watch else return true
+    if old_watch is some(was) {
+      if watch.latest == was.latest { return true }
+      previous = after.tests.get(was.latest) else return false
+      if previous.is_open() { return false }
+    }
+
+    tag = after.tests.get(watch.latest)?.watch else return false
+    not before.tests.has(watch.latest) and tag.name == name
+  })
+}
+
+// A watch's first turn is one period after it's made. From then on it changes only when a turn has
+// come, and moves to the first one that hasn't. Each turn that it passes is skipped or queues a
+// test.
+pub fn turns_are_taken_once(before: State, after: State, now: Moment) -> Bool {
+  after.watches.all_changes(before.watches, (_, old_watch, new_watch) => {
+    watch = new_watch else return true
+    period = 1h * watch.every_hours
+    was = old_watch else return watch.next_at == now + period and watch.skipped == 0
+    queued = if watch.latest == was.latest { 0 } else { 1 }
+    (watch.id, watch.plan, watch.every_hours) == (was.id, was.plan, was.every_hours)
+      and was.next_at <= now < watch.next_at <= now + period
+      and watch.next_at == was.next_at + period * (watch.skipped - was.skipped + queued)
+  })
+}
+
+pub fn watches_are_the_same(before: State, after: State) -> Bool {
+  after.watches.all_changes(before.watches, (_, old_watch, new_watch) => {
+    old_watch is not none and new_watch is not none
+  })
 }
 
 // All that a radio or a job can add is a watch's own test once its turn has come, or a narrower

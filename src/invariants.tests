@@ -313,3 +313,58 @@ test "a job can add only a watch's own test, and only once its turn has come" {
   expect broken_by(line_with(:canceled), "", state => take_turn(edit state))
     .contains("asks for tests")
 }
+
+test "only the administrator deletes a watch or makes one" {
+  (watched, caller) = (watched_line(:canceled), each("a", ""))
+  expect broken_by(watched, admin, state => state.watches.remove("w")) == ""
+  expect broken_by(watched, caller, state => state.watches.remove("w")).contains("deletes a watch")
+
+  watch = Watch { ..watched.watches.get("w") else panic("a watch"), next_at: noon + 1h }
+  expect broken_by(line_with(:waiting), caller, state => state.watches.put("w", watch))
+    .contains("makes or deletes a watch")
+}
+
+test "not even the administrator can give a watch two unfinished tests" {
+  expect broken_by(
+    watched_line(each<Phase>(:waiting, accepted_by(none))),
+    admin,
+    state => take_turn(edit state),
+  ).contains("waits for its latest")
+
+  before = watched_line(:canceled)
+  twice = broken_by(before, admin, state => {
+    take_turn(edit state)
+    queue_for_watch(edit state, "another")
+  })
+
+  expect twice.contains("becomes its latest")
+  expect broken_by(line_with(:waiting), admin, state => {
+    _ = state.tests.update("t", test => { test.watch = watch_tag })
+  }).contains("its plan")
+}
+
+// Takes the turn at noon, and leaves the watch with this next turn and count of skipped ones.
+fn take_turn_until(edit state: State, next_at: Moment, skipped: Int) {
+  take_turn(edit state)
+  _ = state.watches.update("w", watch => {
+    watch.next_at = next_at
+    watch.skipped = skipped
+  })
+}
+
+test "a turn can't be early or repeated, drift, or go uncounted" {
+  (before, late) = (watched_line(:canceled), noon + 150m)
+  expect broken_by(before, admin, state => take_turn_until(edit state, noon + 3h, 2), late) == ""
+  (now, next_at, skipped) = each<(Moment, Moment, Int)>(
+    (noon - 1ms, noon + 1h, 0),
+    (noon, noon, 0),
+    (late, noon + 1h, 0),
+    (late, late + 1h, 2),
+    (late, noon + 4h, 3),
+    (late, noon + 3h, 1),
+    (late, noon + 3h, 3),
+  )
+
+  expect broken_by(before, admin, state => take_turn_until(edit state, next_at, skipped), now)
+    .contains("taken once")
+}

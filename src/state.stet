@@ -147,6 +147,22 @@ pub State is saved_state.Stored {
     kept_asking = tx.keeps_rule("only the administrator asks for tests", may_add)
     proved require kept_asking
 
+    may_watch = is_admin or invariants.watches_are_the_same(before, after)
+    kept_watches = tx.keeps_rule("only the administrator makes or deletes a watch", may_watch)
+    proved require kept_watches
+
+    are_tracked = invariants.watches_track_their_tests(before, after)
+    kept_tracked = tx.keeps_rule("a watch's new test becomes its latest", are_tracked)
+    proved require kept_tracked
+
+    have_waited = invariants.watches_wait_for_their_tests(before, after)
+    kept_waiting = tx.keeps_rule("a watch waits for its latest test to end", have_waited)
+    proved require kept_waiting
+
+    are_taken = invariants.turns_are_taken_once(before, after, tx.now)
+    kept_turns = tx.keeps_rule("each turn is taken once, and none drifts", are_taken)
+    proved require kept_turns
+
     may_change = is_admin or invariants.changes_only_own_tests(before, after, tx.user_id, tx.now)
     kept_own = tx.keeps_rule("a radio speaks only for itself", may_change)
     proved require kept_own
