@@ -269,6 +269,7 @@ fn has_both_reports(test: SpeedTest, earlier_misses: Int) -> Bool {
   miss.run is some(run) and run.sent is not none and run.received is not none
 }
 
+// Only a watch's trace may use a test that was already there.
 pub fn slow_routes_are_traced(before: State, after: State) -> Bool {
   after.tests.all_changes(before.tests, (_, _, new_test) => {
     test = new_test else return true
@@ -278,6 +279,7 @@ pub fn slow_routes_are_traced(before: State, after: State) -> Bool {
     test.link_tests.size == route.size - 1 and every i in 0..test.link_tests.size {
       after.tests.get(test.link_tests[i]) is some(link_test)
         and awaits_link(link_test, test.plan, i)
+        and (test.watch is not none or not before.tests.has(test.link_tests[i]))
     }
   })
 }

@@ -94,7 +94,7 @@ pub fn report(edit state: State, edit tx: Tx, id: Str, attempt: Int, new_report:
   test.report(callers_role(test, tx), attempt, new_report, tx.now)
   if not test.is_running() { state.timers.remove(id) }
   if was_running and test.is_slow() and test.plan.route.size > 2 {
-    test.link_tests = tracing.queue_link_tests(edit state.tests, edit tx, id, test.plan)
+    test.link_tests = tracing.choose_link_tests(edit state.tests, edit tx, id, test)
   }
 
   state.tests.put(id, test)

@@ -86,7 +86,7 @@ pub data SpeedTest {
   queued_at: Moment,
   phase: Phase = :waiting,
   misses: List<Miss> = [],
-  link_tests: List<Text> = [],  // the narrower tests that were queued because this one was slow
+  link_tests: List<Text> = [],  // if this one was slow, the test that each link is judged by
   route_test: Text? = none,     // the slow test that this one was queued to trace
   watch: WatchTag? = none,
 }
@@ -105,7 +105,7 @@ pub fn SpeedTest.is_slow(self) -> Bool {
   @phase is :measured(measurement) and measurement.is_slower_than(@plan.slow_below_kbps)
 }
 
-fn SpeedTest.expires_at(self) -> Moment { @queued_at + time_in_queue }
+pub fn SpeedTest.expires_at(self) -> Moment { @queued_at + time_in_queue }
 
 pub fn SpeedTest.deadline(self) -> Moment? {
   // No test waits for ever on a radio that has gone silent.

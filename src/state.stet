@@ -9,8 +9,15 @@ import ./interference { clash, interfere, map_is_sound }
 import ./invariants
 import ./mesh { Mesh, Pair }
 import ./route { Route, crosses }
-import ./speed_test { SpeedTest }
+import ./speed_test { Plan, SpeedTest }
 import ./watch { Watch, WatchIndexes }
+
+// Tests of one link match if they have the same sender, receiver, bytes and threshold.
+pub type LinkKey = (Text, Text, Int, Int)
+
+pub fn link_key(plan: Plan, link: Int) -> LinkKey {
+  (plan.route[link], plan.route[link + 1], plan.bytes, plan.slow_below_kbps)
+}
 
 pub data TestIndexes {
   is_open: store.Index<Bool>,
@@ -20,6 +27,7 @@ pub data TestIndexes {
   deadline: store.Due,
   has_trace: store.Index<Bool>,
   watch_id: store.Index<Text>,
+  waiting_link: store.Index<LinkKey>,
 }
 
 pub TestIndexes is store.Indexes<Text, SpeedTest> {
@@ -32,6 +40,7 @@ pub TestIndexes is store.Indexes<Text, SpeedTest> {
     if test.phase is :waiting {
       @waiting_end.add(sender)
       @waiting_end.add(receiver)
+      if test.plan.route.size == 2 { @waiting_link.add(link_key(test.plan, 0)) }
     }
 
     if test.holds_air() {

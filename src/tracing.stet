@@ -4,23 +4,41 @@
 // slow link again at every level, and it's a link's allowance that is scarce.
 
 import server/saved_state { Tx }
+import ./evidence
 import ./invariants { awaits_link, tests_link, traces_are_whole, was_slow }
 import ./route { Route }
 import ./speed_test { Plan, SpeedTest }
 import ./state { State, Tests }
 
-// Queues a test of each link, in the route's direction, and returns their ids in the route's order.
-// These ignore the queue's quota, so that a full queue can't lose a trace.
-pub fn queue_link_tests(edit tests: Tests, edit tx: Tx, route_test: Str, plan: Plan) -> List<Text> {
-  claim result.size == plan.route.size - 1
-  claim are_queued(old tests, tests, result, route_test, plan)
+// Returns the test that each link is to be judged by, in the route's order. Only a watch's trace
+// uses existing ones. New ones ignore the queue's quota, so that a full queue can't lose a trace.
+pub fn choose_link_tests(
+  edit tests: Tests,
+  edit tx: Tx,
+  route_test: Str,
+  slow: SpeedTest,
+) -> List<Text> {
+  claim result.size == slow.plan.route.size - 1
+  claim are_chosen(old tests, tests, result, route_test, slow.plan)
+
+  plan = slow.plan
+  existing: List<Text?> = if slow.watch is none {
+    List.filled(plan.route.size - 1, none)
+  } else {
+    evidence.find(tests, plan, tx.now)
+  }
 
   var ids = List<Text>()
-  for i in 1..plan.route.size {
-    invariant ids.size == i - 1 and are_queued(old tests, tests, ids, route_test, plan)
+  for i, found in existing {
+    invariant ids.size == i and are_chosen(old tests, tests, ids, route_test, plan)
+
+    if found is some(shared) {
+      ids.push(shared)
+      continue
+    }
 
     id = tx.new_id()
-    link: Route = [plan.route[i - 1], plan.route[i]]
+    link: Route = [plan.route[i], plan.route[i + 1]]
     tests.insert(id, SpeedTest {
       plan: Plan { ..plan, route: link },
       queued_at: tx.now,
@@ -33,10 +51,10 @@ pub fn queue_link_tests(edit tests: Tests, edit tx: Tx, route_test: Str, plan: P
   ids
 }
 
-// The ids are those of new tests for the plan's first links, and no other test has changed.
-spec fn are_queued(before: Tests, after: Tests, ids: [Text], route_test: Str, plan: Plan) -> Bool {
+// The ids are those of tests for the plan's first links, and no other test has changed.
+spec fn are_chosen(before: Tests, after: Tests, ids: [Text], route_test: Str, plan: Plan) -> Bool {
   (every i in 0..ids.size {
-    before.row(ids[i]) is none and after.row(ids[i]) is some(test) and awaits_link(test, plan, i)
+    after.row(ids[i]) is some(test) and awaits_link(test, plan, i)
   })
     and every id: Text {
       identical(after.row(id), before.row(id))
