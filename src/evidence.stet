@@ -1,12 +1,29 @@
 // The existing tests that a watch's trace can use, so that routes which share a link don't each
 // test it again. A test matches a link of a route if it has the plan that a narrower test would.
 
-import ./speed_test { Plan }
+import ./speed_test { Plan, SpeedTest }
 import ./state { Tests, link_key }
+
+const recent_for = 30m
 
 // Returns the test that each link of a slow route can use, if any, in the route's order.
 pub fn find(tests: Tests, plan: Plan, now: Moment) -> List<Text?> {
-  List.filled_by(plan.route.size - 1, link => oldest_waiting(tests, plan, link, now))
+  recent = List.filled_by(plan.route.size - 1, link => recent_measurement(tests, plan, link, now))
+
+  // If none of them is slow, something has changed, and earlier results can't explain it.
+  can_explain = recent.any(found => found is some((_, test)) and test.is_slow())
+  List.filled_by(recent.size, link => {
+    if can_explain and recent[link] is some((id, _)) { return some(copy id) }
+    oldest_waiting(tests, plan, link, now)
+  })
+}
+
+// Only a link's last measurement can be recent, even if the clock has since been set back.
+fn recent_measurement(tests: Tests, plan: Plan, link: Int, now: Moment) -> (Text, SpeedTest)? {
+  matching = tests.all_by(it => it.measured_link).under(link_key(plan, link))
+  (id, test) = try matching.reversed().limit(1).to_list().first()
+  :measured(last) = test.phase else panic("only measured tests are in this index")
+  if last.started_at <= now < last.started_at + recent_for { (id, test) } else { none }
 }
 
 // No matching test is offered or running, since the slow route has held its radios until now.

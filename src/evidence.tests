@@ -1,4 +1,4 @@
-import server/scenarios { Reply, move_clock }
+import server/scenarios { Reply, kill, move_clock, start }
 import ./homes {
   Network, at, cancel, count_of, fast, set_clock, size, slow, threshold, watch_body, watch_home,
   with_homes,
@@ -73,13 +73,17 @@ test "a trace shares the oldest waiting test that matches, whoever queued it" {
   })
 }
 
+// The attempt doesn't count, since more arrives than was sent.
+fn miss_attempt(network: Network, from: Str, to: Str) {
+  (sender, receiver) = (network.radio(from), network.radio(to))
+  work = start_work(sender, receiver)
+  _ = (report_work(sender, work, 1, 1), report_work(receiver, work, 2, 1))
+}
+
 test "a shared test keeps its attempts and its expiry" {
   with_homes(network => {
     id = new_matching_test(["ridge", "mast"])
-    (ridge, mast) = (network.radio("ridge"), network.radio("mast"))
-    work = start_work(ridge, mast)
-    _ = (report_work(ridge, work, 1, 1), report_work(mast, work, 2, 1))
-
+    miss_attempt(network, "ridge", "mast")
     set_clock(at("06:00") + 167h)
     route = slow_watch(network, "h1")
     expect suspects(route)[1] == id and shown(id).int_at("missed_attempts.size") == 1
@@ -111,5 +115,133 @@ test "a route that a volunteer queues shares no waiting test" {
     asked = network.measure("gw", "h1", slow)
     expect count_of("/tests") == 8
     expect not suspects(asked).any(id => suspects(watched).has(id))
+  })
+}
+
+test "eight homes behind one slow link have it tested alone just once" {
+  with_homes(network => {
+    var routes: List<Text> = [slow_watch(network, "h1")]
+    _ = network.measure("gw", "ridge", fast)
+    culprit = network.measure("ridge", "mast", slow)
+    _ = network.measure("mast", "h1", fast)
+
+    others = ["h2", "h3", "h4", "h5", "h6", "h7", "h8"]
+    for home in others { _ = watch_home(home) }
+    for home in others {
+      before = count_of("/tests")
+      routes.push(network.measure("gw", home, slow))
+      expect count_of("/tests") == before + 1
+    }
+
+    for home in others { _ = network.measure("mast", home, fast) }
+    for id in routes {
+      expect shown(id).text_at("trace.conclusion") == "slow_links_found"
+        and suspects(id) == [culprit]
+    }
+
+    expect count_of("/tests") == 18 and count_of("/traces") == 8
+    links = admin().get("/links")
+    for (place, radios) in [(0, `["gw","ridge"]`), (9, `["mast","ridge"]`)] {
+      expect links.json_at("items.{place}.radios") == radios
+      expect links.int_at("items.{place}.used_today_bytes") == 45_000_000
+    }
+  })
+}
+
+// Queues a test of one link, runs it at this speed, and returns its id.
+fn measure_link(network: Network, from: Str, to: Str, kbps: Int) -> Text {
+  id = new_matching_test([from, to])
+  expect network.measure(from, to, kbps) == id
+  id
+}
+
+fn verdicts(id: Str) -> List<Text> {
+  List.filled_by(suspects(id).size, i => shown(id).text_at("trace.suspects.{i}.verdict"))
+}
+
+const all_pending: List<Text> = ["pending", "pending", "pending"]
+
+test "recent measurements that are all fast explain nothing" {
+  with_homes(network => {
+    for (from, to) in [("gw", "ridge"), ("ridge", "mast"), ("mast", "h1")] {
+      _ = measure_link(network, from, to, fast)
+    }
+
+    set_clock(at("06:10"))
+    route = slow_watch(network, "h1")
+    expect count_of("/tests") == 3 + 1 + 3
+    expect shown(route).text_at("trace.conclusion") == "tracing" and verdicts(route) == all_pending
+  })
+}
+
+type Difference = nothing | later | earlier | direction | bytes | threshold | volunteer
+
+test "a slow measurement is used only if it's recent and matches, and only for a watch" {
+  difference = each(Difference.all)
+  with_homes(network => {
+    _ = new_test(
+      if difference is :direction { ["mast", "ridge"] } else { ["ridge", "mast"] },
+      if difference is :bytes { 4_000_000 } else { size },
+      if difference is :threshold { 4000 } else { threshold },
+    )
+
+    first = network.measure("ridge", "mast", slow)
+    set_clock(at(match difference {
+      :later => "06:31"
+      :earlier => "05:55"
+      else => "06:29"
+    }))
+
+    if difference is :volunteer {
+      _ = new_matching_test(["gw", "ridge", "mast", "h1"])
+    } else {
+      _ = watch_home("h1")
+    }
+
+    route = network.measure("gw", "h1", slow)
+    if difference is :nothing {
+      expect verdicts(route) == ["pending", "slow", "pending"] and suspects(route)[1] == first
+      expect count_of("/tests") == 2 + 2
+    } else {
+      expect verdicts(route) == all_pending and count_of("/tests") == 2 + 3
+    }
+  })
+}
+
+test "a recent measurement comes before a waiting test, and the choice is final" {
+  with_homes(network => {
+    first = measure_link(network, "ridge", "mast", slow)
+    waiting = new_matching_test(["ridge", "mast"])
+    route = slow_watch(network, "h1")
+    chosen = shown(route)
+    expect suspects(route)[1] == first
+
+    expect network.measure("ridge", "mast", fast) == waiting
+    set_clock(at("08:00"))
+    expect shown(route).body == chosen.body
+  })
+}
+
+test "a link's last measurement is the one that was saved last, though the clock was set back" {
+  with_homes(network => {
+    set_clock(at("06:20"))
+    _ = measure_link(network, "ridge", "mast", slow)
+    set_clock(at("06:10"))
+    _ = measure_link(network, "ridge", "mast", fast)
+    kill()
+    start([])
+    set_clock(at("06:25"))
+    expect verdicts(slow_watch(network, "h1")) == all_pending
+  })
+}
+
+test "a link's last measurement may be of a test that was queued earlier" {
+  with_homes(network => {
+    older = new_matching_test(["ridge", "mast"])
+    miss_attempt(network, "ridge", "mast")
+    _ = measure_link(network, "ridge", "mast", fast)
+    set_clock(at("06:02"))
+    expect network.measure("ridge", "mast", slow) == older
+    expect suspects(slow_watch(network, "h1"))[1] == older
   })
 }

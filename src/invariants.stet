@@ -269,23 +269,39 @@ fn has_both_reports(test: SpeedTest, earlier_misses: Int) -> Bool {
   miss.run is some(run) and run.sent is not none and run.received is not none
 }
 
-// Only a watch's trace may use a test that was already there.
-pub fn slow_routes_are_traced(before: State, after: State) -> Bool {
+// Each link gets a matching test that has yet to run. Only a watch's trace may use one that was
+// already there, or a recent measurement.
+pub fn slow_routes_are_traced(before: State, after: State, now: Moment) -> Bool {
   after.tests.all_changes(before.tests, (_, _, new_test) => {
     test = new_test else return true
-    :measured(measurement) = test.phase else return true
-    route = test.plan.route
-    if route.size == 2 or not measurement.is_slower_than(test.plan.slow_below_kbps) { return true }
-    test.link_tests.size == route.size - 1 and every i in 0..test.link_tests.size {
+    if not needs_trace(test) { return true }
+    test.link_tests.size == test.plan.route.size - 1 and every i in 0..test.link_tests.size {
       after.tests.get(test.link_tests[i]) is some(link_test)
-        and awaits_link(link_test, test.plan, i)
+        and tests_link(link_test.plan, test.plan, i)
+        and (link_test.phase is :waiting or (test.watch is not none and is_recent(link_test, now)))
         and (test.watch is not none or not before.tests.has(test.link_tests[i]))
     }
   })
 }
 
-pub fn awaits_link(test: SpeedTest, plan: Plan, link: Int) -> Bool {
-  test.phase is :waiting and tests_link(test.plan, plan, link)
+// Earlier results can't let a route off. Either all of its links are yet to be measured, or its
+// trace already has a slow one.
+pub fn earlier_results_clear_no_route(before: State, after: State) -> Bool {
+  after.tests.all_changes(before.tests, (_, _, new_test) => {
+    test = new_test else return true
+    not needs_trace(test)
+      or test.link_tests.all(id => after.tests.get(id)?.phase is some(:waiting))
+      or test.link_tests.any(id => after.tests.get(id) is some(link_test) and link_test.is_slow())
+  })
+}
+
+fn needs_trace(test: SpeedTest) -> Bool {
+  :measured(measurement) = test.phase else return false
+  test.plan.route.size > 2 and measurement.is_slower_than(test.plan.slow_below_kbps)
+}
+
+pub fn is_recent(test: SpeedTest, now: Moment) -> Bool {
+  test.phase is :measured(measurement) and 0s <= now - measurement.started_at < 30m
 }
 
 // The narrower plan is for the link at this position, with the same size and threshold.

@@ -93,6 +93,7 @@ pub fn report(edit state: State, edit tx: Tx, id: Str, attempt: Int, new_report:
   was_running = test.is_running()
   test.report(callers_role(test, tx), attempt, new_report, tx.now)
   if not test.is_running() { state.timers.remove(id) }
+  if was_running and test.phase is :measured(_) { test.result_id = tx.new_id() }
   if was_running and test.is_slow() and test.plan.route.size > 2 {
     test.link_tests = tracing.choose_link_tests(edit state.tests, edit tx, id, test)
   }

@@ -89,6 +89,10 @@ pub data SpeedTest {
   link_tests: List<Text> = [],  // if this one was slow, the test that each link is judged by
   route_test: Text? = none,     // the slow test that this one was queued to trace
   watch: WatchTag? = none,
+
+  // Sorts results in the order that they were saved, whatever the clock said. It's empty until the
+  // test is measured, and in those that an earlier build measured.
+  result_id: Text = "",
 }
 
 // The number of the attempt that's under way, or that counted, or else of the next one.

@@ -28,6 +28,7 @@ pub data TestIndexes {
   has_trace: store.Index<Bool>,
   watch_id: store.Index<Text>,
   waiting_link: store.Index<LinkKey>,
+  measured_link: store.Index<(Text, Text, Int, Int, Text, Moment)>,  // a LinkKey, then the order
 }
 
 pub TestIndexes is store.Indexes<Text, SpeedTest> {
@@ -41,6 +42,11 @@ pub TestIndexes is store.Indexes<Text, SpeedTest> {
       @waiting_end.add(sender)
       @waiting_end.add(receiver)
       if test.plan.route.size == 2 { @waiting_link.add(link_key(test.plan, 0)) }
+    }
+
+    if test.plan.route.size == 2 and test.phase is :measured(result) {
+      (from, to, bytes, threshold) = link_key(test.plan, 0)
+      @measured_link.add((from, to, bytes, threshold, test.result_id, result.started_at))
     }
 
     if test.holds_air() {
@@ -143,9 +149,13 @@ pub State is saved_state.Stored {
     kept_within = tx.keeps_rule("no link goes over its daily allowance", are_within)
     proved require kept_within
 
-    are_traced = invariants.slow_routes_are_traced(before, after)
-    kept_traced = tx.keeps_rule("each link of a slow route gets a test of its own", are_traced)
+    are_traced = invariants.slow_routes_are_traced(before, after, tx.now)
+    kept_traced = tx.keeps_rule("each link of a slow route gets a matching test", are_traced)
     proved require kept_traced
+
+    clear_none = invariants.earlier_results_clear_no_route(before, after)
+    kept_doubt = tx.keeps_rule("earlier results alone never clear a route's links", clear_none)
+    proved require kept_doubt
 
     is_admin = tx.role >= access.admin_role
     may_map = is_admin or invariants.map_is_unchanged(before.mesh, after.mesh)

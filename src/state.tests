@@ -67,3 +67,13 @@ test "an earlier build's traces are shown just as they were" {
     expect admin().get("/traces").body == old_traces[2].1.utf8_lossy().trim()
   })
 }
+
+test "a watch's trace uses an earlier build's last measurement, and its waiting test" {
+  with_old_traces(() => {
+    old_trace = admin().get("/traces").json_at("items.0.trace")
+    plan = `"route":["barn","silo","mill"],"bytes":1000000,"slow_below_kbps":1000`
+    expect admin().post("/watches", `{"name":"mill","every_hours":1,` + plan + "}").status() == 201
+    id = measure(old_radio("barn"), old_radio("mill"), 400)
+    expect admin().get("/tests/{id}").json_at("trace") == old_trace
+  })
+}

@@ -5,7 +5,7 @@
 
 import server/saved_state { Tx }
 import ./evidence
-import ./invariants { awaits_link, tests_link, traces_are_whole, was_slow }
+import ./invariants { tests_link, traces_are_whole, was_slow }
 import ./route { Route }
 import ./speed_test { Plan, SpeedTest }
 import ./state { State, Tests }
@@ -54,7 +54,7 @@ pub fn choose_link_tests(
 // The ids are those of tests for the plan's first links, and no other test has changed.
 spec fn are_chosen(before: Tests, after: Tests, ids: [Text], route_test: Str, plan: Plan) -> Bool {
   (every i in 0..ids.size {
-    after.row(ids[i]) is some(test) and awaits_link(test, plan, i)
+    after.row(ids[i]) is some(test) and tests_link(test.plan, plan, i)
   })
     and every id: Text {
       identical(after.row(id), before.row(id))
