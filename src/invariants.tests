@@ -368,3 +368,48 @@ test "a turn can't be early or repeated, drift, or go uncounted" {
   expect broken_by(before, admin, state => take_turn_until(edit state, next_at, skipped), now)
     .contains("taken once")
 }
+
+const fast_report = Report { bytes: 500, ms: 1 }
+
+fn measured_at(started_at: Moment, report: Report) -> Phase {
+  :measured(Measurement { started_at, sent: report, received: report })
+}
+
+// Returns the rule that's broken if the route a-b-c is found slow at noon, and its links are judged
+// by tests that were already there. A watch's test of b-c has just been measured fast.
+fn broken_by_sharing(route: Route, phase: Phase, watch: WatchTag? = watch_tag) -> Text {
+  var before = line_with(:canceled)
+  put_test(edit before, "first", route, phase)
+  put_test(
+    edit before,
+    "second",
+    ["b", "c"],
+    if watch is none { :waiting } else { measured_at(noon, fast_report) },
+  )
+  put_test(edit before, "t", ["a", "b", "c"], :running(Run { started_at: noon, sent: whole }))
+  _ = before.tests.update("t", test => { test.watch = watch })
+  broken_by(before, "c", state => {
+    _ = state.tests.update("t", test => {
+      test.phase = measured_at(noon, whole)
+      test.link_tests = ["first", "second"]
+    })
+  })
+}
+
+test "a link is judged only by a matching test that's recent or yet to run" {
+  expect broken_by_sharing(["a", "b"], measured_at(noon - each(0s, 30m - 1ms), whole)) == ""
+  (route, phase) = each<(Route, Phase)>(
+    (["a", "b"], measured_at(noon - 30m, whole)),
+    (["a", "b"], measured_at(noon + 1ms, whole)),
+    (["a", "b"], :canceled),
+    (["b", "a"], measured_at(noon, whole)),
+  )
+
+  expect broken_by_sharing(route, phase).contains("matching test")
+  expect broken_by_sharing(["a", "b"], :waiting, watch: none).contains("matching test")
+}
+
+test "a trace can't use earlier results unless one of them is slow" {
+  expect broken_by_sharing(["a", "b"], each<Phase>(:waiting, measured_at(noon, fast_report)))
+    .contains("earlier results")
+}
