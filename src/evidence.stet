@@ -1,6 +1,7 @@
 // The existing tests that a watch's trace can use, so that routes which share a link don't each
 // test it again. A test matches a link of a route if it has the plan that a narrower test would.
 
+import ./invariants { is_recent, tests_link, was_slow }
 import ./speed_test { Plan, SpeedTest }
 import ./state { Tests, link_key }
 
@@ -8,6 +9,19 @@ const recent_for = 30m
 
 // Returns the test that each link of a slow route can use, if any, in the route's order.
 pub fn find(tests: Tests, plan: Plan, now: Moment) -> List<Text?> {
+  claim result.size == plan.route.size - 1
+  claim every link in 0..result.size {
+    if result[link] is some(id) { can_judge(tests, id, plan, link, now) }
+  }
+
+  // Measurements are used only along with a slow one.
+  claim (every found in result {
+    if found is some(id) { tests.row(id)?.phase is some(:waiting) }
+  })
+    or any found in result {
+      found is some(id) and tests.row(id) is some(test) and was_slow(test)
+    }
+
   recent = List.filled_by(plan.route.size - 1, link => recent_measurement(tests, plan, link, now))
 
   // If none of them is slow, something has changed, and earlier results can't explain it.
@@ -18,8 +32,21 @@ pub fn find(tests: Tests, plan: Plan, now: Moment) -> List<Text?> {
   })
 }
 
+// The test matches the link, and is either recent or yet to run.
+pub spec fn can_judge(tests: Tests, id: Str, plan: Plan, link: Int, now: Moment) -> Bool {
+  tests.row(id) is some(test)
+    and tests_link(test.plan, plan, link)
+    and (test.phase is :waiting or is_recent(test, now))
+}
+
 // Only a link's last measurement can be recent, even if the clock has since been set back.
 fn recent_measurement(tests: Tests, plan: Plan, link: Int, now: Moment) -> (Text, SpeedTest)? {
+  claim if result is some((id, test)) {
+    identical(tests.row(id), some(test))
+      and tests_link(test.plan, plan, link)
+      and is_recent(test, now)
+  }
+
   matching = tests.all_by(it => it.measured_link).under(link_key(plan, link))
   (id, test) = try matching.reversed().limit(1).to_list().first()
   :measured(last) = test.phase else panic("only measured tests are in this index")
@@ -28,6 +55,10 @@ fn recent_measurement(tests: Tests, plan: Plan, link: Int, now: Moment) -> (Text
 
 // No matching test is offered or running, since the slow route has held its radios until now.
 fn oldest_waiting(tests: Tests, plan: Plan, link: Int, now: Moment) -> Text? {
+  claim if result is some(id) {
+    tests.row(id) is some(test) and tests_link(test.plan, plan, link) and test.phase is :waiting
+  }
+
   for row in tests.all_with_key(it => it.waiting_link, link_key(plan, link)) {
     if now < row.value().expires_at() { return row.key() }
   }

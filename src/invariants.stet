@@ -62,6 +62,20 @@ pub spec fn was_slow(test: SpeedTest) -> Bool {
 
 pub proof fn traces_begin_whole() { claim traces_are_whole(State {}) }
 
+// All of a watch's tests but its latest have ended, so it never has two that are unfinished.
+pub spec fn watches_have_one_open_test(state: State) -> Bool {
+  every id: Text {
+    if state.tests.row(id) is some(test)
+        and test.watch is some(tag)
+        and state.watches.row(tag.name) is some(watch)
+        and watch.id == tag.id {
+      id == watch.latest or test.phase is :measured(_) | :failed | :expired | :canceled
+    }
+  }
+}
+
+pub proof fn watches_begin_with_one_open_test() { claim watches_have_one_open_test(State {}) }
+
 pub fn links_are_within_earshot(before: Mesh, after: Mesh) -> Bool {
   after.links.all_changes(
     before.links,

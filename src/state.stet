@@ -190,6 +190,10 @@ pub State is saved_state.Stored {
       proved require if invariants.runs_are_apart(before) { invariants.runs_are_apart(after) }
       proved require if invariants.runs_are_charged(before) { invariants.runs_are_charged(after) }
       proved require if invariants.traces_are_whole(before) { invariants.traces_are_whole(after) }
+      proved require if invariants.watches_have_one_open_test(before) {
+        invariants.watches_have_one_open_test(after)
+      }
+
       proved require if map_is_sound(before.mesh) { map_is_sound(after.mesh) }
     }
   }

@@ -11,7 +11,7 @@ import ./speed_test { Plan, SpeedTest }
 import ./state { State, Tests }
 
 // Returns the test that each link is to be judged by, in the route's order. Only a watch's trace
-// uses existing ones. New ones ignore the queue's quota, so that a full queue can't lose a trace.
+// uses existing ones.
 pub fn choose_link_tests(
   edit tests: Tests,
   edit tx: Tx,
@@ -19,18 +19,42 @@ pub fn choose_link_tests(
   slow: SpeedTest,
 ) -> List<Text> {
   claim result.size == slow.plan.route.size - 1
-  claim are_chosen(old tests, tests, result, route_test, slow.plan)
-
-  plan = slow.plan
-  existing: List<Text?> = if slow.watch is none {
-    List.filled(plan.route.size - 1, none)
-  } else {
-    evidence.find(tests, plan, tx.now)
+  claim only_adds(old tests, tests, result, route_test)
+  claim every i in 0..result.size {
+    evidence.can_judge(tests, result[i], slow.plan, i, (old tx).now)
+      and if slow.watch is none { is_queued(old tests, tests, result[i], slow.plan, i) }
   }
+
+  claim (every id in result { tests.row(id)?.phase is some(:waiting) })
+    or any id in result { tests.row(id) is some(test) and was_slow(test) }
+
+  existing: List<Text?> = if slow.watch is none {
+    List.filled(slow.plan.route.size - 1, none)
+  } else {
+    evidence.find(tests, slow.plan, tx.now)
+  }
+
+  queue_link_tests(edit tests, edit tx, route_test, slow.plan, existing)
+}
+
+// Queues a test of each link that has no existing one, in the route's direction. These ignore the
+// queue's quota, so that a full queue can't lose a trace.
+fn queue_link_tests(
+  edit tests: Tests,
+  edit tx: Tx,
+  route_test: Str,
+  plan: Plan,
+  existing: [Text?],
+) -> List<Text> {
+  require existing.size == plan.route.size - 1
+
+  claim result.size == existing.size and only_adds(old tests, tests, result, route_test)
+  claim fills_gaps(old tests, tests, result, plan, existing)
 
   var ids = List<Text>()
   for i, found in existing {
-    invariant ids.size == i and are_chosen(old tests, tests, ids, route_test, plan)
+    invariant ids.size == i and only_adds(old tests, tests, ids, route_test)
+    invariant fills_gaps(old tests, tests, ids, plan, existing)
 
     if found is some(shared) {
       ids.push(shared)
@@ -51,20 +75,42 @@ pub fn choose_link_tests(
   ids
 }
 
-// The ids are those of tests for the plan's first links, and no other test has changed.
-spec fn are_chosen(before: Tests, after: Tests, ids: [Text], route_test: Str, plan: Plan) -> Bool {
-  (every i in 0..ids.size {
-    after.row(ids[i]) is some(test) and tests_link(test.plan, plan, i)
-  })
-    and every id: Text {
-      identical(after.row(id), before.row(id))
-        or (before.row(id) is none
-          and ids.has(id)
-          and after.row(id) is some(added)
-          and added.phase is :waiting
-          and added.route_test is some(parent)
-          and parent == route_test)
+// Each of the plan's first links has its existing test, or else a new one.
+spec fn fills_gaps(
+  before: Tests,
+  after: Tests,
+  ids: [Text],
+  plan: Plan,
+  existing: [Text?],
+) -> Bool {
+  ids.size <= existing.size and every i in 0..ids.size {
+    if existing[i] is some(shared) {
+      ids[i] == shared
+    } else {
+      is_queued(before, after, ids[i], plan, i)
     }
+  }
+}
+
+spec fn is_queued(before: Tests, after: Tests, id: Str, plan: Plan, link: Int) -> Bool {
+  before.row(id) is none
+    and after.row(id) is some(test)
+    and test.phase is :waiting
+    and tests_link(test.plan, plan, link)
+}
+
+// No test has changed, shared ones included, and any that's new is among these narrower tests.
+spec fn only_adds(before: Tests, after: Tests, ids: [Text], route_test: Str) -> Bool {
+  every id: Text {
+    identical(after.row(id), before.row(id))
+      or (before.row(id) is none
+        and ids.has(id)
+        and after.row(id) is some(added)
+        and added.phase is :waiting
+        and added.watch is none
+        and added.route_test is some(parent)
+        and parent == route_test)
+  }
 }
 
 pub type Verdict = slow | clear | pending | unmeasured
@@ -151,4 +197,15 @@ pub fn Trace.conclusion(self) -> Conclusion {
   if @suspects.any(finding => finding.verdict() is :pending) { return :tracing }
   if @suspects.any(finding => finding.verdict() is :slow) { return :slow_links_found }
   if @suspects.is_empty() { :no_single_link } else { :inconclusive }
+}
+
+// A trace that uses earlier measurements has a slow one among them, by the rules in
+// invariants.stet. So it can't let its links off, whatever becomes of the others.
+pub proof fn slow_link_is_never_let_off(state: State, id: Str, test: SpeedTest, link: Int) {
+  require test.plan.route.size > 2 and 0 <= link < test.link_tests.size
+  require state.tests.row(test.link_tests[link]) is some(link_test) and was_slow(link_test)
+
+  claim if trace_of(state, id, test) is some(found) {
+    found.conclusion() is :tracing | :slow_links_found
+  }
 }

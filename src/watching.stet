@@ -14,6 +14,7 @@ const max_watches = 1000
 // Makes a watch, and queues its first test. If this fails, the change has to fail too.
 pub fn add(edit state: State, edit tx: Tx, name: Name, plan: Plan, every_hours: Hours) {
   id = tx.new_id()
+  if state.tests.count_by(it => it.watch_id, id) > 0 { panic("no id is given twice") }
   latest = queue.add(edit state, edit tx, plan, WatchTag { id, name })
   if state.watches.has(name) {
     fail error.conflict("a watch has that name", code: "name_taken")
