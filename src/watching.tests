@@ -1,3 +1,4 @@
+import tasks
 import time
 import server/scenarios { becomes_true, kill, move_clock, set_disk_fault, start, wait }
 import ./homes { at, cancel, count_of, fast, now, set_clock, slow, watch_home, with_homes }
@@ -123,5 +124,25 @@ test "whatever fails during a turn, it queues just one test" {
     simulate(() => set_clock(at("07:00")))
     expect becomes_true(65s, () => turns() == (2, 0, "08:00"))
     expect count_of("/tests") == 2
+  })
+}
+
+test "a watch that's deleted and made again during its turn keeps only its own test" {
+  with_homes(_ => {
+    for home in ["h1", "h2"] {
+      cancel(watch_home(home, every_hours: 1).text_at("latest.id"))
+    }
+
+    set_clock(at("06:59") + 50s)
+    until_turn = next_at() - now()
+    _ = simulate(only: [], () => tasks.map([-2ms, 0ms, 2ms], offset => {
+      wait(until_turn + offset)
+      _ = admin().delete("/watches/h1")
+      _ = watch_home("h1", every_hours: 2)
+    }))
+
+    wait(3s)
+    expect count_of("/watches/h1/tests") == 1 and count_of("/watches/h2/tests") == 2
+    expect admin().get("/watches/h1").int_at("skipped") == 0
   })
 }
