@@ -1,6 +1,6 @@
 # Mesh Link Test Pairing
 
-An HTTP service that pairs rooftop radios for speed tests. It keeps interfering tests apart, holds each link to a daily allowance, and traces a slow route to the links that could explain it. The radios do the sending and timing themselves.
+An HTTP service that pairs rooftop radios for speed tests. It keeps interfering tests apart, holds each link to a daily allowance, and traces a slow route to the links that could explain it. It can also watch a route round the clock. The radios do the sending and timing themselves.
 
 ## Running it
 
@@ -43,19 +43,34 @@ That was 1,000 kbit/s, so both links are now suspects, and a test of each is wai
 | `POST /channels` | `name` | Adds a channel |
 | `PUT /links/:a/:b` | `channel`, `daily_allowance_bytes` | Adds or changes the link between two radios |
 | `PUT /earshot/:a/:b` | | Says that two radios can hear each other |
-| `DELETE /radios/:name`, `/channels/:name`, `/links/:a/:b`, `/earshot/:a/:b` | | Removes one, unless a link or an unfinished test needs it |
+| `DELETE /radios/:name`, `/channels/:name`, `/links/:a/:b`, `/earshot/:a/:b` | | Removes one, unless a link, a watch or an unfinished test needs it |
 | `POST /tests` | `route`, `bytes`, `slow_below_kbps` | Queues a test from the route's first radio to its last. It gets 400 `too_small` if `bytes` × 8 is less than `slow_below_kbps`, since it could never pass |
 | `POST /tests/:id/cancel` | | Cancels a test that's waiting or offered |
 | `GET /tests/:id` | | Shows its `status`, `measurement`, `missed_attempts` and, if it was slow, its `trace` |
-| `GET /radios`, `/silent-radios`, `/channels`, `/links`, `/earshot`, `/tests`, `/traces` | | Lists `items` in pages. Pass `limit`, and the last page's `next` as `from` |
+| `POST /watches` | `name`, `route`, `bytes`, `slow_below_kbps`, `every_hours` | Queues that test now, and again every 1 to 168 hours. Whatever would refuse the test refuses the watch |
+| `GET /watches/:name` | | Shows those fields, its next turn as `next_at`, how many turns were `skipped`, and its `latest` test |
+| `GET /watches/:name/tests` | | Lists the tests that it queued in pages, newest first. Each names it as `watch` |
+| `DELETE /watches/:name` | | Deletes a watch. Its tests stay, and an unfinished one goes on |
+| `GET /radios`, `/silent-radios`, `/channels`, `/links`, `/earshot`, `/tests`, `/traces`, `/watches` | | Lists `items` in pages. Pass `limit`, and the last page's `next` as `from` |
 
 A test is `waiting`, `offered` or `running`, and ends as `measured`, `failed`, `expired` or `canceled`. A refusal looks like `{"error": "in_use", "message": "…"}`.
 
-A trace has the route's `cleared` links and its `suspects`, each with its own test and measurement. A suspect's `verdict` is `slow`, `pending` or `unmeasured`. The trace's `conclusion` is one of:
+A trace has the route's `cleared` links and its `suspects`, each with the test that it's judged by, and that test's measurement. A suspect's `verdict` is `slow`, `pending` or `unmeasured`. The trace's `conclusion` is one of:
 - `tracing`: some links' tests haven't ended.
 - `slow_links_found`: at least one link is slow by itself.
 - `inconclusive`: none was slow, but some couldn't be measured.
 - `no_single_link`: every link is fast by itself, so look at the relays, or at hops that share a channel.
+
+### Watches
+
+A watch's turns fall at whole multiples of `every_hours` after it was made. A turn is skipped if the watch's previous test is unfinished, or `POST /tests` would now refuse the test. An unfinished trace doesn't skip it. After a stop or a jump of the clock, only the last overdue turn is tried, and the others count as skipped. Setting the clock back repeats no turn, so **if the clock has been far ahead, delete each watch and make it again.**
+
+A watch's trace uses existing tests where it can. A test *matches* a link if it's of that link alone, with the route's direction, `bytes` and `slow_below_kbps`, whoever queued it. As the slow result is saved, each link gets the first of these that applies, for good:
+1. Its last matching measurement, if that's *recent*: it started less than 30 minutes ago, and not in the future. These are used only if one of the route's links has a recent measurement that's slow.
+2. Its oldest matching test that's waiting, which keeps its place, attempts and expiry.
+3. A new narrower test.
+
+A shared test is run and charged once, keeps its `route_test`, and gives every trace the same verdict. A route that's queued by `POST /tests` is always traced afresh, so use that to check a repair.
 
 ## For a radio
 
@@ -79,10 +94,13 @@ All three calls are safe to repeat. After a 409, go back to polling. After a 503
 - **Both ends accept.** A test starts only when each end has itself accepted the same offer. A poll accepts nothing (src/scheduler.stet).
 - **Both ends report.** A measurement is made of each end's own report on one run, and never changes afterward.
 - **Allowances hold.** A start adds exactly the test's bytes to that day's usage on every link that it crosses. Usage never goes down, or over the allowance that the link has that day.
-- **Slow routes are traced.** A slow result across several links is saved along with a new test of each link, and keeps those tests for good.
+- **Slow routes are traced.** A slow result across several links is saved along with a matching test of each link, and keeps those tests for good. Each is waiting to run, or has a recent measurement. Unless a watch queued the route, they're all new and waiting.
+- **Earlier results let no route off.** If a trace uses any earlier measurement, one of those is slow, so it never concludes `no_single_link` (src/tracing.stet). That a trace shares what it can, and picks the last measurement or the oldest waiting test, is only tested.
+- **A watch never has two unfinished tests,** and each test that it queues is the one that it was made for.
+- **No turn is taken twice, or drifts.** After its first test, a watch queues at most one at a time, only once `next_at` has come. `next_at` then moves by whole periods to the first turn that's still ahead, and the other turns that it passes are added to `skipped`. That a turn is taken within seconds, and skipped only for the reasons above, is only tested.
 - **Silent ends wait.** No test is offered while one of its ends is silent. A radio falls silent only when an offer that it hadn't accepted is 60 s old, and only its own call or its removal ends that. A poll that's answered has made the change that ends its caller's silence, if it found one (src/work_api.stet). That every lapse begins a silence, and that a removal ends one and the radio's other calls don't, is only tested.
 - **No impossible tests or times.** A perfect link would pass any test that's added, apart from a trace's, which copies its route's size. No time of over 90 s is added to a run or its measurement.
-- **The administrator alone** changes the map or a token, cancels a test, or adds one that isn't part of a trace. Nobody else but its two ends can change a test, until it's overdue.
+- **The administrator alone** changes the map or a token, makes or deletes a watch, cancels a test, or adds one that isn't part of a trace or a watch's turn. Nobody else but its two ends can change a test, until it's overdue.
 
 **What a radio is told** (src/work.stet).
 - It's told only of a test that it's an end of, with its own role and the planned size.
@@ -95,7 +113,7 @@ That's proved of the function that makes the reply, for the data and the clock a
 **When the clock jumps** (src/scheduler.stet, src/timers.stet and src/work.stet). A start sets a timer for at least 90 s of real time, and nothing shortens it while the test runs. A radio is told to `run` only once the timer covers its `ms_left` and 30 s more. Timing a test out does nothing until its timer has ended. That no other change ends an unreported run before then isn't proved, but is checked on every change. That all this keeps radios apart under any mix of jumps is only tested.
 
 **What a trace shows** (src/tracing.stet and src/test_view.stet).
-- It has every link of the slow route and no other. A link is `clear` or `slow` only by its own test's measurement, which is shown beside it, and is a suspect unless it's `clear`.
+- It has every link of the slow route and no other. A link is `clear` or `slow` only by the measurement of a test of that link alone, which is shown beside it, and is a suspect unless it's `clear`.
 - Its `conclusion` is the one that's described above, so it's `tracing` for as long as any link is pending.
 
 Finding the test that was asked for, the lists and the JSON are only tested.
@@ -106,6 +124,6 @@ Finding the test that was asked for, the lists and the JSON are only tested.
 
 **Where the proofs stop.** They trust Stet's store and HTTP server. They hold for data that began empty and that only this program has changed, and nothing checks a folder that came from elsewhere. The rules about a single change are also checked at run time, and a change that broke one wouldn't be saved.
 
-The rest is only tested: that a test which can run is offered (against a plain model), retries and the jobs that time tests out, opening an earlier build's data, recovery from crashes and disk faults, and speed with every quota full or with 500 radios polling at once. So is secrecy: no token is saved, logged or shown again, and a relay can't tell that a test is waiting to cross it.
+The rest is only tested: that a test which can run is offered (against a plain model), retries and the jobs that time tests out, a watch's refusals and history, that a link stays while a watch crosses it, opening an earlier build's data, recovery from crashes and disk faults, and speed with every quota full or with 500 radios polling at once. So is secrecy: no token is saved, logged or shown again, and a relay can't tell that a test is waiting to cross it.
 
 The service can't check that the map is true, or that radios stop when they're told and report honestly.
