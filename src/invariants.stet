@@ -365,8 +365,7 @@ pub fn watches_wait_for_their_tests(before: State, after: State) -> Bool {
 }
 
 // A watch's first turn is one period after it's made. From then on it changes only when a turn has
-// come, and moves to the first one that hasn't. Each turn that it passes is skipped or queues a
-// test.
+// come, and moves to the first one that hasn't. Each that it passes is skipped or queues a test.
 pub fn turns_are_taken_once(before: State, after: State, now: Moment) -> Bool {
   after.watches.all_changes(before.watches, (_, old_watch, new_watch) => {
     watch = new_watch else return true

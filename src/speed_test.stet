@@ -77,8 +77,7 @@ pub type Phase =
   | expired
   | canceled
 
-// The watch that queued a test. A name may be used again once its watch is deleted, but an id
-// isn't.
+// The watch that queued a test. A deleted watch's name may be used again, but not its id.
 pub data WatchTag { id: Text, name: Name }
 
 pub data SpeedTest {

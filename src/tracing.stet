@@ -54,6 +54,8 @@ fn queue_link_tests(
   var ids = List<Text>()
   for i, found in existing {
     invariant ids.size == i and only_adds(old tests, tests, ids, route_test)
+
+    // Each link so far has its test, which a later link's new one can't replace.
     invariant fills_gaps(old tests, tests, ids, plan, existing)
 
     if found is some(shared) {

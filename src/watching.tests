@@ -69,7 +69,7 @@ test "turns are skipped behind an unfinished test and during a stop, and none is
   })
 }
 
-test "a turn is skipped if its test would be refused, and the watch holds its link until it's deleted" {
+test "a turn is skipped if its test would be refused, and the watch still holds its link" {
   with_homes(_ => {
     id = watch_home("h1", every_hours: 1).text_at("latest.id")
     cancel(id)
