@@ -1,8 +1,7 @@
 # Notes
 
 ## Open questions
-- Should a watch recover from a clock that was far ahead? Setting the clock back repeats no turn, so if it's a year fast and is then put right, every watch waits a year. For now the administrator has to delete each watch and make it again.
-- Should changing a link's channel, or removing and entering it again, end its recent measurement? The ticket doesn't say so, so it doesn't. For up to 30 minutes, a watch's trace can then blame a link that has been repaired.
+- Should pruning remove a test that a remaining trace judges a link by? The ticket says to remove each old finished test, but the trace would then lose the measurement that rule 5 requires. So such a test stays, and isn't counted in `removed`, until every slow route that's judged by it has gone too. That mostly keeps the link tests of a watch's slow `latest`.
 
 ## Rules that must always hold
 1. Tests that share a radio, or use the same channel within earshot, never overlap.
@@ -10,13 +9,15 @@
 3. A test counts only when both ends report on the same attempt.
 4. Bytes scheduled across a link never exceed its daily testing allowance.
 5. A slow route is always traced, and none of its links is cleared or called slow without a measurement that shows it.
-6. Only the administrator changes the map, makes or deletes a watch, or asks for tests, which a watch does on their behalf. A radio speaks only for itself.
+6. Only the administrator changes the map, makes or deletes a watch, prunes tests, or asks for them, which a watch does on their behalf. A radio speaks only for itself.
 7. No test is asked for that a perfect link would fail, and no report is taken with a longer time than an attempt lasts.
 8. No test is offered while one of its ends is silent, and a poll always ends that radio's silence.
 9. While the service runs, no jump of its clock lets interfering tests overlap.
 10. A watch never has two unfinished tests, and never queues two for one turn.
 11. A trace judges each link only by a matching test, measured recently or after the route was found slow.
 12. No trace concludes `no_single_link` from a measurement made before its route was found slow.
+13. Pruning never removes an unfinished test, a watch's `latest`, or a test queued at or after `before`.
+14. Once a prune has replied, the tests that it removed never come back, even after a crash.
 
 ## Other rules
 - A name is 1 to 40 lower-case letters, digits, hyphens or underscores.
@@ -43,11 +44,17 @@
 - Replacing a radio's token refuses its calls that are still on their way. What it had already accepted or reported stands.
 - A slow route's narrower tests are one for each link, with the same size and direction. They join the back of the queue, even if it's full. A slow test of one link is its own evidence.
 - A watch's trace gets no narrower test for a link that has a recent measurement or a waiting test that it can use.
-- A link's last matching measurement is the one that was saved last, whatever the clock said and whichever test was queued first. Those that an earlier build saved go by when they started. If the last isn't recent, no earlier one stands in for it.
+- A link's last matching measurement is the one that was saved last, whatever the clock said and whichever test was queued first. Those that an earlier build saved go by when they started. If the last isn't recent, no earlier one stands in for it. One that has been pruned doesn't count.
 - A watch that could be refused for several reasons gets its test's refusal first, then `name_taken`, and then `over_quota`.
 - A test that's a week old doesn't skip its watch's turn, and isn't shared, even if it hasn't yet been marked `expired`.
 - A deleted watch's unfinished test doesn't hold up a new watch of that name.
 - A turn that can't be saved, as when the disk is full, stays overdue until it can.
-- Tests and each day's usage are kept for good, in memory. Once three quarters of memory is used, writes that add data get 507.
+- A watch waits for a clock that was far ahead, since setting the clock back repeats no turn.
+- Changing a link, or removing and entering it again, doesn't end its recent measurement.
+- Tests are kept in memory until they're pruned, and each day's usage for good. Once three quarters of memory is used, writes that add data get 507, but pruning still works.
+- A slow route is pruned even if its trace is unfinished. Its unfinished narrower tests go on.
+- A test that's a week old is pruned only once it has been marked `expired`.
+- A test that ends, or stops being needed, while a prune is under way may be left for the next one.
+- A prune ignores an `idempotency-key`, so a repeat runs again. A `POST /tests` or `POST /watches` that repeats its key within a day gets its first reply and queues nothing, even if that test has been pruned.
 - A data folder is never imported from elsewhere, so none is checked against the rules as it's opened.
 - The quotas are 1,000 radios, 1,000 channels, 50,000 pairs within earshot, 32 radios on a route, 1,000 watches and 10,000 unfinished tests. An allowance is at most 10^12 bytes.
