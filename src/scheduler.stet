@@ -38,7 +38,7 @@ pub fn offer(edit state: State, tx: Tx, id: Str) {
   claim identical(state.tests.row(id), (old state).tests.row(id))
     or (state.tests.row(id)?.phase is some(:offered(made)) and made.accepted_by is none)
 
-  var test = error.found(state.tests.get(id))
+  var test = state.tests.get(id) else return
   _ = callers_role(test, tx)
   if not needs_only_air(state, test, tx.now) { return }
   for row in state.tests.all_with_key(it => it.holds_air, true) {
@@ -115,7 +115,8 @@ pub fn time_out(edit state: State, edit tx: Tx, id: Str) {
 
   if Clock.monotonic() < state.timer_end(id) { return }
 
-  var test = state.tests.get(id) else panic("a test that's due is there")
+  // It may have ended and been pruned since it fell due.
+  var test = state.tests.get(id) else return
   if test.phase is :offered(lapsed) and tx.now >= lapsed.deadline() {
     for role in Role.all {
       if lapsed.accepted_by != some(role) {

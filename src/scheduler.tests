@@ -1,4 +1,5 @@
 import tasks
+import server/saved_state
 import server/scenarios { becomes_true, kill, move_clock, set_disk_fault, start, wait }
 import ./scenes {
   accept_work, admin, ask_for_work, measure, new_line, new_test, new_radio, report_work,
@@ -213,4 +214,12 @@ test "when both silent ends poll at once, both silences end and their test is of
     _ = simulate(only: [], () => tasks.map(radios, radio => ask_for_work(radio)))
     expect silent_radios() == "[]" and status_of(id) == "offered"
   })
+}
+
+// A poll and the job that times runs out each choose their test before their change begins.
+test "a test that has gone since it was chosen is neither offered nor timed out" {
+  var state = State {}, tx = saved_state.fake_tx("a", Moment.epoch(), 0)
+  offer(edit state, tx, "gone")
+  time_out(edit state, edit tx, "gone")
+  expect state.tests.size() == 0
 }

@@ -26,7 +26,7 @@ fn extend(edit state: State, id: Str, attempt: Int, end: MonotonicTime) {
     == (state.tests.row(id) is some(run) and run.is_running() and run.attempt() == attempt)
   claim if succeeds { state.timer_end(id) >= end }
 
-  test = state.tests.get(id) else panic("tests are never removed")
+  test = state.tests.get(id) else fail attempt_over()
   if not test.is_running() or test.attempt() != attempt { fail attempt_over() }
   state.extend_timer(id, end)
 }
