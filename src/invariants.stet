@@ -44,7 +44,8 @@ pub spec fn is_paid_for(state: State, route: Route, bytes: Int, run: Run) -> Boo
 
 pub proof fn runs_begin_charged() { claim runs_are_charged(State {}) }
 
-// A slow route keeps a test of each of its links for good, in the route's order.
+// A slow route keeps a test of each of its links for as long as it's kept itself, in the route's
+// order.
 pub spec fn traces_are_whole(state: State) -> Bool {
   every id: Text {
     if state.tests.row(id) is some(test) and was_slow(test) and test.plan.route.size > 2 {
@@ -93,17 +94,30 @@ pub fn channels_stay_put(before: State, after: State) -> Bool {
   })
 }
 
-// A test begins in the queue, keeps its plan and its origin, and is never removed. Once it ends,
-// it's final.
+// A test begins in the queue, and keeps its plan and its origin. Once it ends, it's final.
 pub fn history_is_kept(before: State, after: State) -> Bool {
   after.tests.all_changes(before.tests, (_, old_test, new_test) => {
-    test = new_test else return false
+    test = new_test else return true
     was = old_test else return test.phase is :waiting
     test.plan == was.plan
       and test.route_test == was.route_test
       and test.watch == was.watch
       and (was.is_open() or test == was)
   })
+}
+
+// A test is removed only after it has ended, and only if no watch or trace that remains shows it.
+pub fn needed_tests_stay(before: State, after: State) -> Bool {
+  after.tests.all_changes(before.tests, (id, old_test, new_test) => {
+    (some(was), none) = (old_test, new_test) else return true
+    was.phase is :measured(_) | :failed | :expired | :canceled
+      and not after.is_a_watchs_latest(id, was)
+      and not after.is_evidence(id)
+  })
+}
+
+pub fn removes_no_test(before: State, after: State) -> Bool {
+  after.tests.all_changes(before.tests, (_, _, new_test) => new_test is not none)
 }
 
 // A perfect route would pass each test that's asked for. A narrower test is let off, since it

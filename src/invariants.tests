@@ -272,9 +272,9 @@ test "a radio can't cancel its test, or touch another's" {
   expect broken_by(before, caller, state => set_phase(edit state, phase)).contains("for itself")
 }
 
-test "not even the administrator can remove a test, or change what it asks for" {
-  before = line_with(:waiting)
-  expect broken_by(before, admin, state => state.tests.remove("t")).contains("its plan")
+test "not even the administrator can remove an unfinished test, or change what one asks for" {
+  before = line_with(each<Phase>(:waiting, accepted_by(none), :running(Run { started_at: noon })))
+  expect broken_by(before, admin, state => state.tests.remove("t")).contains("a test stays")
   expect broken_by(before, admin, state => put_test(edit state, "t", ["b", "a"], :waiting))
     .contains("its plan")
 }
@@ -412,4 +412,31 @@ test "a link is judged only by a matching test that's recent or yet to run" {
 test "a trace can't use earlier results unless one of them is slow" {
   expect broken_by_sharing(["a", "b"], each<Phase>(:waiting, measured_at(noon, fast_report)))
     .contains("earlier results")
+}
+
+test "only the administrator removes a finished test" {
+  before = line_with(each<Phase>(measured_at(noon, whole), :failed, :expired, :canceled))
+  expect broken_by(before, admin, state => state.tests.remove("t")) == ""
+  expect broken_by(before, each("a", ""), state => state.tests.remove("t"))
+    .contains("removes a test")
+}
+
+test "a watch's latest test can't be removed before the watch" {
+  var before = watched_line(:canceled)
+  expect broken_by(before, admin, state => state.tests.remove("t")).contains("a test stays")
+  before.watches.remove("w")
+  expect broken_by(before, admin, state => state.tests.remove("t")) == ""
+}
+
+test "a test that a trace goes by can't be removed before the slow route" {
+  var before = line_with(measured_at(noon, whole))
+  put_test(edit before, "second", ["b", "c"], :canceled)
+  put_test(edit before, "route", ["a", "b", "c"], measured_at(noon, whole))
+  _ = before.tests.update("route", test => { test.link_tests = ["t", "second"] })
+  id = each("t", "second")
+  expect broken_by(before, admin, state => state.tests.remove(id)).contains("a test stays")
+  expect broken_by(before, admin, state => {
+    state.tests.remove(id)
+    state.tests.remove("route")
+  }) == ""
 }

@@ -29,6 +29,7 @@ pub data TestIndexes {
   watch_id: store.Index<Text>,
   waiting_link: store.Index<LinkKey>,
   measured_link: store.Index<(Text, Text, Int, Int, Text, Moment)>,  // a LinkKey, then the order
+  judged_by: store.Index<Text>,  // a slow route, under each of its `link_tests`
 }
 
 pub TestIndexes is store.Indexes<Text, SpeedTest> {
@@ -54,6 +55,8 @@ pub TestIndexes is store.Indexes<Text, SpeedTest> {
       @working_end.add_unique(sender)
       @working_end.add_unique(receiver)
     }
+
+    for link_test in test.link_tests { @judged_by.add(link_test) }
   }
 }
 
@@ -95,6 +98,10 @@ pub State is saved_state.Stored {
     is_kept = invariants.history_is_kept(before, after)
     kept_history = tx.keeps_rule("a test keeps its plan and its result", is_kept)
     proved require kept_history
+
+    are_unneeded = invariants.needed_tests_stay(before, after)
+    kept_needed = tx.keeps_rule("a test stays until it has ended and isn't needed", are_unneeded)
+    proved require kept_needed
 
     can_pass = invariants.new_tests_can_pass(before, after)
     kept_passable = tx.keeps_rule("a test that's asked for can be passed", can_pass)
@@ -166,6 +173,10 @@ pub State is saved_state.Stored {
     kept_asking = tx.keeps_rule("only the administrator asks for tests", may_add)
     proved require kept_asking
 
+    may_remove = is_admin or invariants.removes_no_test(before, after)
+    kept_tests = tx.keeps_rule("only the administrator removes a test", may_remove)
+    proved require kept_tests
+
     may_watch = is_admin or invariants.watches_are_the_same(before, after)
     kept_watches = tx.keeps_rule("only the administrator makes or deletes a watch", may_watch)
     proved require kept_watches
@@ -214,6 +225,13 @@ pub fn State.timer_end(self, id: Str) -> MonotonicTime {
 
 pub fn State.extend_timer(edit self, id: Str, end: MonotonicTime) {
   @timers.put(id, max(@timer_end(id), end))
+}
+
+// Returns whether a slow route's trace judges one of its links by this test.
+pub fn State.is_evidence(self, id: Str) -> Bool { @tests.count_by(it => it.judged_by, id) > 0 }
+
+pub fn State.is_a_watchs_latest(self, id: Str, test: SpeedTest) -> Bool {
+  test.watch is some(tag) and @watches.get(tag.name) is some(watch) and watch.latest == id
 }
 
 pub spec fn State.clashes_with_running_test(self, id: Str, route: Route) -> Bool {

@@ -166,7 +166,7 @@ pub fn trace_of(state: State, id: Str, test: SpeedTest) -> Trace? {
   if test.plan.route.size == 2 { return sort_out([Finding { id, test }]) }
   findings = test.link_tests.map(link_test => Finding {
     id: link_test,
-    test: state.tests.get(link_test) else panic("tests are never removed"),
+    test: state.tests.get(link_test) else panic("a trace's tests are kept"),
   })
 
   sort_out(findings)

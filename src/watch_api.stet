@@ -35,7 +35,7 @@ data WatchView is Json {
 }
 
 fn view(state: State, name: Str, watch: Watch) -> WatchView {
-  latest = state.tests.get(watch.latest) else panic("tests are never removed")
+  latest = state.tests.get(watch.latest) else panic("a watch's latest is kept")
   WatchView {
     name,
     route: watch.plan.route,

@@ -53,7 +53,7 @@ pub fn take_turn(edit state: State, edit tx: Tx, name: Str) {
 
 // Returns none if the watch's previous test is unfinished, or the queue refuses another.
 fn queue_next_test(edit state: State, edit tx: Tx, name: Name, watch: Watch) -> Text? {
-  previous = state.tests.get(watch.latest) else panic("tests are never removed")
+  previous = state.tests.get(watch.latest) else panic("a watch's latest is kept")
   if previous.is_open() { return none }
   tag = WatchTag { id: watch.id, name }
   queue.add(edit state, edit tx, watch.plan, tag) catch error.Error(_) { return none }
