@@ -69,6 +69,13 @@ pub fn watch_home(home: Str, every_hours: Int = 24, bytes: Int = size) -> Reply 
 
 pub fn count_of(list: Str) -> Int { admin().get("{list}?limit=1000").int_at("items.size") }
 
+// Returns how many tests were removed.
+pub fn prune_before(cutoff: Moment) -> Int {
+  reply = admin().post("/tests/prune", json.object().put("before", "{cutoff}").finish())
+  expect reply.status() == 200
+  reply.int_at("removed")
+}
+
 pub fn cancel(id: Str) {
   expect admin().post("/tests/{id}/cancel", "").status() == 200
 }

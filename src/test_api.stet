@@ -1,4 +1,4 @@
-// The administrator's routes for asking for tests, and reading their results.
+// The administrator's routes for asking for tests, reading their results and clearing them out.
 
 import error
 import json { Json }
@@ -7,6 +7,7 @@ import server/verbs { Verbs }
 import ./access { Admin, Caller }
 import ./measurement { Kbps }
 import ./paging { Listed, Paging }
+import ./pruning
 import ./queue
 import ./route { Route }
 import ./speed_test { Plan, TestSize }
@@ -19,6 +20,12 @@ pub fn add_routes(edit router: http.Router<Caller>) {
   router.write("POST /tests", add_test)
   router.write("POST /tests/:id/cancel", cancel_test)
   router.read("GET /traces", list_traces)
+
+  // A large prune may need more time and CPU than an ordinary request is given.
+  router.with(
+    http.Options { time_limit: forever },
+    group => group.write("POST /tests/prune", prune),
+  )
 }
 
 fn find_view(state: State, id: Str) -> TestView {
@@ -60,4 +67,11 @@ fn cancel_test(admin: Admin, request: Request, id: Str) -> Response {
     queue.cancel(edit state, id)
     http.json_of(200, find_view(state, id))
   })
+}
+
+data Prune is Json { before: Moment }
+data Pruned is Json { removed: Int }
+
+fn prune(admin: Admin, old_tests: Prune) -> Pruned {
+  Pruned { removed: pruning.prune(admin, old_tests.before) }
 }

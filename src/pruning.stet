@@ -1,0 +1,49 @@
+// Clearing out old tests, when the administrator asks.
+
+import ./access { Admin }
+import ./speed_test { SpeedTest }
+import ./state { State, database }
+
+const batch_size = 500  // Radios' changes wait for each batch.
+
+// Returns how many tests it removed. Each batch is saved before the next begins.
+pub fn prune(admin: Admin, cutoff: Moment) -> Int {
+  // The first sweep may pass a test that's needed only by a slow route that it goes on to remove.
+  sweep(admin, cutoff) + sweep(admin, cutoff)
+}
+
+// Goes through every test, since their ids aren't in order of time if the clock has been set back.
+fn sweep(admin: Admin, cutoff: Moment) -> Int {
+  var removed = 0, last: Text? = none
+  loop {
+    (count, ids) = database.change(admin, (state, tx) => {
+      tx.allow_when_full()
+      batch = state.tests.all().after(last).limit(batch_size).keys()
+      (remove_old(edit state, batch, cutoff), batch)
+    })
+
+    removed += count
+    if ids.size < batch_size { return removed }
+    last = ids[batch_size - 1]
+  }
+}
+
+// Removes those of these tests that can go, and returns how many that was.
+fn remove_old(edit state: State, ids: [Text], cutoff: Moment) -> Int {
+  var removed = 0
+  for id in ids {
+    if state.tests.get(id) is some(test) and can_remove(state, id, test, cutoff) {
+      state.tests.remove(id)
+      removed += 1
+    }
+  }
+
+  removed
+}
+
+fn can_remove(state: State, id: Str, test: SpeedTest, cutoff: Moment) -> Bool {
+  test.queued_at < cutoff
+    and not test.is_open()
+    and not state.is_a_watchs_latest(id, test)
+    and not state.is_evidence(id)
+}

@@ -1,0 +1,149 @@
+import server/scenarios { Reply, power_loss, start, wait }
+import ./homes {
+  Network, at, cancel, count_of, fast, now, prune_before, set_clock, size, slow, threshold,
+  watch_home, with_homes,
+}
+import ./scenes {
+  accept_work, admin, ask_for_work, new_channel, new_test, report_work, set_link, start_work,
+  status_of,
+}
+
+with scenarios
+
+const the_route: [Str; 4] = ["gw", "ridge", "mast", "h1"]
+
+fn tomorrow() -> Moment { at("06:00") + 24h }
+
+fn ask(route: [Str]) -> Text { new_test(route, size, threshold) }
+
+fn shown(id: Str) -> Reply { admin().get("/tests/{id}") }
+
+// Each of the route's links has a channel of its own.
+fn with_route(scene: fn(Network)) {
+  with_homes(network => {
+    for (from, to, channel) in [("ridge", "mast", "40"), ("mast", "h1", "44")] {
+      new_channel(channel)
+      expect set_link(from, to, channel, homes.allowance).status() == 200
+    }
+
+    scene(network)
+  })
+}
+
+test "finished tests from before the time are gone for good, and their usage stays" {
+  with_route(network => {
+    a = ask(the_route)
+    _ = network.measure("gw", "h1", fast)
+    set_clock(at("06:10"))
+    cancel(ask(the_route))
+    set_clock(at("06:20"))
+    c = ask(the_route)
+    _ = network.measure("gw", "h1", fast)
+    (gw, report) = (network.radio("gw"), `{"bytes":5000000,"ms":2000}`)
+    expect gw.post("/tests/{a}/attempts/1/report", report).status() == 204
+    links = admin().get("/links").body
+    expect links.count(`"used_today_bytes":10000000`) == 3
+
+    body = `{"before":` + shown(c).json_at("queued_at") + "}"
+    expect admin().post("/tests/prune", body).body == `{"removed":2}`
+    if each(false, true) {
+      power_loss()
+      start([])
+    }
+
+    expect admin().get("/tests").json_at("items") == "[{shown(c).body}]"
+    expect shown(a).status() == 404 and admin().post("/tests/{a}/cancel", "").status() == 404
+    expect gw.post("/tests/{a}/attempts/1/report", report).status() == 404
+    expect gw.post("/tests/{a}/attempts/1/accept", "").status() == 404
+    expect admin().get("/links").body == links
+    expect admin().post("/tests/prune", body).body == `{"removed":0}`
+  })
+}
+
+test "unfinished tests stay, and go on" {
+  with_route(network => {
+    ids = [ask(["gw", "ridge"]), ask(["mast", "h1"]), ask(the_route)]
+    work = start_work(network.radio("gw"), network.radio("ridge"))
+    _ = ask_for_work(network.radio("mast"))
+    expect prune_before(tomorrow()) == 0
+    expect ids.map(id => status_of(id)) == ["running", "offered", "waiting"]
+
+    for end in ["gw", "ridge"] { _ = report_work(network.radio(end), work, size, 2000) }
+    for sender in ["mast", "gw"] { _ = network.measure(sender, "h1", fast) }
+    expect ids.all(id => shown(id).int_at("measurement.kbps") == fast)
+    expect prune_before(tomorrow()) == 3
+  })
+}
+
+// Measures the route's three links, of which only the middle one is slow.
+fn measure_links(network: Network) {
+  for i, kbps in [fast, slow, fast] { _ = network.measure(the_route[i], the_route[i + 1], kbps) }
+}
+
+test "a slow route goes with its narrower tests" {
+  with_route(network => {
+    _ = ask(the_route)
+    _ = network.measure("gw", "h1", slow)
+    measure_links(network)
+    expect prune_before(at("07:00")) == 4
+    expect count_of("/tests") == 0 and count_of("/traces") == 0
+  })
+}
+
+test "a watch keeps its latest test, and its turns" {
+  with_route(network => {
+    _ = watch_home("h1", every_hours: 1)
+    for time_of_day in ["07:00", "08:00", "08:30"] {
+      _ = network.measure("gw", "h1", fast)
+      set_clock(at(time_of_day))
+    }
+
+    watch = admin().get("/watches/h1")
+    expect watch.int_at("skipped") == 0 and watch.text_at("next_at").contains("T09:00")
+    expect watch.text_at("latest.queued_at").contains("T08:00")
+    expect prune_before(tomorrow()) == 2
+    expect admin().get("/watches/h1").body == watch.body
+    expect admin().get("/watches/h1/tests").json_at("items") == "[{watch.json_at("latest")}]"
+    set_clock(at("09:00"))
+    expect count_of("/watches/h1/tests") == 2
+  })
+}
+
+test "a deleted watch's last test can go, even if its name is used again" {
+  is_made_again = each(false, true)
+  with_route(network => {
+    _ = watch_home("h1")
+    id = network.measure("gw", "h1", fast)
+    expect prune_before(tomorrow()) == 0
+    expect admin().delete("/watches/h1").status() == 204
+    if is_made_again { expect watch_home("h1").status() == 201 }
+    expect prune_before(tomorrow()) == 1 and shown(id).status() == 404
+  })
+}
+
+test "a later trace can't use a measurement that has been pruned" {
+  with_route(network => {
+    _ = ask(["ridge", "mast"])
+    _ = network.measure("ridge", "mast", slow)
+    set_clock(at("06:05"))
+    expect prune_before(at("06:05")) == 1
+    _ = watch_home("h1")
+    set_clock(at("06:10"))
+    id = network.measure("gw", "h1", slow)
+    expect count_of("/tests") == 1 + 3 and shown(id).json_at("trace").count(`"pending"`) == 3
+  })
+}
+
+test "a prune needs a time, and the administrator" {
+  with_route(network => {
+    id = ask(the_route)
+    cancel(id)
+    for body in ["", `{}`, `{"before":"yesterday"}`, `{"before":5}`, `{"before":null}`] {
+      expect admin().post("/tests/prune", body).status() == 400
+    }
+
+    body = `{"before":"2027-03-02T00:00:00Z"}`
+    expect network.radio("gw").post("/tests/prune", body).status() == 403
+    expect status_of(id) == "canceled"
+  })
+}
