@@ -4,7 +4,9 @@ import ./access { Admin }
 import ./speed_test { SpeedTest }
 import ./state { State, database }
 
-const batch_size = 500  // Radios' changes wait for each batch.
+// Radios' changes wait for each batch. It also needs memory, of which 500 tests can take too much
+// when the service is full.
+const batch_size = 100
 
 // Returns how many tests it removed. Each batch is saved before the next begins.
 pub fn prune(admin: Admin, cutoff: Moment) -> Int {

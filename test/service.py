@@ -57,3 +57,12 @@ def plan(route):
 
 def attempt_path(work):
     return f"/tests/{work['test']}/attempts/{work['attempt']}"
+
+
+def enter_route(route):
+    """Enters radios in a line, on a channel of their own, and returns their tokens."""
+    tokens = {name: call("POST", "/radios", {"name": name})["token"] for name in route}
+    call("POST", "/channels", {"name": route[0]})
+    for link in zip(route, route[1:]):
+        call("PUT", "/links/%s/%s" % link, {"channel": route[0], "daily_allowance_bytes": 10**12})
+    return tokens

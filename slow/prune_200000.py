@@ -1,0 +1,68 @@
+#!/usr/bin/env python3
+"""Prunes 200,000 tests of the longest route, and checks that radios are answered meanwhile.
+
+It takes a few minutes, so the gate doesn't run it. After `stet build`, run it in an empty folder,
+with the built program's path in PROGRAM and a free port in PORT.
+"""
+
+import pathlib
+import sys
+import time
+from concurrent.futures import ThreadPoolExecutor
+from datetime import datetime, timezone
+
+sys.path.append(str(pathlib.Path(__file__).resolve().parent.parent / "test"))
+from service import attempt_path, call, enter_route, plan, start_server, together
+
+route = [f"{n:040}" for n in range(32)]
+pair = ["barn", "silo"]
+count = 200_000
+
+
+def add_canceled_test(_):
+    test = call("POST", "/tests", plan(route))["id"]
+    call("POST", f"/tests/{test}/cancel")
+
+
+# Returns how long the whole test took, which is six changes.
+def run_test(tokens):
+    began = time.monotonic()
+    call("POST", "/tests", plan(pair))
+    work = call("POST", "/work", token=tokens[pair[0]])
+    for end in pair:
+        call("POST", attempt_path(work) + "/accept", token=tokens[end])
+    for end in pair:
+        call("POST", attempt_path(work) + "/report", {"bytes": 1000, "ms": 1}, tokens[end])
+    return time.monotonic() - began
+
+
+def prune_while_testing(tokens):
+    time.sleep(0.01)
+    before = datetime.now(timezone.utc).isoformat(timespec="milliseconds")
+    time.sleep(0.01)
+    times = []
+    with ThreadPoolExecutor(1) as pool:
+        pruning = pool.submit(call, "POST", "/tests/prune", {"before": before})
+        while not pruning.done():
+            times.append(run_test(tokens))
+    print(f"the prune: {sum(times):.1f} s; the slowest of {len(times)} tests: {max(times):.3f} s")
+    assert pruning.result() == {"removed": count}
+    assert len(times) > 10 and max(times) < 1
+
+
+server = start_server()
+try:
+    enter_route(route)
+    tokens = enter_route(pair)
+    together(add_canceled_test, range(count))
+    prune_while_testing(tokens)
+    server.kill()
+    server.wait()
+    server = start_server()
+    page = {"next": ""}
+    while "next" in page:
+        page = call("GET", f"/tests?limit=1000&from={page['next']}")
+        assert all(test["route"] == pair for test in page["items"])
+finally:
+    server.kill()
+    server.wait()
