@@ -147,3 +147,103 @@ test "a prune needs a time, and the administrator" {
     expect status_of(id) == "canceled"
   })
 }
+
+test "a cancel that repeats its idempotency key doesn't show a pruned test" {
+  with_route(_ => {
+    (id, keyed) = (ask(the_route), admin().with_header("idempotency-key", "once"))
+    for _ in 0..2 { expect keyed.post("/tests/{id}/cancel", "").status() == 200 }
+    expect prune_before(tomorrow()) == 1
+    expect keyed.post("/tests/{id}/cancel", "").status() == 404
+  })
+}
+
+test "failed and expired tests go, and a silence that one of them began stays" {
+  with_route(network => {
+    ids = [ask(["gw", "ridge"]), ask(["mast", "h1"])]
+    for _ in 0..5 {
+      for radio in ["ridge", "gw"] { _ = ask_for_work(network.radio(radio)) }
+      for pause in [2m, 130m] { set_clock(now() + pause) }
+    }
+
+    set_clock(now() + 168h)
+    expect ids.map(id => status_of(id)) == ["failed", "expired"]
+    expect prune_before(now()) == 2 and count_of("/silent-radios") == 2
+  })
+}
+
+test "tests go by when they were queued, though the clock was set back" {
+  with_route(_ => {
+    ids = ["06:20", "06:05", "06:30", "06:10"].map(time_of_day => {
+      set_clock(at(time_of_day))
+      id = ask(the_route)
+      cancel(id)
+      id
+    })
+
+    next = admin().get("/tests?limit=1").text_at("next")
+    expect prune_before(at("06:15")) == 2
+    expect ids.map(id => shown(id).status()) == [200, 404, 200, 404]
+    expect admin().get("/tests?from={next}").int_at("items.size") == 2
+  })
+}
+
+// ## Traces
+
+test "a watch's slow latest test keeps its whole trace, until its next turn" {
+  with_route(network => {
+    _ = watch_home("h1", every_hours: 1)
+    id = network.measure("gw", "h1", slow)
+    measure_links(network)
+    traced = shown(id)
+    expect prune_before(tomorrow()) == 0 and shown(id).body == traced.body
+    set_clock(at("07:00"))
+    expect prune_before(tomorrow()) == 4 and count_of("/tests") == 1
+  })
+}
+
+test "an old measurement stays until every trace that shares it has gone" {
+  with_route(network => {
+    culprit = ask(["ridge", "mast"])
+    _ = network.measure("ridge", "mast", slow)
+    routes = [("h1", "06:10"), ("h2", "06:20")].map(((home, time_of_day)) => {
+      set_clock(at(time_of_day))
+      _ = watch_home(home)
+      expect admin().delete("/watches/{home}").status() == 204
+      network.measure(home, "gw", slow)
+    })
+
+    traced = shown(routes[1])
+    expect traced.text_at("trace.suspects.1.test") == culprit
+    expect prune_before(at("06:05")) == 0
+    expect prune_before(at("06:15")) == 1 and shown(routes[1]).body == traced.body
+    expect prune_before(at("06:25")) == 2 and shown(culprit).status() == 404
+  })
+}
+
+test "narrower tests outlast their route, and still name it" {
+  with_route(network => {
+    id = ask(the_route)
+    set_clock(at("06:10"))
+    _ = network.measure("gw", "h1", slow)
+    _ = network.measure("gw", "ridge", fast)
+    expect prune_before(at("06:05")) == 1
+    _ = network.measure("ridge", "mast", slow)
+    expect admin().get("/tests").body.count(`"route_test":"` + id) == 3
+    expect count_of("/traces") == 0 and prune_before(tomorrow()) == 2
+  })
+}
+
+test "a link's last measurement is the last of those that remain" {
+  with_route(network => {
+    set_clock(at("06:20"))
+    culprit = ask(["ridge", "mast"])
+    _ = network.measure("ridge", "mast", slow)
+    set_clock(at("06:10"))
+    _ = ask(["ridge", "mast"])
+    _ = network.measure("ridge", "mast", fast)
+    set_clock(at("06:25"))
+    expect prune_before(at("06:15")) == 1
+    _ = watch_home("h1")
+    expect shown(network.measure("gw", "h1", slow)).text_at("trace.suspects.1.test") == culprit
+  })
+}

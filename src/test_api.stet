@@ -63,6 +63,9 @@ fn add_test(admin: Admin, request: Request, new: NewTest) -> Response {
 }
 
 fn cancel_test(admin: Admin, request: Request, id: Str) -> Response {
+  // Otherwise a repeated idempotency key would get its stored reply about a pruned test.
+  if not database.state().tests.has(id) { fail error.not_found() }
+
   database.write(request, admin, (state, _) => {
     queue.cancel(edit state, id)
     http.json_of(200, find_view(state, id))
