@@ -1,11 +1,12 @@
-import server/scenarios { Reply, power_loss, start, wait }
+import runtime
+import tasks
+import server/scenarios { Reply, power_loss, start }
 import ./homes {
   Network, at, cancel, count_of, fast, now, prune_before, set_clock, size, slow, threshold,
   watch_home, with_homes,
 }
 import ./scenes {
-  accept_work, admin, ask_for_work, new_channel, new_test, report_work, set_link, start_work,
-  status_of,
+  admin, ask_for_work, new_channel, new_test, report_work, set_link, start_work, status_of,
 }
 
 with scenarios
@@ -245,5 +246,94 @@ test "a link's last measurement is the last of those that remain" {
     expect prune_before(at("06:15")) == 1
     _ = watch_home("h1")
     expect shown(network.measure("gw", "h1", slow)).text_at("trace.suspects.1.test") == culprit
+  })
+}
+
+// ## Faults and races
+
+fn ask_to_prune() -> Reply {
+  admin().post("/tests/prune", `{"before":"2027-03-02T00:00:00Z"}`)
+}
+
+// Leaves a measurement, a later slow route that's judged by it, and two waiting narrower tests.
+// Returns the route's id.
+fn trace_by_old_measurement(network: Network) -> Text {
+  _ = ask(["ridge", "mast"])
+  _ = network.measure("ridge", "mast", slow)
+  _ = watch_home("h1")
+  expect admin().delete("/watches/h1").status() == 204
+  network.measure("gw", "h1", slow)
+}
+
+test "whatever fails, a prune breaks no trace, can be repeated, and is final once it has replied" {
+  set_time_limit(120s)
+  with_route(network => {
+    id = trace_by_old_measurement(network)
+    traced = shown(id)
+    first = simulate(() => ask_to_prune())
+    power_loss()
+    start([])
+    left = count_of("/tests")
+    if first.end is :status(200) { expect first.int_at("removed") == 2 and left == 2 }
+    expect shown(id).status() == 404 or shown(id).body == traced.body
+    expect prune_before(tomorrow()) == left - 2
+    expect admin().get("/tests").body.count(`"waiting"`) == 2 and count_of("/tests") == 2
+  })
+}
+
+// The simulated shortage leaves room for the administrator's small writes, and test/pruning.py
+// goes on until those are refused too.
+test "pruning works when memory is too short for a trace" {
+  with_route(network => {
+    cancel(ask(the_route))
+    _ = ask(the_route)
+    work = start_work(network.radio("gw"), network.radio("h1"))
+    _ = report_work(network.radio("gw"), work, size, 20_000)
+    runtime.simulate_memory_shortage(true)
+    expect report_work(network.radio("h1"), work, size, 20_000).status() == 507
+    expect prune_before(tomorrow()) == 1
+  })
+}
+
+test "prunes of several batches that run together count each test once" {
+  with_route(_ => {
+    for n in 0..3 * batch_size {
+      id = ask(the_route)
+      if n % 3 > 0 { cancel(id) }
+    }
+
+    expect tasks.map_index(3, _ => prune_before(tomorrow())).sum() == 2 * batch_size
+    expect count_of("/tests") == batch_size
+  })
+}
+
+test "a measurement that's being pruned is either kept for a new trace, or not used by it" {
+  with_route(network => {
+    culprit = ask(["ridge", "mast"])
+    _ = network.measure("ridge", "mast", slow)
+    id = watch_home("h1").text_at("latest.id")
+    work = start_work(network.radio("gw"), network.radio("h1"))
+    _ = report_work(network.radio("gw"), work, size, 20_000)
+    replies = simulate(only: [], () => tasks.map([true, false], is_radio => {
+      if is_radio { report_work(network.radio("h1"), work, size, 20_000) } else { ask_to_prune() }
+    }))
+
+    expect replies[0].status() == 204
+    is_kept = replies[1].int_at("removed") == 0
+    expect shown(id).contains(culprit) == is_kept and (shown(culprit).status() == 200) == is_kept
+    expect count_of("/tests") == 4
+  })
+}
+
+test "a poll is answered while its test is canceled and pruned" {
+  with_route(network => {
+    id = ask(the_route)
+    replies = simulate(only: [], () => tasks.map([true, false], is_radio => {
+      if is_radio { return ask_for_work(network.radio("gw")) }
+      cancel(id)
+      ask_to_prune()
+    }))
+
+    expect replies[0].status() is 200 | 204 and replies[1].int_at("removed") == 1
   })
 }
