@@ -1,9 +1,10 @@
-// Runs the service beside a plain model of watches and shared evidence. The model calls nothing of
-// the code's, and keeps its tests in the order that they were queued.
+// Runs the service beside a plain model of watches, shared evidence and pruning. The model calls
+// nothing of the code's, and keeps its tests in the order that they were queued.
 
 import random
+import time
 import server/scenarios { kill, start }
-import ./homes { Network, cancel, now, set_clock, threshold, watch_body, with_homes }
+import ./homes { Network, cancel, now, prune_before, set_clock, threshold, watch_body, with_homes }
 import ./scenes { accept_work, admin, ask_for_work, new_test, report_work }
 
 with scenarios
@@ -15,6 +16,7 @@ data ModelTest {
   status: Text = "waiting",
   is_slow: Bool = false,
   started_at: Moment = Moment.epoch(),
+  judged_by: List<Int> = [],
 }
 
 data ModelWatch {
@@ -55,8 +57,10 @@ fn ModelTest.matches(self, other: ModelTest) -> Bool {
   @route == other.route and @bytes == other.bytes
 }
 
+fn ModelTest.is_pruned(self) -> Bool { @status == "pruned" }
+
 fn Model.recent(self, link: ModelTest) -> Int? {
-  last = try @measured.last_where(at => @tests[at].matches(link))
+  last = try @measured.last_where(at => @tests[at].matches(link) and not @tests[at].is_pruned())
   age = now() - @tests[last].started_at
   if 0s <= age < 30m { last } else { none }
 }
@@ -86,10 +90,16 @@ fn Model.trace(edit self, slow: ModelTest) -> List<Int> {
 // ## Each step, taken in both
 
 // The service's tests, oldest first, once it has been seen to have the same ones as the model.
+// A pruned test keeps its place, with an empty id.
 fn Model.ids(self) -> List<Text> {
   listed = admin().get("/tests?limit=1000")
-  expect listed.int_at("items.size") == @tests.size
-  List.filled_by(@tests.size, at => listed.text_at("items.{@tests.size - 1 - at}.id"))
+  var left = listed.int_at("items.size")
+  expect left == @tests.count(test => not test.is_pruned())
+  @tests.map(test => {
+    if test.is_pruned() { return "" }
+    left -= 1
+    listed.text_at("items.{left}.id")
+  })
 }
 
 fn Model.replace_watch(edit self, route: [Str], bytes: Int) {
@@ -117,9 +127,40 @@ fn Model.run_next_test(edit self, network: Network, radio: Str, is_slow: Bool) {
   if not is_slow or test.route.size == 2 { return }
 
   chosen = @trace(test)
+  @tests[at].judged_by = chosen
   ids = @ids()
   shown = admin().get("/tests/{ids[at]}").json_at("trace")
   for link_test in chosen { expect shown.contains(ids[link_test]) }
+}
+
+fn queued_at(id: Str) -> Moment {
+  time.parse(admin().get("/tests/{id}").text_at("queued_at")) else panic("a time")
+}
+
+fn Model.prune(edit self, cutoff: Moment) {
+  ids = @ids()
+  is_old = List.filled_by(ids.size, at => {
+    @tests[at].status is "measured" | "canceled"
+      and queued_at(ids[at]) < cutoff
+      and @watch?.latest != some(at)
+  })
+
+  needed = List
+    .filled_by(ids.size, at => {
+      if is_old[at] or @tests[at].is_pruned() { [] } else { copy @tests[at].judged_by }
+    })
+    .flat_map(link_tests => link_tests)
+
+  var removed = 0
+  for at in 0..ids.size {
+    if not is_old[at] or needed.has(at) { continue }
+    @tests[at].status = "pruned"
+    removed += 1
+  }
+
+  expect prune_before(cutoff) == removed
+  expect @ids()
+    == List.filled_by(ids.size, at => if @tests[at].is_pruned() { "" } else { copy ids[at] })
 }
 
 // The jump ends well away from a turn, where the job could be a little late.
@@ -151,13 +192,13 @@ fn draw_plan(edit rng: random.Rng, links: Int) -> (List<Str>, Int) {
   (route, if rng.below(8) == 0 { 2000 } else { 1000 })
 }
 
-test "turns and shared evidence agree with a plain model" (seed: u64) {
+test "turns, shared evidence and pruning agree with a plain model" (seed: u64) {
   set_time_limit(120s)
   with_homes(network => {
     var rng = random.new(seed), model = Model {}
-    for _ in 0..80 {
+    for _ in 0..88 {
       (route, bytes) = draw_plan(edit rng, 1 + rng.below(3))
-      match rng.below(20) {
+      match rng.below(22) {
         0..=2 => model.replace_watch(route, bytes)
         3 => {
           _ = new_test(route, bytes, threshold)
@@ -171,6 +212,11 @@ test "turns and shared evidence agree with a plain model" (seed: u64) {
         8 => {
           kill()
           start([])
+        }
+        9 | 10 => {
+          ids = model.ids().filter(id => not id.is_empty())
+          cutoff = if rng.choice(ids) is some(id) { queued_at(id) } else { now() }
+          model.prune(cutoff + 1ms * rng.below(2))
         }
         else => model.run_next_test(network, line[rng.below(line.size)], rng.below(3) > 0)
       }
