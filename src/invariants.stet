@@ -77,6 +77,17 @@ pub spec fn watches_have_one_open_test(state: State) -> Bool {
 
 pub proof fn watches_begin_with_one_open_test() { claim watches_have_one_open_test(State {}) }
 
+// A watch's latest test is always there, and names that watch.
+pub spec fn watches_have_their_latest(state: State) -> Bool {
+  every name: Text {
+    if state.watches.row(name) is some(watch) {
+      state.tests.row(watch.latest) is some(test) and test.watch is some(tag) and tag.name == name
+    }
+  }
+}
+
+pub proof fn watches_begin_with_their_latest() { claim watches_have_their_latest(State {}) }
+
 pub fn links_are_within_earshot(before: Mesh, after: Mesh) -> Bool {
   after.links.all_changes(
     before.links,

@@ -10,6 +10,8 @@ const batch_size = 100
 
 // Returns how many tests it removed. Each batch is saved before the next begins.
 pub fn prune(admin: Admin, cutoff: Moment) -> Int {
+  claim before remove_old(_, _, given) { given == cutoff }
+
   // The first sweep may pass a test that's needed only by a slow route that it goes on to remove.
   sweep(admin, cutoff) + sweep(admin, cutoff)
 }
@@ -32,8 +34,13 @@ fn sweep(admin: Admin, cutoff: Moment) -> Int {
 
 // Removes those of these tests that can go, and returns how many that was.
 fn remove_old(edit state: State, ids: [Text], cutoff: Moment) -> Int {
+  claim identical(state, State { ..old state, tests: state.tests })
+  claim removes_only_old(old state, state, cutoff)
+
   var removed = 0
   for id in ids {
+    invariant removes_only_old(old state, state, cutoff)
+
     if state.tests.get(id) is some(test) and can_remove(state, id, test, cutoff) {
       state.tests.remove(id)
       removed += 1
@@ -41,6 +48,21 @@ fn remove_old(edit state: State, ids: [Text], cutoff: Moment) -> Int {
   }
 
   removed
+}
+
+// Each test is untouched, or else it had ended, was queued before the cutoff and isn't needed.
+spec fn removes_only_old(before: State, after: State, cutoff: Moment) -> Bool {
+  every id: Text {
+    identical(after.tests.row(id), before.tests.row(id))
+      or (after.tests.row(id) is none
+        and before.tests.row(id) is some(test)
+        and test.phase is :measured(_) | :failed | :expired | :canceled
+        and test.queued_at < cutoff
+        and not before.is_a_watchs_latest(id, test)
+        and every route: Text {
+          if after.tests.row(route) is some(slow) { not slow.link_tests.has(id) }
+        })
+  }
 }
 
 fn can_remove(state: State, id: Str, test: SpeedTest, cutoff: Moment) -> Bool {

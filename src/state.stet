@@ -56,8 +56,15 @@ pub TestIndexes is store.Indexes<Text, SpeedTest> {
       @working_end.add_unique(receiver)
     }
 
-    for link_test in test.link_tests { @judged_by.add(link_test) }
+    add_each(edit @judged_by, test.link_tests)
   }
+}
+
+// A loop in `add_keys` itself would hide all of its indexes from the proofs.
+fn add_each(edit index: store.Index<Text>, keys: [Text]) {
+  claim every key: Text { index.has(key) == ((old index).has(key) or keys.has(key)) }
+
+  for key in keys { index.add(key) }
 }
 
 pub type Tests = store.Table<Text, SpeedTest, store.InMemory, TestIndexes>
@@ -205,6 +212,10 @@ pub State is saved_state.Stored {
         invariants.watches_have_one_open_test(after)
       }
 
+      proved require if invariants.watches_have_their_latest(before) {
+        invariants.watches_have_their_latest(after)
+      }
+
       proved require if map_is_sound(before.mesh) { map_is_sound(after.mesh) }
     }
   }
@@ -228,7 +239,11 @@ pub fn State.extend_timer(edit self, id: Str, end: MonotonicTime) {
 }
 
 // Returns whether a slow route's trace judges one of its links by this test.
-pub fn State.is_evidence(self, id: Str) -> Bool { @tests.count_by(it => it.judged_by, id) > 0 }
+pub fn State.is_evidence(self, id: Str) -> Bool {
+  claim result == any route: Text { @tests.row(route) is some(test) and test.link_tests.has(id) }
+
+  @tests.count_by(it => it.judged_by, id) > 0
+}
 
 pub fn State.is_a_watchs_latest(self, id: Str, test: SpeedTest) -> Bool {
   test.watch is some(tag) and @watches.get(tag.name) is some(watch) and watch.latest == id

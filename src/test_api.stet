@@ -76,5 +76,7 @@ data Prune is Json { before: Moment }
 data Pruned is Json { removed: Int }
 
 fn prune(admin: Admin, old_tests: Prune) -> Pruned {
+  claim before pruning.prune(_, cutoff) { cutoff == old_tests.before }
+
   Pruned { removed: pruning.prune(admin, old_tests.before) }
 }
