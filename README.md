@@ -46,11 +46,12 @@ That was 1,000 kbit/s, so both links are now suspects, and a test of each is wai
 | `DELETE /radios/:name`, `/channels/:name`, `/links/:a/:b`, `/earshot/:a/:b` | | Removes one, unless a link, a watch or an unfinished test needs it |
 | `POST /tests` | `route`, `bytes`, `slow_below_kbps` | Queues a test from the route's first radio to its last. It gets 400 `too_small` if `bytes` × 8 is less than `slow_below_kbps`, since it could never pass |
 | `POST /tests/:id/cancel` | | Cancels a test that's waiting or offered |
+| `POST /tests/prune` | `before` | Removes finished tests that were queued before that time, and replies with how many it `removed` |
 | `GET /tests/:id` | | Shows its `status`, `measurement`, `missed_attempts` and, if it was slow, its `trace` |
 | `POST /watches` | `name`, `route`, `bytes`, `slow_below_kbps`, `every_hours` | Queues that test now, and again every 1 to 168 hours. Whatever would refuse the test refuses the watch |
 | `GET /watches/:name` | | Shows those fields, its next turn as `next_at`, how many turns were `skipped`, and its `latest` test |
 | `GET /watches/:name/tests` | | Lists the tests that it queued in pages, newest first. Each names it as `watch` |
-| `DELETE /watches/:name` | | Deletes a watch. Its tests stay, and an unfinished one goes on |
+| `DELETE /watches/:name` | | Deletes a watch. Its tests stay until they're pruned, and an unfinished one goes on |
 | `GET /radios`, `/silent-radios`, `/channels`, `/links`, `/earshot`, `/tests`, `/traces`, `/watches` | | Lists `items` in pages. Pass `limit`, and the last page's `next` as `from` |
 
 A test is `waiting`, `offered` or `running`, and ends as `measured`, `failed`, `expired` or `canceled`. A refusal looks like `{"error": "in_use", "message": "…"}`.
@@ -71,6 +72,20 @@ A watch's trace uses existing tests where it can. A test *matches* a link if it'
 3. A new narrower test.
 
 A shared test is run and charged once, keeps its `route_test`, and gives every trace the same verdict. A route that's queued by `POST /tests` is always traced afresh, so use that to check a repair.
+
+### Clearing out old tests
+
+Tests are kept in memory until you prune them. Once three quarters of it is used, writes that add data get 507, but pruning still works:
+
+    call $ADMIN_TOKEN POST /tests/prune '{"before": "2027-01-01T00:00:00Z"}'
+
+That removes each finished test whose `queued_at` is earlier, whoever queued it, apart from two kinds:
+- A watch's `latest`.
+- A test that a remaining trace judges a link by, so that the trace keeps its measurements. It can go in the same prune as the last slow route that needs it.
+
+A removed test is in no list, any call about it gets 404, and later traces don't use it. A narrower test that stays still names it as `route_test`. The map, silences, usage and watches' turns don't change. Removing 200,000 tests takes about 5 s, and radios are answered meanwhile. A call that's cut short may have removed only some, and can be repeated.
+
+When you upgrade from a build without pruning, each slow route takes a little more memory, which is up to a quarter more in all if nearly every test was slow. If such a store is already full, raise `STET_MEMORY` until you've pruned it.
 
 ## For a radio
 
@@ -94,13 +109,14 @@ All three calls are safe to repeat. After a 409, go back to polling. After a 503
 - **Both ends accept.** A test starts only when each end has itself accepted the same offer. A poll accepts nothing (src/scheduler.stet).
 - **Both ends report.** A measurement is made of each end's own report on one run, and never changes afterward.
 - **Allowances hold.** A start adds exactly the test's bytes to that day's usage on every link that it crosses. Usage never goes down, or over the allowance that the link has that day.
-- **Slow routes are traced.** A slow result across several links is saved along with a matching test of each link, and keeps those tests for good. Each is waiting to run, or has a recent measurement. Unless a watch queued the route, they're all new and waiting.
+- **Slow routes are traced.** A slow result across several links is saved along with a matching test of each link, and keeps those tests for as long as it's kept itself. Each is waiting to run, or has a recent measurement. Unless a watch queued the route, they're all new and waiting.
 - **Earlier results let no route off.** If a trace uses any earlier measurement, one of those is slow, so it never concludes `no_single_link` (src/tracing.stet). That a trace shares what it can, and picks the last measurement or the oldest waiting test, is only tested.
 - **A watch never has two unfinished tests,** and each test that it queues is the one that it was made for.
 - **No turn is taken twice, or drifts.** After its first test, a watch queues at most one at a time, only once `next_at` has come. `next_at` then moves by whole periods to the first turn that's still ahead, and the other turns that it passes are added to `skipped`. That a turn is taken within seconds, and skipped only for the reasons above, is only tested.
 - **Silent ends wait.** No test is offered while one of its ends is silent. A radio falls silent only when an offer that it hadn't accepted is 60 s old, and only its own call or its removal ends that. A poll that's answered has made the change that ends its caller's silence, if it found one (src/work_api.stet). That every lapse begins a silence, and that a removal ends one and the radio's other calls don't, is only tested.
+- **Pruning takes nothing that's needed.** No change removes an unfinished test, a watch's `latest`, or a test that a remaining trace judges a link by. A prune's batches remove only tests that were queued before its `before`, and change nothing else (src/pruning.stet). That it removes all that it can, counts them, and that they stay gone after a crash, is only tested.
 - **No impossible tests or times.** A perfect link would pass any test that's added, apart from a trace's, which copies its route's size. No time of over 90 s is added to a run or its measurement.
-- **The administrator alone** changes the map or a token, makes or deletes a watch, cancels a test, or adds one that isn't part of a trace or a watch's turn. Nobody else but its two ends can change a test, until it's overdue.
+- **The administrator alone** changes the map or a token, makes or deletes a watch, cancels or removes a test, or adds one that isn't part of a trace or a watch's turn. Nobody else but its two ends can change a test, until it's overdue.
 
 **What a radio is told** (src/work.stet).
 - It's told only of a test that it's an end of, with its own role and the planned size.
@@ -124,6 +140,6 @@ Finding the test that was asked for, the lists and the JSON are only tested.
 
 **Where the proofs stop.** They trust Stet's store and HTTP server. They hold for data that began empty and that only this program has changed, and nothing checks a folder that came from elsewhere. The rules about a single change are also checked at run time, and a change that broke one wouldn't be saved.
 
-The rest is only tested: that a test which can run is offered (against a plain model), retries and the jobs that time tests out, a watch's refusals and history, that a link stays while a watch crosses it, opening an earlier build's data, recovery from crashes and disk faults, and speed with every quota full or with 500 radios polling at once. So is secrecy: no token is saved, logged or shown again, and a relay can't tell that a test is waiting to cross it.
+The rest is only tested: that a test which can run is offered (against a plain model), retries and the jobs that time tests out, a watch's refusals and history, that a link stays while a watch crosses it, opening an earlier build's data, recovery from crashes and disk faults, pruning when memory is full, and speed with every quota full or with 500 radios polling at once. So is secrecy: no token is saved, logged or shown again, and a relay can't tell that a test is waiting to cross it.
 
 The service can't check that the map is true, or that radios stop when they're told and report honestly.
