@@ -55,6 +55,7 @@
 - A slow route is pruned even if its trace is unfinished. Its unfinished narrower tests go on.
 - A test that's a week old is pruned only once it has been marked `expired`.
 - A test that ends, or stops being needed, while a prune is under way may be left for the next one.
+- A prune is cut short after an hour, and can then be repeated.
 - A prune ignores an `idempotency-key`, so a repeat runs again. A `POST /tests` or `POST /watches` that repeats its key within a day gets its first reply and queues nothing, even if that test has been pruned.
 - A data folder is never imported from elsewhere, so none is checked against the rules as it's opened.
 - The quotas are 1,000 radios, 1,000 channels, 50,000 pairs within earshot, 32 radios on a route, 1,000 watches and 10,000 unfinished tests. An allowance is at most 10^12 bytes.

@@ -21,11 +21,8 @@ pub fn add_routes(edit router: http.Router<Caller>) {
   router.write("POST /tests/:id/cancel", cancel_test)
   router.read("GET /traces", list_traces)
 
-  // A large prune may need more time and CPU than an ordinary request is given.
-  router.with(
-    http.Options { time_limit: forever },
-    group => group.write("POST /tests/prune", prune),
-  )
+  // A time limit of its own lets a large prune go past a request's usual time and CPU.
+  router.with(http.Options { time_limit: 1h }, group => group.write("POST /tests/prune", prune))
 }
 
 fn find_view(state: State, id: Str) -> TestView {
