@@ -104,17 +104,20 @@ All three calls are safe to repeat. After a 409, go back to polling. After a 503
 
 ## What's proved, and what isn't
 
-**What's saved.** These are proved for every route and job that changes the data. They're stated in src/invariants.stet.
-- **No overlap.** A test never starts while a running one shares a radio with it, or uses the same channel within earshot. Linked radios always count as within earshot. If the map only later shows that two running tests interfere, neither attempt counts. A test stops running only when both ends have reported, or 90 s have passed by the server's clock.
+Times and days here go by the server's clock, unless they're called real time. So a clock that shows the wrong day gives each link that day's allowance too, and one that's set back prolongs offers, runs and the pauses before retries.
+
+**What's saved.** These are proved for every route and job that changes the data, and are stated in src/invariants.stet. They say what can't be saved, and don't promise that any test gets run.
+- **No overlap.** A test never starts while a running one shares a radio with it, or uses the same channel within earshot. Linked radios always count as within earshot. If the map only later shows that two running tests interfere, neither attempt counts. A test stops running only when both ends have reported, or 90 s have passed.
 - **Both ends accept.** A test starts only when each end has itself accepted the same offer. A poll accepts nothing (src/scheduler.stet).
 - **Both ends report.** A measurement is made of each end's own report on one run, and never changes afterward.
 - **Allowances hold.** A start adds exactly the test's bytes to that day's usage on every link that it crosses. Usage never goes down, or over the allowance that the link has that day.
-- **Slow routes are traced.** A slow result across several links is saved along with a matching test of each link, and keeps those tests for as long as it's kept itself. Each is waiting to run, or has a recent measurement. Unless a watch queued the route, they're all new and waiting.
+- **Slow routes are traced.** A slow result across several links is saved along with a new, waiting test of each link. A watch's route may instead use a matching test that's already waiting, or was measured recently. Those tests are kept for as long as the slow result is.
 - **Earlier results let no route off.** If a trace uses any earlier measurement, one of those is slow, so it never concludes `no_single_link` (src/tracing.stet). That a trace shares what it can, and picks the last measurement or the oldest waiting test, is only tested.
 - **A watch never has two unfinished tests,** and each test that it queues is the one that it was made for.
 - **No turn is taken twice, or drifts.** After its first test, a watch queues at most one at a time, only once `next_at` has come. `next_at` then moves by whole periods to the first turn that's still ahead, and the other turns that it passes are added to `skipped`. That a turn is taken within seconds, and skipped only for the reasons above, is only tested.
-- **Silent ends wait.** No test is offered while one of its ends is silent. A radio falls silent only when an offer that it hadn't accepted is 60 s old, and only its own call or its removal ends that. A poll that's answered has made the change that ends its caller's silence, if it found one (src/work_api.stet). That every lapse begins a silence, and that a removal ends one and the radio's other calls don't, is only tested.
-- **Pruning takes nothing that's needed.** No change removes an unfinished test, a watch's `latest`, or a test that a remaining trace judges a link by. A prune's batches remove only tests that were queued before its `before`, and change nothing else (src/pruning.stet). That it removes all that it can, counts them, and that they stay gone after a crash, is only tested.
+- **Silent ends wait.** No test is offered while one of its ends is silent. A radio falls silent only when an offer that it hadn't accepted is 60 s old, and only its own call or its removal ends that. If a silent radio's poll is answered, it has ended that silence (src/work_api.stet). That every lapse begins a silence, and that a removal ends one and the radio's other calls don't, is only tested.
+- **Three kinds of test are never removed:** an unfinished test, a watch's `latest`, and a test that a remaining trace judges a link by. Any other can be pruned, even a slow route that's still being traced, or a link's last measurement.
+- **A prune removes only tests whose `queued_at` is earlier than `before`,** and changes nothing else. This one is proved just of the function that removes each batch (src/pruning.stet). It's only tested that a prune does nothing more, removes all that it can and counts them, and that they stay gone after a crash.
 - **No impossible tests or times.** A perfect link would pass any test that's added, apart from a trace's, which copies its route's size. No time of over 90 s is added to a run or its measurement.
 - **The administrator alone** changes the map or a token, makes or deletes a watch, cancels or removes a test, or adds one that isn't part of a trace or a watch's turn. Nobody else but its two ends can change a test, until it's overdue.
 
@@ -122,21 +125,21 @@ All three calls are safe to repeat. After a 409, go back to polling. After a 503
 - It's told only of a test that it's an end of, with its own role and the planned size.
 - It's told to `run` only in a running, unspoiled attempt that it hasn't reported on, for no more bytes than each link was charged, and to stop within 60 s of the start. Two radios are never told at once to run tests that interfere.
 - It's told nothing if the token that it signed in with has since been revoked.
-- No `ms_left` outlasts the offer's or the run's deadline, and until then each end is told its step. The exception is a `run` whose timer can't be extended, which is refused.
+- No `ms_left` outlasts the offer's or the run's deadline. Until then each end is told its step, though it gets an error in place of `run` if the air can't be kept for that long.
 
 That's proved of the function that makes the reply, for the data and the clock as it reads them. That the routes send its reply, and the JSON, are only tested. A repeated `run` gives the same `bytes`, which is for the whole attempt, and a reply that has been sent can't be taken back if the attempt is then spoiled.
 
-**When the clock jumps** (src/scheduler.stet, src/timers.stet and src/work.stet). A start sets a timer for at least 90 s of real time, and nothing shortens it while the test runs. A radio is told to `run` only once the timer covers its `ms_left` and 30 s more. Timing a test out does nothing until its timer has ended. That no other change ends an unreported run before then isn't proved, but is checked on every change. That all this keeps radios apart under any mix of jumps is only tested.
+**When the clock jumps** (src/scheduler.stet, src/timers.stet and src/work.stet). A start sets a timer for at least 90 s of real time, and nothing shortens it while the test runs. A radio is told to `run` only once the timer covers its `ms_left` and 30 s more. Timing a test out does nothing until its timer has ended. That no other change ends an unreported run before then isn't proved, but is checked on every change. That all this keeps radios apart under any mix of jumps is only tested. A restart loses the timers.
 
 **What a trace shows** (src/tracing.stet and src/test_view.stet).
 - It has every link of the slow route and no other. A link is `clear` or `slow` only by the measurement of a test of that link alone, which is shown beside it, and is a suspect unless it's `clear`.
 - Its `conclusion` is the one that's described above, so it's `tracing` for as long as any link is pending.
 
-Finding the test that was asked for, the lists and the JSON are only tested.
+Finding the test that was asked for, putting its trace in the reply, the lists and the JSON are only tested.
 
 **Who may call** (src/main.stet and src/access.stet). Every route needs the administrator's role, apart from `GET /healthz` and the radios' three calls, which need a token. Only `ADMIN_TOKEN` gives that role. That a radio's token signs in that radio, and can change nothing once it's replaced, is only tested.
 
-**What's accepted** (src/work_api.stet, src/scheduler.stet, src/speed_test.stet and src/allowance.stet). An acceptance or a report that names any attempt but the current one leaves its test as it was, which is proved from the route's handler down. One that's valid and in time is taken, and a test can be charged whenever all of its links have room. Those two are proved of the functions that decide them. The routes around those are only tested, and may still refuse a start, as when the air is busy.
+**What's accepted** (src/work_api.stet, src/scheduler.stet, src/speed_test.stet and src/allowance.stet). An acceptance or a report that names any attempt but the current one leaves its test as it was, which is proved from the route's handler down. One that's valid and in time is taken, and a test can be charged whenever all of its links have room. Those two are proved only of the functions that decide them. The service may still refuse a start when the air is busy, or an acceptance or a report when memory or the disk is full.
 
 **Where the proofs stop.** They trust Stet's store and HTTP server. They hold for data that began empty and that only this program has changed, and nothing checks a folder that came from elsewhere. The rules about a single change are also checked at run time, and a change that broke one wouldn't be saved.
 
