@@ -21,3 +21,26 @@ Each of these was reproduced. Most follow from something that README.md or NOTES
 6. **A wrong date gives a link a second allowance.** A link used its 50,000,000 bytes, the clock went a day ahead, and it was given 50,000,000 more in the same real minute.
 7. **A repeated key can show a pruned test.** `POST /tests` with the same `idempotency-key` replies 201, `waiting`, for a test that's gone, and queues nothing.
 8. **A full store can be hard to read.** With slow 32-radio routes under 64M, `GET /tests` and `GET /traces` get 503 at the usual page size, and work with `limit=10`.
+
+## 2027-01-07, at d78442b
+
+This one left pruning and memory alone, and looked at the radios' calls, the map, watches and the data folder. **It found no new bug.** The code hasn't changed since the review above, so that one's bug is still open.
+
+**Tried on the built program:**
+- README.md's example; odd names, numbers, ids, attempts and tokens; calls by a relay or a stranger; and making a token twice with one idempotency key.
+- Sixty radios and two administrators acting at random for 4 minutes, through 11 kills and stops. Radios stalled, while channels, earshot, allowances, watches and tokens changed under them. No test or report was lost, each link's usage matched its attempts, every verdict was right, the pages added up, and nothing got a 5xx.
+- Polls behind 9,999 blocked tests of 32 radios, with 300 other radios polling. The slowest took 0.3 s.
+- A journal that was cut short, altered, missing, reached through a link, replaced while in use, or opened by a second server. Each was served whole, refused, or cut back with a line in the log.
+
+**Tried in simulation:** days and weeks of watches, a dead relay, and a restart with the clock at 1970.
+
+### For the owner to decide
+Each of these was reproduced, and none breaks a written rule.
+1. **A test that breaks off can clear a link.** A route is slow. In one link's test of 5,000,000 bytes, both ends report 1,460 bytes in 1 ms. That's 11,680 kbit/s against a threshold of 5000, so the link is `clear`, and the trace concludes `no_single_link`. So it does if 5,000,000 bytes are sent and 100,000 arrive, in 150 ms. No share of the test has to arrive for it to count.
+2. **A receiver's wait can make a good link slow.** If the receiver accepts second, it's told to `run` at once, but the sender hears only at its next poll. README.md doesn't say when a receiver's `ms` begins. With one that counted from `run`, and a sender that polled every 3 s, 1,000,000 bytes that were sent in 2 ms were measured at 3,194 kbit/s, which was slow.
+3. **A watch can miss the same hours every day.** An hourly watch of 5,000,000 bytes, on allowances of 50,000,000, is made with no warning. From its second day it tests from 00:00 to 09:00 UTC, and never in the other 14 hours. Only `skipped` shows it.
+4. **Watches can use up the allowance that their own traces need.** Eight hourly watches cross ridge–mast, which is slow and has 40,000,000 bytes a day. The gateway polls before the relays each time. After nine days there were 80 slow routes, 64 `inconclusive` and 16 `tracing`, and none named the link. With daily watches it was found. That an old test reserves no allowance was settled before there were watches.
+5. **A link can be cleared long after its route was slow.** A route is slow at 15:10, on the last of the day's allowance, and its link recovers at 22:00. The narrower tests run after midnight, and the trace concludes `no_single_link`, which README.md says to blame on the relays or a shared channel.
+6. **Putting the clock right expires what was queued while it was behind.** The server restarts in 1970, as one with no clock battery may, and a route is found slow. Once the date is corrected, its narrower tests expire unrun, and the trace is `inconclusive` for good. A test that was queued meanwhile expires too, and a watch that was made then shows 501,076 `skipped`.
+7. **A few seconds can cost a weekly watch a week.** A restart makes one turn 5 s late, and no radio takes its test. At the next turn that test has 5 s left, so the turn is skipped. The test then expires, and nothing is waiting for the radios until a week later.
+8. **`GET /healthz` says `ok` when nothing can be saved.** After the data folder was replaced under the server, writes got 503, and it still replied 200.
