@@ -5,13 +5,16 @@ import json
 import time
 import server/scenarios { Reply, TestClient, checkpoint, move_clock, start, wait }
 import ./main
-import ./scenes { admin, admin_token, measure, new_line, new_radio, set_link }
+import ./scenes {
+  admin, admin_token, measure, new_channel, new_line, new_radio, new_test, set_link,
+}
 
 pub const allowance = 50_000_000
 pub const size = 5_000_000
 pub const threshold = 5000
 pub const fast = 20_000  // kbit/s, which takes 2,000 ms
 pub const slow = 2000
+pub const the_route: [Str; 4] = ["gw", "ridge", "mast", "h1"]
 
 pub data Network { radios: Map<Text, TestClient> }
 
@@ -43,6 +46,22 @@ pub fn with_homes(scene: fn(Network)) {
     scene(Network { radios })
   })
 }
+
+// Each of the route's links has a channel of its own.
+pub fn with_route(scene: fn(Network)) {
+  with_homes(network => {
+    for (from, to, channel) in [("ridge", "mast", "40"), ("mast", "h1", "44")] {
+      new_channel(channel)
+      expect set_link(from, to, channel, allowance).status() == 200
+    }
+
+    scene(network)
+  })
+}
+
+pub fn ask(route: [Str]) -> Text { new_test(route, size, threshold) }
+
+pub fn shown(id: Str) -> Reply { admin().get("/tests/{id}") }
 
 // Runs the next test of two radios to its end, at this speed, and returns its id.
 pub fn Network.measure(self, first: Str, second: Str, kbps: Int) -> Text {

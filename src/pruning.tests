@@ -2,34 +2,14 @@ import runtime
 import tasks
 import server/scenarios { Reply, power_loss, start }
 import ./homes {
-  Network, at, cancel, count_of, fast, now, prune_before, set_clock, size, slow, threshold,
-  watch_home, with_homes,
+  Network, ask, at, cancel, count_of, fast, now, prune_before, set_clock, shown, size, slow,
+  the_route, watch_home, with_route,
 }
-import ./scenes {
-  admin, ask_for_work, new_channel, new_test, report_work, set_link, start_work, status_of,
-}
+import ./scenes { admin, ask_for_work, report_work, start_work, status_of }
 
 with scenarios
 
-const the_route: [Str; 4] = ["gw", "ridge", "mast", "h1"]
-
 fn tomorrow() -> Moment { at("06:00") + 24h }
-
-fn ask(route: [Str]) -> Text { new_test(route, size, threshold) }
-
-fn shown(id: Str) -> Reply { admin().get("/tests/{id}") }
-
-// Each of the route's links has a channel of its own.
-fn with_route(scene: fn(Network)) {
-  with_homes(network => {
-    for (from, to, channel) in [("ridge", "mast", "40"), ("mast", "h1", "44")] {
-      new_channel(channel)
-      expect set_link(from, to, channel, homes.allowance).status() == 200
-    }
-
-    scene(network)
-  })
-}
 
 test "finished tests from before the time are gone for good, and their usage stays" {
   with_route(network => {

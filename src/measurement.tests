@@ -1,0 +1,81 @@
+import server/scenarios { wait }
+import ./homes { Network, ask, fast, now, set_clock, shown, slow, the_route, with_route }
+import ./scenes { admin, new_line, new_test, report_work, start_work, status_of, with_server }
+
+with scenarios
+
+// Finds the route slow and its outer links fast. Returns its id, and that of ridge to mast's test.
+fn trace_to_middle_link(network: Network) -> (Text, Text) {
+  route = ask(the_route)
+  _ = network.measure("gw", "h1", slow)
+  for (end, peer) in [("gw", "ridge"), ("h1", "mast")] { _ = network.measure(end, peer, fast) }
+  (route, shown(route).text_at("trace.suspects.0.test"))
+}
+
+fn break_off(network: Network) {
+  (ridge, mast) = (network.radio("ridge"), network.radio("mast"))
+  work = start_work(ridge, mast)
+  for end in [ridge, mast] { expect report_work(end, work, 1460, 1).status() == 204 }
+}
+
+test "an attempt that breaks off clears no link, and is tried again" {
+  with_route(network => {
+    (route, link) = trace_to_middle_link(network)
+    break_off(network)
+    expect status_of(link) == "waiting" and shown(link).int_at("missed_attempts.size") == 1
+    expect shown(link).text_at("missed_attempts.0.reason") == "incomplete"
+    expect shown(route).text_at("trace.suspects.0.verdict") == "pending"
+    links = admin().get("/links")
+    expect links.json_at("items.9.radios") == `["mast","ridge"]`
+    expect links.int_at("items.9.used_today_bytes") == 10_000_000
+
+    wait(1m)
+    expect network.measure("ridge", "mast", slow) == link
+    expect shown(link).int_at("measurement.attempt") == 2
+    expect shown(route).text_at("trace.conclusion") == "slow_links_found"
+  })
+}
+
+test "a link whose every attempt breaks off is unmeasured" {
+  with_route(network => {
+    (route, link) = trace_to_middle_link(network)
+    for _ in 0..5 {
+      break_off(network)
+      set_clock(now() + 125m)
+    }
+
+    expect status_of(link) == "failed"
+    expect shown(route).text_at("trace.suspects.0.verdict") == "unmeasured"
+    expect shown(route).text_at("trace.conclusion") == "inconclusive"
+  })
+}
+
+// The test's bytes, each end's bytes and ms, and the result, against 5,000 kbit/s.
+const first_attempts: [(Int, (Int, Int), (Int, Int), Str); 8] = [
+  (5_000_000, (5_000_000, 150), (100_000, 150), "incomplete"),
+  (5_000_000, (5_000_000, 1000), (2_499_999, 1000), "incomplete"),
+  (5_000_000, (5_000_000, 1000), (2_500_000, 1000), "20000 kbit/s, slow: false"),
+  (5_000_001, (5_000_001, 1000), (2_500_000, 1000), "incomplete"),
+  (5_000_000, (1460, 10), (1460, 10), "1168 kbit/s, slow: true"),
+  (5_000_000, (1000, 1), (1460, 1), "mismatched"),
+  (200_000_000, (75_000_000, 29_999), (75_000_000, 29_999), "incomplete"),
+  (200_000_000, (75_000_000, 29_999), (75_000_000, 30_000), "20000 kbit/s, slow: false"),
+]
+
+fn result_of(id: Str) -> Text {
+  test = shown(id)
+  if test.text_at("status") == "waiting" { return test.text_at("missed_attempts.0.reason") }
+  "{test.int_at("measurement.kbps")} kbit/s, slow: {test.json_at("measurement.is_slow")}"
+}
+
+test "an attempt breaks off if under half of its bytes arrive, in under 30 s" {
+  (bytes, sent, received, expected) = first_attempts[each(0..first_attempts.size)]
+  with_server(() => {
+    [gw, ridge] = new_line(["gw", "ridge"], "36") else panic("two radios")
+    id = new_test(["gw", "ridge"], bytes, slow_below: 5000)
+    work = start_work(gw, ridge)
+    expect report_work(gw, work, sent.0, sent.1).status() == 204
+    expect report_work(ridge, work, received.0, received.1).status() == 204
+    expect result_of(id) == expected
+  })
+}
