@@ -265,6 +265,20 @@ fn fits_run(run: Run, role: Role, report: Report?) -> Bool {
   report == run.report_from(role) or ms <= 90s.ms()
 }
 
+// A burst says nothing of what a route can carry. So a new result is fast only if at least half of
+// the test's bytes arrived, or an end kept at it for 30 s.
+pub fn fast_results_are_sustained(before: State, after: State) -> Bool {
+  after.tests.all_changes(before.tests, (_, old_test, new_test) => {
+    test = new_test else return true
+    :measured(result) = test.phase else return true
+    old_test?.phase == some(test.phase)
+      or result.is_slower_than(test.plan.slow_below_kbps)
+      or result.received.bytes >= test.plan.bytes - result.received.bytes
+      or result.sent.ms >= 30s.ms()
+      or result.received.ms >= 30s.ms()
+  })
+}
+
 // A running test keeps the air until its time to report is up, or the last of its ends says that
 // it's done. Its time to send isn't enough, since a radio counts that from when the reply arrives.
 pub fn runs_keep_the_air(before: State, after: State, caller: Str, now: Moment) -> Bool {

@@ -222,6 +222,14 @@ test "neither end can add a time that's longer than a run" {
     .contains("reported time")
 }
 
+test "a fast result can't be saved with under half of its bytes" {
+  (bytes, is_refused) = each((249, true), (250, false))
+  burst = Report { bytes, ms: 1 }
+  before = line_with(:running(Run { started_at: noon, sent: burst }))
+  broken = broken_by(before, "b", state => set_phase(edit state, measured_at(noon, burst)))
+  expect if is_refused { broken.contains("breaks off") } else { broken == "" }
+}
+
 test "a slow route can't be saved without its narrower tests" {
   var before = line_with(:waiting)
   put_test(edit before, "t", ["a", "b", "c"], :running(Run { started_at: noon, sent: whole }))

@@ -155,6 +155,10 @@ pub State is saved_state.Stored {
     kept_possible = tx.keeps_rule("a reported time fits in its attempt", are_possible)
     proved require kept_possible
 
+    are_sustained = invariants.fast_results_are_sustained(before, after)
+    kept_sustained = tx.keeps_rule("no attempt that breaks off is measured as fast", are_sustained)
+    proved require kept_sustained
+
     are_charged = invariants.starts_are_charged(before, after, tx.now)
     kept_charged = tx.keeps_rule("a test is charged to every link that it crosses", are_charged)
     proved require kept_charged
