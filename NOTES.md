@@ -18,6 +18,7 @@
 12. No trace concludes `no_single_link` from a measurement made before its route was found slow.
 13. Pruning never removes an unfinished test, a watch's `latest`, or a test queued at or after `before`.
 14. Once a prune has replied, the tests that it removed never come back, even after a crash.
+15. No attempt that breaks off is measured as fast.
 
 ## Other rules
 - A name is 1 to 40 lower-case letters, digits, hyphens or underscores.
@@ -31,7 +32,7 @@
 - A jump forward can lapse an offer early, which makes its ends silent as any lapse does. An end whose acceptance got 409 hasn't accepted.
 - Accepting, reporting or getting a new token doesn't end a silence. Nor does a poll that's refused because nothing can be saved.
 - If the map changes so that an offered test can't start, its second acceptance gets 409 until it can, or the offer lapses.
-- An attempt doesn't count if it's `unaccepted`, `unreported`, `interfered` with, or `mismatched` (more bytes received than sent). The test is tried again after 1, 5, 25 and 125 minutes, and fails after its fifth attempt.
+- An attempt doesn't count if it's `unaccepted`, `unreported`, `interfered` with, `mismatched` (more bytes received than sent) or `incomplete`. If several of the last three apply, the first is its reason. The test is tried again after 1, 5, 25 and 125 minutes, and fails after its fifth attempt.
 - A test isn't offered once it's a week old, and expires.
 - Each attempt that starts is charged in full, with no refund. A test that doesn't fit today waits for tomorrow, and one that's larger than a link's whole allowance is refused.
 - An allowance can't be cut below today's use. Cutting it to exactly that stops tests for the day.
@@ -40,7 +41,7 @@
 - Speed is the bytes received over the longer of the two ends' times. A sender's 0 bytes counts as slow.
 - Each test has its own threshold, which its narrower tests inherit. A test that's exactly at its threshold isn't slow.
 - A report can't be changed, and can't have more bytes than the test.
-- A test or a report that an earlier build saved stands, even if it would now be refused. Such a test is still run and traced, and such a report still counts once the other end's comes.
+- A test or a report that an earlier build saved stands, even if it would now be refused. Such a test is still run and traced, and such a report still counts once the other end's comes. A saved measurement stands even if its attempt broke off.
 - Replacing a radio's token refuses its calls that are still on their way. What it had already accepted or reported stands.
 - A slow route's narrower tests are one for each link, with the same size and direction. They join the back of the queue, even if it's full. A slow test of one link is its own evidence.
 - A watch's trace gets no narrower test for a link that has a recent measurement or a waiting test that it can use.

@@ -56,6 +56,8 @@ That was 1,000 kbit/s, so both links are now suspects, and a test of each is wai
 
 A test is `waiting`, `offered` or `running`, and ends as `measured`, `failed`, `expired` or `canceled`. A refusal looks like `{"error": "in_use", "message": "…"}`.
 
+An attempt *breaks off* if fewer than half of the test's bytes arrive, and neither end's `ms` reaches 30,000. If it's slow, it counts. Otherwise it's missed as `incomplete`, and the test is tried again.
+
 A trace has the route's `cleared` links and its `suspects`, each with the test that it's judged by, and that test's measurement. A suspect's `verdict` is `slow`, `pending` or `unmeasured`. The trace's `conclusion` is one of:
 - `tracing`: some links' tests haven't ended.
 - `slow_links_found`: at least one link is slow by itself.
@@ -110,6 +112,7 @@ Times and days here go by the server's clock, unless they're called real time. S
 - **No overlap.** A test never starts while a running one shares a radio with it, or uses the same channel within earshot. Linked radios always count as within earshot. If the map only later shows that two running tests interfere, neither attempt counts. A test stops running only when both ends have reported, or 90 s have passed.
 - **Both ends accept.** A test starts only when each end has itself accepted the same offer. A poll accepts nothing (src/scheduler.stet).
 - **Both ends report.** A measurement is made of each end's own report on one run, and never changes afterward.
+- **No attempt that breaks off is measured as fast.** Measurements that an earlier build saved stand.
 - **Allowances hold.** A start adds exactly the test's bytes to that day's usage on every link that it crosses. Usage never goes down, or over the allowance that the link has that day.
 - **Slow routes are traced.** A slow result across several links is saved along with a new, waiting test of each link. A watch's route may instead use a matching test that's already waiting, or was measured recently. Those tests are kept for as long as the slow result is.
 - **Earlier results let no route off.** If a trace uses any earlier measurement, one of those is slow, so it never concludes `no_single_link` (src/tracing.stet). That a trace shares what it can, and picks the last measurement or the oldest waiting test, is only tested.

@@ -2,6 +2,8 @@
 
 import ./mesh { ByteCount }
 
+const long_enough = 30s  // An attempt that lasts this long counts, however little of it arrives.
+
 pub type Kbps = Int where 1 <= it <= 1_000_000_000
 
 // Milliseconds. This allows more than a radio may report, since older saved reports have to open.
@@ -24,4 +26,9 @@ pub fn Measurement.is_slower_than(self, threshold: Kbps) -> Bool {
       or @received.bytes * 8 < threshold * @received.ms)
 
   @kbps() < threshold
+}
+
+// Too little arrived, in too short a time, to show that the route can keep its speed up.
+pub fn Measurement.broke_off(self, planned: ByteCount) -> Bool {
+  @received.bytes * 2 < planned and max(@sent.ms, @received.ms) < long_enough.ms()
 }

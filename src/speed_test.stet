@@ -63,7 +63,7 @@ pub fn Run.report_from(self, role: Role) -> Report? {
   if role is :sender { @sent } else { @received }
 }
 
-pub type MissReason = unaccepted | unreported | mismatched | interfered
+pub type MissReason = unaccepted | unreported | mismatched | interfered | incomplete
 
 // An attempt that didn't count. Its reports are kept to be shown, and are never used again.
 pub data Miss { reason: MissReason, ended_at: Moment, run: Run? }
@@ -179,22 +179,18 @@ pub fn SpeedTest.report(edit self, role: Role, attempt: Int, report: Report, now
   }
 
   // An end's first report is always taken if it's in time and no larger than the test. The second
-  // end's makes a measurement, unless the run was spoiled or more arrived than was sent.
+  // end's makes a measurement, unless the run was spoiled, more arrived than was sent, or it broke
+  // off without being slow.
   claim if attempt == (old self).attempt()
       and old @phase is :running(run)
       and run.report_from(role) is none {
     if now >= run.started_at + 90s or report.bytes > (old self).plan.bytes {
       fails
     } else if run.report_from(role.opposite()) is some(other) {
-      adds_up = if role is :sender {
-        other.bytes <= report.bytes
-      } else {
-        report.bytes <= other.bytes
-      }
-
+      (sent, received) = if role is :sender { (report, other) } else { (other, report) }
       succeeds
         and not @is_running()
-        and (@phase is :measured(_)) == (adds_up and not run.is_spoiled)
+        and (@phase is :measured(_)) == (not run.is_spoiled and can_count(@plan, sent, received))
     } else {
       succeeds and @phase is :running(held) and held.report_from(role) == some(report)
     }
@@ -215,7 +211,20 @@ pub fn SpeedTest.report(edit self, role: Role, attempt: Int, report: Report, now
   (some(sent), some(received)) = (run.sent, run.received) else return
   if run.is_spoiled { return @miss(:interfered, now) }
   if received.bytes > sent.bytes { return @miss(:mismatched, now) }
-  @phase = :measured(Measurement { started_at: run.started_at, sent, received })
+  measurement = Measurement { started_at: run.started_at, sent, received }
+  if measurement.broke_off(@plan.bytes) and not measurement.is_slower_than(@plan.slow_below_kbps) {
+    return @miss(:incomplete, now)
+  }
+
+  @phase = :measured(measurement)
+}
+
+spec fn can_count(plan: Plan, sent: Report, received: Report) -> Bool {
+  ms = max(sent.ms, received.ms)
+  received.bytes <= sent.bytes
+    and (received.bytes * 2 >= plan.bytes
+      or ms >= 30_000
+      or received.bytes * 8 < plan.slow_below_kbps * ms)
 }
 
 fn SpeedTest.earlier_report(self, role: Role, attempt: Int) -> Report? {
