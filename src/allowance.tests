@@ -1,6 +1,8 @@
 import server/scenarios { checkpoint, move_clock }
+import ./homes { Network, ask, at, fast, set_clock, shown, size, slow, watch_home, with_route }
 import ./scenes {
-  accept_work, admin, measure, ask_for_work, new_line, new_test, set_link, start_work, with_server,
+  accept_work, admin, measure, ask_for_work, new_line, new_test, set_link, start_work, status_of,
+  with_server,
 }
 
 with scenarios
@@ -89,5 +91,50 @@ test "removing a link and entering it again refunds nothing" {
     _ = measure(a, b, 100)
     expect admin().delete("/links/a/b").status() == 204
     expect set_link("b", "a", "36", 1000).int_at("used_today_bytes") == 600
+  })
+}
+
+// ## Room for traces
+
+const home_names: [Str; 8] = ["h1", "h2", "h3", "h4", "h5", "h6", "h7", "h8"]
+
+// Queues a test from gw to each home, with room for just those eight on ridge to mast, and finds
+// the first seven slow. Returns their ids.
+fn find_seven_slow(network: Network, is_watched: Bool) -> List<Text> {
+  expect set_link("ridge", "mast", "40", 8 * size).status() == 200
+  ids = home_names.map(home => {
+    if not is_watched { return ask(["gw", "ridge", "mast", home]) }
+    watch_home(home, every_hours: 1).text_at("latest.id")
+  })
+
+  for i in 0..7 { expect network.measure("gw", home_names[i], slow) == ids[i] }
+  ids
+}
+
+test "watches leave room for the test that their traces are waiting for" {
+  with_route(network => {
+    ids = find_seven_slow(network, is_watched: true)
+    expect ask_for_work(network.radio("gw")).json_at("route") == `["gw","ridge"]`
+    _ = network.measure("gw", "ridge", fast)
+    for radio in ["gw", "h8"] { expect ask_for_work(network.radio(radio)).status() == 204 }
+    _ = network.measure("ridge", "mast", slow)
+    for home in home_names[..7] { _ = network.measure(home, "mast", fast) }
+    for id in ids[..7] {
+      expect shown(id).text_at("trace.conclusion") == "slow_links_found"
+    }
+
+    expect used_today(9) == 40_000_000
+
+    expect status_of(ids[7]) == "waiting" and shown(ids[7]).int_at("missed_attempts.size") == 0
+    expect ask_for_work(network.radio("gw")).status() == 204
+    set_clock(at("00:00") + 24h)
+    expect ask_for_work(network.radio("gw")).text_at("test") == ids[7]
+  })
+}
+
+test "a route that isn't a watch's leaves no room" {
+  with_route(network => {
+    ids = find_seven_slow(network, is_watched: false)
+    expect ask_for_work(network.radio("gw")).text_at("test") == ids[7]
   })
 }
