@@ -28,6 +28,8 @@ pub fn find(tests: Tests, plan: Plan, now: Moment) -> List<Text?> {
   can_explain = recent.any(found => found is some((_, test)) and test.is_slow())
   List.filled_by(recent.size, link => {
     if can_explain and recent[link] is some((id, _)) { return some(copy id) }
+
+    // No matching test is offered or running, since the slow route has held its radios until now.
     oldest_waiting(tests, plan, link, now)
   })
 }
@@ -53,10 +55,11 @@ fn recent_measurement(tests: Tests, plan: Plan, link: Int, now: Moment) -> (Text
   if last.started_at <= now < last.started_at + recent_for { (id, test) } else { none }
 }
 
-// No matching test is offered or running, since the slow route has held its radios until now.
-fn oldest_waiting(tests: Tests, plan: Plan, link: Int, now: Moment) -> Text? {
-  claim if result is some(id) {
-    tests.row(id) is some(test) and tests_link(test.plan, plan, link) and test.phase is :waiting
+// Returns the oldest matching test that's waiting, and isn't a week old.
+pub fn oldest_waiting(tests: Tests, plan: Plan, link: Int, now: Moment) -> Text? {
+  claim if result is some(id) { is_waiting_for(tests, id, plan, link, now) }
+  claim if result is none {
+    every id: Text { not is_waiting_for(tests, id, plan, link, now) }
   }
 
   for row in tests.all_with_key(it => it.waiting_link, link_key(plan, link)) {
@@ -64,4 +67,11 @@ fn oldest_waiting(tests: Tests, plan: Plan, link: Int, now: Moment) -> Text? {
   }
 
   none
+}
+
+spec fn is_waiting_for(tests: Tests, id: Str, plan: Plan, link: Int, now: Moment) -> Bool {
+  tests.row(id) is some(test)
+    and tests_link(test.plan, plan, link)
+    and test.phase is :waiting
+    and now < test.queued_at + 168h
 }

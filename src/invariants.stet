@@ -2,6 +2,7 @@
 // each of these before a change is saved.
 
 import time
+import ./evidence
 import ./interference { clash }
 import ./measurement { Measurement, Report }
 import ./mesh { Mesh, pair }
@@ -148,6 +149,23 @@ pub fn offers_skip_silent_ends(before: State, after: State) -> Bool {
     if test.phase is not :offered(_) or old_test?.phase is some(:offered(_)) { return true }
     route = test.plan.route
     not after.silent.has(route[0]) and not after.silent.has(route[route.size - 1])
+  })
+}
+
+// Once a watch's route has been charged, each of its links could still run a matching test that's
+// waiting.
+pub fn watches_leave_room(before: State, after: State, now: Moment) -> Bool {
+  after.tests.all_changes(before.tests, (_, old_test, new_test) => {
+    test = new_test else return true
+    if test.phase is not :offered(_) or old_test?.phase is some(:offered(_)) { return true }
+    route = test.plan.route
+    test.watch is none or route.size == 2 or every i in 0..route.size - 1 {
+      radios = pair(route[i], route[i + 1])
+      charged = before.usage.on(radios, time.date(now)) + test.plan.bytes
+      evidence.oldest_waiting(before.tests, test.plan, i, now) is none
+        or (before.mesh.links.get(radios) is some(link)
+          and link.daily_allowance_bytes - charged >= test.plan.bytes)
+    }
   })
 }
 

@@ -322,6 +322,17 @@ test "a job can add only a watch's own test, and only once its turn has come" {
     .contains("asks for tests")
 }
 
+test "a watch's route can't be offered the last of the room that a link's waiting test needs" {
+  var before = line_with(:waiting)
+  queue_for_watch(edit before, "route", ["a", "b", "c"])
+  (now, is_refused) = each((noon + 168h - 1ms, true), (noon + 168h, false))
+  broken = broken_by(before, "a", state => {
+    _ = state.tests.update("route", test => { test.phase = accepted_by(none) })
+  }, now)
+
+  expect if is_refused { broken.contains("leaves room") } else { broken == "" }
+}
+
 test "only the administrator deletes a watch or makes one" {
   (watched, caller) = (watched_line(:canceled), each("a", ""))
   expect broken_by(watched, admin, state => state.watches.remove("w")) == ""

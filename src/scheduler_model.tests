@@ -10,7 +10,7 @@ import ./mesh { Link, Name, pair }
 import ./queue
 import ./route { Route }
 import ./scheduler
-import ./speed_test { Plan }
+import ./speed_test { Plan, WatchTag }
 import ./state { State }
 
 const names: [Name; 8] = ["r0", "r1", "r2", "r3", "r4", "r5", "r6", "r7"]
@@ -29,6 +29,7 @@ data ModelTest {
   tries: Int = 0,
   answered: List<Int> = [],  // the ends that have accepted, or once it's on the air, reported
   is_spoiled: Bool = false,
+  is_watched: Bool = false,
 }
 
 fn ModelTest.low(self) -> Int { min(@from, @to) }
@@ -79,9 +80,17 @@ fn Model.meets_one_on_air(self, at: Int) -> Bool {
   false
 }
 
+fn Model.gives_way(self, test: ModelTest, link: Int) -> Bool {
+  ends = if test.from < test.to { (link, link + 1) } else { (link + 1, link) }
+  test.is_watched
+    and test.high() - test.low() > 1
+    and @tests.any(other => other.stage is :queued and (other.from, other.to) == ends)
+}
+
 fn Model.may_ask(self, test: ModelTest) -> Bool {
   for link in test.low()..test.high() {
-    if (@starts.count(start => start == (link, @now / day)) + 1) * 1000 > allowance { return false }
+    left = allowance - (@starts.count(start => start == (link, @now / day)) + 1) * 1000
+    if left < 0 or (left < 1000 and @gives_way(test, link)) { return false }
   }
 
   test.stage is :queued
@@ -113,11 +122,12 @@ fn new_world(channels: List<Int>) -> World {
   World { state, model: Model { channels, now: day - 3000 } }
 }
 
-fn World.add_test(edit self, from: Int, to: Int) {
+fn World.add_test(edit self, from: Int, to: Int, is_watched: Bool) {
   route: Route = List.filled_by((to - from).abs() + 1, i => names[from + i * (to - from).sign()])
   var tx = @tx("")
-  _ = queue.add(edit @state, edit tx, Plan { route, bytes: 1000, slow_below_kbps: 100 })
-  @model.tests.push(ModelTest { from, to, since: @model.now })
+  watch: WatchTag? = if is_watched { WatchTag { id: "1", name: "deleted" } } else { none }
+  _ = queue.add(edit @state, edit tx, Plan { route, bytes: 1000, slow_below_kbps: 100 }, watch)
+  @model.tests.push(ModelTest { from, to, since: @model.now, is_watched })
 }
 
 fn World.poll(edit self, radio: Int) {
@@ -166,7 +176,10 @@ fn World.report(edit self, at: Int, radio: Int, is_slow: Bool) {
 
 fn World.answer(edit self, radio: Int, is_slow: Bool) {
   at = @model.tests.find_where(test => test.is_live() and test.has_end(radio)) else return
-  if @model.tests[at].stage is :asked { @accept(at, radio) } else { @report(at, radio, is_slow) }
+  if @model.tests[at].stage is :asked { return @accept(at, radio) }
+
+  // A watch's route is never slow here, since watch_model.tests covers its traces.
+  @report(at, radio, is_slow and not @model.tests[at].is_watched)
 }
 
 fn World.add_earshot(edit self, a: Int, b: Int) {
@@ -211,7 +224,9 @@ test "the scheduler agrees with a plain model, across a midnight" (seed: u64) {
   for _ in 0..800 {
     (radio, other) = (rng.below(names.size), rng.below(names.size))
     match rng.below(100) {
-      0..=4 => if 1 <= (radio - other).abs() <= 3 { world.add_test(radio, other) }
+      0..=4 => if 1 <= (radio - other).abs() <= 3 {
+        world.add_test(radio, other, rng.below(2) == 0)
+      }
       5 => if radio != other { world.add_earshot(radio, other) }
       6..=10 => world.pass_time(30 * rng.below(3) + 1)
       11 => world.pass_time(600)

@@ -118,6 +118,10 @@ pub State is saved_state.Stored {
     kept_skipping = tx.keeps_rule("no test is offered while an end is silent", skip_silent)
     proved require kept_skipping
 
+    leave_room = invariants.watches_leave_room(before, after, tx.now)
+    kept_room = tx.keeps_rule("a watch leaves room for its links' waiting tests", leave_room)
+    proved require kept_room
+
     have_causes = invariants.silences_have_causes(before, after, tx.user_id, tx.now)
     kept_causes = tx.keeps_rule("a silence is the radio's own doing", have_causes)
     proved require kept_causes
