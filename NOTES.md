@@ -25,7 +25,7 @@
 - Two radios have at most one link. Both directions share its channel and its allowance.
 - Earshot goes both ways. Linking two radios puts them within earshot, and they stay so when the link is removed.
 - A test occupies every radio on its route, relays included, and each link's channel at both ends of that link. Differently named channels never interfere.
-- A poll is offered the oldest test that can run now, of those that the radio is an end of. So a younger test may pass one that's blocked. An old test reserves neither air nor allowance, and may expire while younger ones use them.
+- A poll is offered the oldest test that can run now, of those that the radio is an end of. So a younger test may pass one that's blocked. An old test reserves no air, nor any allowance except against a watch's route, and may expire while younger ones use them.
 - New earshot spoils the tests that it shows to be interfering while they run together, and they're run again apart. It casts no doubt once one of them has ended.
 - An offer holds the air for 60 s. A test then has 60 s to send, and 30 s more to report. Even if the clock is set back, `run` never comes with more than 60 s.
 - A jump back of the clock prolongs a run, and `run` with it. Each `run` keeps the air for its `ms_left` and 30 s more in real time, even if the clock is then put right.
@@ -48,7 +48,8 @@
 - A link's last matching measurement is the one that was saved last, whatever the clock said and whichever test was queued first. Those that an earlier build saved go by when they started. If the last isn't recent, no earlier one stands in for it. One that has been pruned doesn't count.
 - A watch that could be refused for several reasons gets its test's refusal first, then `name_taken`, and then `over_quota`.
 - A test that's a week old doesn't skip its watch's turn, and isn't shared, even if it hasn't yet been marked `expired`.
-- A deleted watch's unfinished test doesn't hold up a new watch of that name.
+- A deleted watch's unfinished test doesn't hold up a new watch of that name. It still leaves room for its links' waiting tests.
+- Whether a watch's route leaves that room is decided as it's offered. A test that's queued after the offer doesn't stop it from starting.
 - A turn that can't be saved, as when the disk is full, stays overdue until it can.
 - A watch waits for a clock that was far ahead, since setting the clock back repeats no turn.
 - Changing a link, or removing and entering it again, doesn't end its recent measurement.

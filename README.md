@@ -75,6 +75,8 @@ A watch's trace uses existing tests where it can. A test *matches* a link if it'
 
 A shared test is run and charged once, keeps its `route_test`, and gives every trace the same verdict. A route that's queued by `POST /tests` is always traced afresh, so use that to check a repair.
 
+A watch's test of several links isn't offered if running it would leave one of them too little of today's allowance for a matching test that's waiting. Room for one is enough. That test may be between attempts or have a silent end, but not be a week old. The watch's test keeps its place, attempts and expiry, and no other test is held back.
+
 ### Clearing out old tests
 
 Tests are kept in memory until you prune them. Once three quarters of it is used, writes that add data get 507, but pruning still works:
@@ -117,6 +119,7 @@ Times and days here go by the server's clock, unless they're called real time. S
 - **Slow routes are traced.** A slow result across several links is saved along with a new, waiting test of each link. A watch's route may instead use a matching test that's already waiting, or was measured recently. Those tests are kept for as long as the slow result is.
 - **Earlier results let no route off.** If a trace uses any earlier measurement, one of those is slow, so it never concludes `no_single_link` (src/tracing.stet). That a trace shares what it can, and picks the last measurement or the oldest waiting test, is only tested.
 - **A watch never has two unfinished tests,** and each test that it queues is the one that it was made for.
+- **A watch leaves room.** Its test of several links is offered only if each of them that has a matching test waiting, under a week old, has room today for both. That no other test is held back is only tested.
 - **No turn is taken twice, or drifts.** After its first test, a watch queues at most one at a time, only once `next_at` has come. `next_at` then moves by whole periods to the first turn that's still ahead, and the other turns that it passes are added to `skipped`. That a turn is taken within seconds, and skipped only for the reasons above, is only tested.
 - **Silent ends wait.** No test is offered while one of its ends is silent. A radio falls silent only when an offer that it hadn't accepted is 60 s old, and only its own call or its removal ends that. If a silent radio's poll is answered, it has ended that silence (src/work_api.stet). That every lapse begins a silence, and that a removal ends one and the radio's other calls don't, is only tested.
 - **Three kinds of test are never removed:** an unfinished test, a watch's `latest`, and a test that a remaining trace judges a link by. Any other can be pruned, even a slow route that's still being traced, or a link's last measurement.

@@ -22,6 +22,11 @@ pub fn Usage.has_room(self, mesh: Mesh, plan: Plan, day: Date) -> Bool {
   links_along(plan.route).all(radios => @with_test(mesh, radios, day, plan.bytes) is not none)
 }
 
+pub fn Usage.has_room_for_two(self, mesh: Mesh, radios: Pair, day: Date, bytes: ByteCount) -> Bool {
+  mesh.links.get(radios) is some(link)
+    and @on(radios, day) + 2 * bytes <= link.daily_allowance_bytes
+}
+
 // Charges all of a test's bytes to each link that it crosses. There are no refunds, since a test
 // that went wrong may still have sent them. If this fails, the change has to fail too.
 pub fn Usage.charge(edit self, mesh: Mesh, plan: Plan, day: Date) {

@@ -1,5 +1,7 @@
-import server/scenarios { checkpoint, move_clock }
-import ./homes { Network, ask, at, fast, set_clock, shown, size, slow, watch_home, with_route }
+import server/scenarios { checkpoint, move_clock, wait }
+import ./homes {
+  Network, ask, at, fast, set_clock, shown, size, slow, threshold, watch_home, with_route,
+}
 import ./scenes {
   accept_work, admin, measure, ask_for_work, new_line, new_test, set_link, start_work, status_of,
   with_server,
@@ -136,5 +138,37 @@ test "a route that isn't a watch's leaves no room" {
   with_route(network => {
     ids = find_seven_slow(network, is_watched: false)
     expect ask_for_work(network.radio("gw")).text_at("test") == ids[7]
+  })
+}
+
+type Rival = matching | retrying | silent | week_old | reversed | larger | stricter
+
+test "a watch's route gives way only to a matching test that's under a week old" {
+  rival = each(Rival.all)
+  with_route(network => {
+    (ridge, mast) = (network.radio("ridge"), network.radio("mast"))
+    _ = new_test(
+      if rival is :reversed { ["mast", "ridge"] } else { ["ridge", "mast"] },
+      if rival is :larger { size + 1 } else { size },
+      if rival is :stricter { threshold + 1 } else { threshold },
+    )
+
+    if rival is :retrying | :silent {
+      for end in [ridge, mast] { expect ask_for_work(end).status() == 200 }
+      wait(61s)
+    }
+
+    if rival is :retrying {
+      for end in [ridge, mast] { expect ask_for_work(end).status() == 204 }
+    }
+
+    expect set_link("ridge", "mast", "40", 2 * size - 1).status() == 200
+    if rival is :week_old { set_clock(at("06:00") + 167h) }
+    _ = watch_home("h1")
+    if rival is :week_old { move_clock(61m) }
+    is_held = rival is :matching | :retrying | :silent
+    expect ask_for_work(network.radio("gw")).status() == if is_held { 204 } else { 200 }
+    expect set_link("ridge", "mast", "40", 2 * size).status() == 200
+    expect ask_for_work(network.radio("gw")).status() == 200
   })
 }

@@ -5,8 +5,10 @@ import time
 import server/saved_state { Tx }
 import ./airspace { Airspace }
 import ./allowance
+import ./evidence
 import ./interference { interfere }
 import ./measurement { Report }
+import ./mesh { pair }
 import ./speed_test { Role, SpeedTest, time_to_accept, time_to_report, time_to_send }
 import ./state { Silence, State }
 import ./tracing
@@ -55,6 +57,17 @@ fn needs_only_air(state: State, test: SpeedTest, now: Moment) -> Bool {
     and not state.silent.has(test.plan.radio_for(:receiver))
     and allowance.ends_today(now, time_to_accept + time_to_send)
     and state.usage.has_room(state.mesh, test.plan, time.date(now))
+    and not has_to_give_way(state, test, now)
+}
+
+// A watch's route doesn't take the last of a link's allowance from a matching test, which a trace
+// may be waiting for.
+fn has_to_give_way(state: State, test: SpeedTest, now: Moment) -> Bool {
+  (plan, route, today) = (test.plan, test.plan.route, time.date(now))
+  test.watch is not none and route.size > 2 and any i in 0..route.size - 1 {
+    not state.usage.has_room_for_two(state.mesh, pair(route[i], route[i + 1]), today, plan.bytes)
+      and evidence.oldest_waiting(state.tests, plan, i, now) is not none
+  }
 }
 
 // The map may have changed since the offer, so the air and the allowances are checked again as the
