@@ -4,9 +4,10 @@ import random
 import server/scenarios {
   Reply, TestClient, becomes_true, checkpoint, kill, move_clock, set_disk_fault, start, wait,
 }
+import ./homes { Network, ask, shown, size, with_route }
 import ./scenes {
-  accept_work, admin, ask_for_work, new_line, new_test, report_work, start_work, status_of,
-  with_server,
+  accept_work, admin, ask_for_work, new_line, new_test, report_work, silent_radios, start_work,
+  status_of, with_server,
 }
 
 with scenarios
@@ -80,6 +81,91 @@ test "a run that can't be timed out while the disk is full is timed out afterwar
 }
 
 fn real_ms() -> Int { checkpoint().since }
+
+// ## A clock that was ahead
+
+const year = 8760h
+
+// Starts a test from gw to ridge with the clock a year ahead, and queues one from ridge to mast.
+// The clock is put right 5 s later, and gw reports. Returns the first's work, and when it started.
+fn start_a_year_ahead(network: Network, restarts: Bool) -> (Reply, Int) {
+  move_clock(year)
+  _ = (ask(["gw", "ridge"]), ask(["ridge", "mast"]))
+  work = start_work(network.radio("gw"), network.radio("ridge"))
+  started = real_ms()
+  wait(5s)
+  move_clock(-year)
+  expect report_work(network.radio("gw"), work, size, 2000).status() == 204
+  if restarts {
+    kill()
+    start([])
+  }
+
+  (work, started)
+}
+
+test "a run from a clock that was ahead keeps the air for its own time, and then gives it up" {
+  restarts = each(false, true)
+  with_route(network => {
+    (work, started) = start_a_year_ahead(network, restarts)
+    (put_right, id) = (real_ms(), work.text_at("test"))
+    var needs_air_until = started + 90_000
+    while status_of(id) == "running" {
+      expect real_ms() < put_right + 5m.ms()
+      told = ask_for_work(network.radio("ridge"))
+      if told.status() == 200 and told.text_at("step") == "run" {
+        needs_air_until = max(needs_air_until, real_ms() + told.int_at("ms_left") + 30_000)
+      }
+
+      if ask_for_work(network.radio("mast")).status() == 200 { break }
+      wait(3s)
+    }
+
+    expect real_ms() >= needs_air_until
+    expect ask_for_work(network.radio("mast")).json_at("route") == `["ridge","mast"]`
+    expect shown(id).int_at("missed_attempts.size") == 1
+    expect shown(id).text_at("missed_attempts.0.reason") == "unreported"
+  })
+}
+
+test "a run from a clock that was ahead still takes its reports" {
+  (restarts, delay) = (each(false, true), each(60s, 89s))
+  with_route(network => {
+    (work, started) = start_a_year_ahead(network, restarts)
+    wait(delay - 1ms * (real_ms() - started))
+    expect report_work(network.radio("ridge"), work, size, 2000).status() == 204
+    expect status_of(work.text_at("test")) == "measured"
+  })
+}
+
+test "an offer from a clock that was ahead lapses" {
+  with_route(network => {
+    move_clock(72h)
+    id = ask(["gw", "ridge"])
+    expect ask_for_work(network.radio("gw")).text_at("step") == "accept"
+    move_clock(-72h)
+    expect becomes_true(5m, () => shown(id).int_at("missed_attempts.size") == 1)
+    expect shown(id).text_at("missed_attempts.0.reason") == "unaccepted"
+    expect silent_radios() == `["gw","ridge"]`
+  })
+}
+
+test "a retry doesn't wait for a clock that was ahead" {
+  jump = each(72h, 65s)
+  with_route(network => {
+    id = ask(["gw", "ridge"])
+    expect ask_for_work(network.radio("gw")).text_at("step") == "accept"
+    move_clock(jump)
+    wait(5s)
+    expect status_of(id) == "waiting"
+    move_clock(-jump)
+    wait(70s)
+    expect ask_for_work(network.radio("ridge")).status() == 204
+    expect ask_for_work(network.radio("gw")).int_at("attempt") == 2
+  })
+}
+
+// ## Any jumps
 
 // `needs_air_until` is in real time, and comes only from what the radio has done and been told.
 data Rooftop { client: TestClient, offer: Reply? = none, needs_air_until: Int = 0 }
