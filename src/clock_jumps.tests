@@ -226,3 +226,58 @@ test "however the clock jumps, no test is offered over one that still needs the 
     }
   })
 }
+
+const set_backs = [5s, 20s, 50s, 70s, 10m, 72h, year]
+
+// Lets 5 s pass at a time, until `is_over` says so. Meanwhile the clock is often set back, and the
+// service may restart once. `is_over` is given the real time since this began or last restarted.
+fn set_back_until(edit rng: random.Rng, is_over: fn(Duration) -> Bool) {
+  var since = real_ms(), steps_to_restart = rng.below(30)
+  while not is_over(1ms * (real_ms() - since)) {
+    wait(5s)
+    if rng.below(3) == 0 { move_clock(-set_backs[rng.below(set_backs.size)]) }
+    if steps_to_restart == 0 {
+      kill()
+      start([])
+      since = real_ms()
+    }
+
+    steps_to_restart -= 1
+  }
+}
+
+test "however the clock is set back, no offer, run or pause outlasts its real time" (seed: u64) {
+  set_time_limit(120s)
+  with_server(() => {
+    var rng = random.new(seed)
+    [a, b] = new_line(["a", "b"], "36") else panic("two radios")
+    id = new_test(["a", "b"])
+    var work = ask_for_work(a)
+    for missed, pause in [1m, 5m] {
+      runs = rng.below(3) > 0
+      if runs { _ = start_work(a, b) }
+      began = real_ms()
+      var needs_air_until = began + if runs { 90_000 } else { 60_000 }
+      set_back_until(edit rng, waited => {
+        if status_of(id) == "waiting" { return true }
+        expect waited < 5m
+        if runs and 80_000 <= real_ms() - began < 89_000 {
+          expect report_work(b, work, 1, 1).status() == 204
+        }
+
+        told = ask_for_work(a)
+        if told.status() == 200 and told.text_at("step") == "run" {
+          needs_air_until = max(needs_air_until, real_ms() + told.int_at("ms_left") + 30_000)
+        }
+
+        false
+      })
+
+      expect real_ms() >= needs_air_until
+      set_back_until(edit rng, waited => waited >= pause)
+      _ = ask_for_work(b)
+      work = ask_for_work(a)
+      expect work.int_at("attempt") == missed + 2
+    }
+  })
+}
