@@ -19,6 +19,7 @@
 13. Pruning never removes an unfinished test, a watch's `latest`, or a test queued at or after `before`.
 14. Once a prune has replied, the tests that it removed never come back, even after a crash.
 15. No attempt that breaks off is measured as fast.
+16. Setting the clock back never holds the air for more than 5 real minutes, and never lets interfering tests overlap.
 
 ## Other rules
 - A name is 1 to 40 lower-case letters, digits, hyphens or underscores.
@@ -27,9 +28,9 @@
 - A test occupies every radio on its route, relays included, and each link's channel at both ends of that link. Differently named channels never interfere.
 - A poll is offered the oldest test that can run now, of those that the radio is an end of. So a younger test may pass one that's blocked. An old test reserves no air, nor any allowance except against a watch's route, and may expire while younger ones use them.
 - New earshot spoils the tests that it shows to be interfering while they run together, and they're run again apart. It casts no doubt once one of them has ended.
-- An offer holds the air for 60 s. A test then has 60 s to send, and 30 s more to report. Even if the clock is set back, `run` never comes with more than 60 s.
-- A jump back of the clock prolongs a run, and `run` with it. Each `run` keeps the air for its `ms_left` and 30 s more in real time, even if the clock is then put right.
-- A jump forward can lapse an offer early, which makes its ends silent as any lapse does. An end whose acceptance got 409 hasn't accepted.
+- An offer holds the air for 60 s. A test then has 60 s to send, and 30 s more to report. Setting the clock back adds nothing to these, or to the pause before a retry.
+- After a restart, an offer, a run or a pause has what the clock says is left of it, but never more than all of it. So a restart with the clock behind can give a run another 60 s to send.
+- A jump forward can end a pause early, or lapse an offer, which makes its ends silent as any lapse does. An end whose acceptance got 409 hasn't accepted.
 - Accepting, reporting or getting a new token doesn't end a silence. Nor does a poll that's refused because nothing can be saved.
 - If the map changes so that an offered test can't start, its second acceptance gets 409 until it can, or the offer lapses.
 - An attempt doesn't count if it's `unaccepted`, `unreported`, `interfered` with, `mismatched` (more bytes received than sent) or `incomplete`. If several of the last three apply, the first is its reason. The test is tried again after 1, 5, 25 and 125 minutes, and fails after its fifth attempt.
@@ -53,7 +54,7 @@
 - A turn that can't be saved, as when the disk is full, stays overdue until it can.
 - A watch waits for a clock that was far ahead, since setting the clock back repeats no turn.
 - Changing a link, or removing and entering it again, doesn't end its recent measurement.
-- Tests are kept in memory until they're pruned, and each day's usage for good. Once three quarters of memory is used, writes that add data get 507, but pruning still works.
+- Tests are kept in memory until they're pruned, and each day's usage for good. Once three quarters of memory is used, writes that add data get 507, but pruning still works. Offers and time-outs may then have to wait for a prune. If the service restarts meanwhile, radios aren't told of the attempts that were under way until there's room.
 - A slow route is pruned even if its trace is unfinished. Its unfinished narrower tests go on.
 - A test that's a week old is pruned only once it has been marked `expired`.
 - A test that ends, or stops being needed, while a prune is under way may be left for the next one.

@@ -10,7 +10,9 @@ An HTTP service that pairs rooftop radios for speed tests. It keeps interfering 
 
 It listens on `HOST:PORT` (127.0.0.1:8080), and keeps its data in the folder `DATA` (./data). Tokens are sent as bearer tokens, so put it behind TLS before radios call it over the air.
 
-If the server's clock jumps forward, a test that has started still keeps the air until both ends have reported, or 90 s have really passed. The jump may cost it that attempt. **Across a restart the service goes by the clock alone,** so a test that was running then can lose the air early if the clock jumps. To rule that out, leave the service stopped for 90 s.
+If the server's clock is set back, offers, runs and the pauses before retries still end in their usual real time, though a restart may begin that count again. Expiry, allowances and watches' turns go by the clock.
+
+If it jumps forward, a test that has started still keeps the air until both ends have reported, or 90 s have really passed. The jump may cost it that attempt. **As it starts, the service has only the clock to go by,** so a test that was running can lose the air early if the clock has jumped forward while it ran. To rule that out, leave the service stopped for 90 s.
 
 This enters three radios in a line, and runs one test across them:
 
@@ -108,10 +110,10 @@ All three calls are safe to repeat. After a 409, go back to polling. After a 503
 
 ## What's proved, and what isn't
 
-Times and days here go by the server's clock, unless they're called real time. So a clock that shows the wrong day gives each link that day's allowance too, and one that's set back prolongs offers, runs and the pauses before retries.
+Times and days here go by the server's clock, unless they're called real time. So a clock that shows the wrong day gives each link that day's allowance too.
 
 **What's saved.** These are proved for every route and job that changes the data, and are stated in src/invariants.stet. They say what can't be saved, and don't promise that any test gets run.
-- **No overlap.** A test never starts while a running one shares a radio with it, or uses the same channel within earshot. Linked radios always count as within earshot. If the map only later shows that two running tests interfere, neither attempt counts. A test stops running only when both ends have reported, or 90 s have passed.
+- **No overlap.** A test never starts while a running one shares a radio with it, or uses the same channel within earshot. Linked radios always count as within earshot. If the map only later shows that two running tests interfere, neither attempt counts. A test stops running only when both ends have reported, or 90 s have passed by the clock or by its timer.
 - **Both ends accept.** A test starts only when each end has itself accepted the same offer. A poll accepts nothing (src/scheduler.stet).
 - **Both ends report.** A measurement is made of each end's own report on one run, and never changes afterward.
 - **No attempt that breaks off is measured as fast.** Measurements that an earlier build saved stand.
@@ -121,7 +123,7 @@ Times and days here go by the server's clock, unless they're called real time. S
 - **A watch never has two unfinished tests,** and each test that it queues is the one that it was made for.
 - **A watch leaves room.** Its test of several links is offered only if each of them that has a matching test waiting, under a week old, has room today for both. That no other test is held back is only tested.
 - **No turn is taken twice, or drifts.** After its first test, a watch queues at most one at a time, only once `next_at` has come. `next_at` then moves by whole periods to the first turn that's still ahead, and the other turns that it passes are added to `skipped`. That a turn is taken within seconds, and skipped only for the reasons above, is only tested.
-- **Silent ends wait.** No test is offered while one of its ends is silent. A radio falls silent only when an offer that it hadn't accepted is 60 s old, and only its own call or its removal ends that. If a silent radio's poll is answered, it has ended that silence (src/work_api.stet). That every lapse begins a silence, and that a removal ends one and the radio's other calls don't, is only tested.
+- **Silent ends wait.** No test is offered while one of its ends is silent. A radio falls silent only when an offer that it hadn't accepted is 60 s old, by the clock or by its timer, and only its own call or its removal ends that. If a silent radio's poll is answered, it has ended that silence (src/work_api.stet). That every lapse begins a silence, and that a removal ends one and the radio's other calls don't, is only tested.
 - **Three kinds of test are never removed:** an unfinished test, a watch's `latest`, and a test that a remaining trace judges a link by. Any other can be pruned, even a slow route that's still being traced, or a link's last measurement.
 - **A prune removes only tests whose `queued_at` is earlier than `before`,** and changes nothing else. This one is proved just of the function that removes each batch (src/pruning.stet). It's only tested that a prune does nothing more, removes all that it can and counts them, and that they stay gone after a crash.
 - **No impossible tests or times.** A perfect link would pass any test that's added, apart from a trace's, which copies its route's size. No time of over 90 s is added to a run or its measurement.
@@ -131,11 +133,11 @@ Times and days here go by the server's clock, unless they're called real time. S
 - It's told only of a test that it's an end of, with its own role and the planned size.
 - It's told to `run` only in a running, unspoiled attempt that it hasn't reported on, for no more bytes than each link was charged, and to stop within 60 s of the start. Two radios are never told at once to run tests that interfere.
 - It's told nothing if the token that it signed in with has since been revoked.
-- No `ms_left` outlasts the offer's or the run's deadline. Until then each end is told its step, though it gets an error in place of `run` if the air can't be kept for that long.
+- No `ms_left` outlasts the offer's or the run's deadline. Until then each end is told its step.
 
-That's proved of the function that makes the reply, for the data and the clock as it reads them. That the routes send its reply, and the JSON, are only tested. A repeated `run` gives the same `bytes`, which is for the whole attempt, and a reply that has been sent can't be taken back if the attempt is then spoiled.
+That's proved of the function that makes the reply, for the data and the time as it reads them. That time is the clock's, or the attempt's timer's if that's further on. That the routes send its reply, and the JSON, are only tested. A repeated `run` gives the same `bytes`, which is for the whole attempt, and a reply that has been sent can't be taken back if the attempt is then spoiled.
 
-**When the clock jumps** (src/scheduler.stet, src/timers.stet and src/work.stet). A start sets a timer for at least 90 s of real time, and nothing shortens it while the test runs. A radio is told to `run` only once the timer covers its `ms_left` and 30 s more. Timing a test out does nothing until its timer has ended. That no other change ends an unreported run before then isn't proved, but is checked on every change. That all this keeps radios apart under any mix of jumps is only tested. A restart loses the timers.
+**When the clock jumps** (src/invariants.stet, src/scheduler.stet and src/work.stet). An offer gets a timer for 60 s of real time and a start one for 90 s, and nothing shortens either or puts it off. A run that lacks a report doesn't end before its timer, and a radio is told to `run` only if the timer covers its `ms_left` and 30 s more. Timing an attempt out ends it if its timer has run out, whatever the date is. The rules go by a reading of real time that's kept with the timers, and that it's never ahead is checked on every change. It's only tested that the job times each attempt out promptly, that a retry waits no longer than its pause, that a restart sets the timers again, and that all this keeps radios apart under any mix of jumps.
 
 **What a trace shows** (src/tracing.stet and src/test_view.stet).
 - It has every link of the slow route and no other. A link is `clear` or `slow` only by the measurement of a test of that link alone, which is shown beside it, and is a suspect unless it's `clear`.

@@ -39,17 +39,19 @@ test "a radio that's told to run by a clock that was set back keeps the air once
     [a, b, c] = new_line(["a", "b", "c"], "36") else panic("three radios")
     (_, second) = (new_test(["a", "b"]), new_test(["b", "c"]))
     work = start_work(a, b)
+    wait(40s)
+    move_clock(-1h)
     if restarts {
       kill()
       start([])
     }
 
-    move_clock(-1h)
-    wait(100s)
+    // A restart begins the run's count again.
     told = if is_poll { ask_for_work(a) } else { accept_work(a, work) }
-    expect told.text_at("step") == "run" and told.int_at("ms_left") == 60_000
+    seconds = if restarts { 60 } else { 20 }
+    expect told.text_at("step") == "run" and told.int_at("ms_left").ceil_div(1000) == seconds
     move_clock(1h)
-    wait(89s)
+    wait(1s * seconds + 29s)
     expect ask_for_work(c).status() == 204
     wait(2s)
     expect ask_for_work(c).text_at("test") == second

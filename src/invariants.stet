@@ -173,16 +173,22 @@ pub fn watches_leave_room(before: State, after: State, now: Moment) -> Bool {
 pub fn silences_have_causes(before: State, after: State, caller: Str, now: Moment) -> Bool {
   after.silent.all_changes(before.silent, (radio, _, silence) => {
     if silence is none { return radio == caller or not after.mesh.radios.has(radio) }
-    not after.tests.all_changes(before.tests, (_, old_test, _) => {
+    not after.tests.all_changes(before.tests, (id, old_test, _) => {
       was = old_test else return true
-      not lets_lapse(was, :sender, radio, now) and not lets_lapse(was, :receiver, radio, now)
+      :offered(offer) = was.phase else return true
+      has_lapsed = now >= offer.made_at + 60s or has_run_out(before, after, id)
+      not (has_lapsed and (owes_answer(was, :sender, radio) or owes_answer(was, :receiver, radio)))
     })
   })
 }
 
-fn lets_lapse(test: SpeedTest, role: Role, radio: Str, now: Moment) -> Bool {
-  :offered(offer) = test.phase else return false
-  is_end(test, role, radio) and offer.accepted_by != some(role) and now >= offer.made_at + 60s
+fn owes_answer(test: SpeedTest, role: Role, radio: Str) -> Bool {
+  test.phase is :offered(offer) and is_end(test, role, radio) and offer.accepted_by != some(role)
+}
+
+// The timer that the test had before this change has ended.
+fn has_run_out(before: State, after: State, id: Str) -> Bool {
+  before.timers.get(id) is some(end) and after.last_reading() >= end
 }
 
 pub fn starts_are_clear(before: State, after: State) -> Bool {
@@ -300,10 +306,11 @@ pub fn fast_results_are_sustained(before: State, after: State) -> Bool {
 // A running test keeps the air until its time to report is up, or the last of its ends says that
 // it's done. Its time to send isn't enough, since a radio counts that from when the reply arrives.
 pub fn runs_keep_the_air(before: State, after: State, caller: Str, now: Moment) -> Bool {
-  after.tests.all_changes(before.tests, (_, old_test, new_test) => {
+  after.tests.all_changes(before.tests, (id, old_test, new_test) => {
     was = old_test else return true
     :running(run) = was.phase else return true
-    if new_test?.phase is some(:running(_)) or now >= run.deadline() { return true }
+    if new_test?.phase is some(:running(_)) { return true }
+    if now >= run.deadline() or has_run_out(before, after, id) { return true }
     is_last_end = (run.sent is not none and is_end(was, :receiver, caller))
       or (run.received is not none and is_end(was, :sender, caller))
 
@@ -311,26 +318,36 @@ pub fn runs_keep_the_air(before: State, after: State, caller: Str, now: Moment) 
   })
 }
 
-// A run is given a timer as it starts, which is never cut short while it runs.
-pub fn runs_keep_their_timers(before: State, after: State) -> Bool {
+// An offer gets a timer of 60 s as it's made, and a run one of 90 s as it starts. Neither is cut
+// short or put off.
+pub fn attempts_keep_their_timers(before: State, after: State) -> Bool {
   are_set = after.tests.all_changes(before.tests, (id, old_test, new_test) => {
-    test = new_test else return true
-    not starts(old_test, test) or after.timers.has(id)
+    length = match (old_test?.phase, new_test?.phase) {
+      (some(:offered(_)), some(:offered(_))) | (some(:running(_)), some(:running(_))) => return true
+      (_, some(:offered(_))) => 60s
+      (_, some(:running(_))) => 90s
+      else => return true
+    }
+
+    after.timers.get(id) == some(after.last_reading() + length)
   })
 
   are_set and after.timers.all_changes(before.timers, (id, old_end, new_end) => {
-    was = old_end else return true
-    (new_end is some(end) and end >= was) or after.tests.get(id)?.phase is not some(:running(_))
+    match (before.tests.get(id)?.phase, after.tests.get(id)?.phase) {
+      (some(:offered(_)), some(:offered(_))) | (some(:running(_)), some(:running(_))) =>
+        old_end is none or new_end == old_end
+      else => true
+    }
   })
 }
 
 // Whatever the date says, a run that lacks a report keeps the air until its timer has run out.
-pub fn runs_outlast_their_timers(before: State, after: State, steady: MonotonicTime) -> Bool {
+pub fn runs_outlast_their_timers(before: State, after: State) -> Bool {
   after.tests.all_changes(before.tests, (id, old_test, new_test) => {
     (some(was), some(test)) = (old_test, new_test) else return true
     if was.phase is not :running(_) or test.phase is :running(_) { return true }
     end = before.timers.get(id) else return true
-    steady >= end or has_both_reports(test, was.misses.size)
+    after.last_reading() >= end or has_both_reports(test, was.misses.size)
   })
 }
 
@@ -461,9 +478,11 @@ pub fn adds_only_due_tests(before: State, after: State, now: Moment) -> Bool {
 
 // Only its ends can move a test on, until it's overdue, and they can't cancel it.
 pub fn changes_only_own_tests(before: State, after: State, caller: Str, now: Moment) -> Bool {
-  after.tests.all_changes(before.tests, (_, old_test, new_test) => {
+  after.tests.all_changes(before.tests, (id, old_test, new_test) => {
     (some(was), some(test)) = (old_test, new_test) else return true
-    is_overdue = was.deadline() is some(due) and now >= due
+    is_overdue = (was.deadline() is some(due) and now >= due)
+      or (was.holds_air() and has_run_out(before, after, id))
+
     test == was
       or (test.phase is not :canceled
         and (is_end(was, :sender, caller) or is_end(was, :receiver, caller) or is_overdue))

@@ -1,5 +1,6 @@
 // Each test breaks a rule on purpose, so that it's noticed if the rule is weakened or removed.
 
+import tasks
 import server/saved_state
 import ./access
 import ./measurement { Measurement, Report }
@@ -54,7 +55,17 @@ fn set_used(edit state: State, bytes: mesh.ByteCount) {
 fn start(edit state: State, now: Moment = noon) {
   set_phase(edit state, :running(Run { started_at: now }))
   set_used(edit state, 500)
-  state.timers.put("t", Clock.monotonic() + 90s)
+  set_timer(edit state, "t", 90s)
+}
+
+fn set_timer(edit state: State, id: Str, length: Duration) {
+  state.readings.put("last", Clock.monotonic())
+  state.timers.put(id, state.last_reading() + length)
+}
+
+fn offer(edit state: State, id: Str = "t") {
+  _ = state.tests.update(id, test => { test.phase = accepted_by(none) })
+  set_timer(edit state, id, 60s)
 }
 
 fn miss(edit state: State, run: Run) {
@@ -182,6 +193,35 @@ test "a run has a timer from its start, which nothing cuts short or overrules" {
     .contains("before its timer ends")
 }
 
+test "an offer's or a run's timer can't be too long, or be put off" {
+  overlong = broken_by(line_with(:waiting), "a", state => {
+    offer(edit state)
+    set_timer(edit state, "t", 61s)
+  })
+
+  expect overlong.contains("keeps its timer")
+  var before = line_with(:waiting)
+  if each(true, false) { offer(edit before) } else { start(edit before) }
+  later = before.timer_end("t") + 1ms
+  expect broken_by(before, "a", state => state.timers.put("t", later)).contains("keeps its timer")
+}
+
+// Ends the attempt by a steady clock that's this far ahead of the real one.
+fn time_out(edit state: State, ahead: Duration) {
+  state.readings.put("last", Clock.monotonic() + ahead)
+  set_phase(edit state, :waiting)
+}
+
+test "a job can end an attempt before its deadline only once its timer has really run out" {
+  var before = line_with(:waiting)
+  if each(true, false) { offer(edit before) } else { start(edit before) }
+  _ = tasks.sleep(before.timer_end("t") - Clock.monotonic() - 1s)
+  expect broken_by(before, "", state => time_out(edit state, 0s)) != ""
+  expect broken_by(before, "", state => time_out(edit state, 1s)).contains("counted early")
+  _ = tasks.sleep(1s)
+  expect broken_by(before, "", state => time_out(edit state, 0s)) == ""
+}
+
 test "the last end gives up the air only with its report" {
   half = Run { started_at: noon, received: whole }
   before = line_with(:running(half))
@@ -273,10 +313,9 @@ test "neither a radio nor a job can ask for a test, even in the name of a trace"
 test "a radio can't cancel its test, or touch another's" {
   before = line_with(:waiting)
   expect broken_by(before, admin, state => set_phase(edit state, :canceled)) == ""
-  expect broken_by(before, each("a", "b"), state => set_phase(edit state, accepted_by(none))) == ""
-  (caller, phase) =
-    each<(Str, Phase)>(("a", :canceled), ("c", accepted_by(none)), ("c", :failed), ("", :expired))
-
+  expect broken_by(before, each("a", "b"), state => offer(edit state)) == ""
+  expect broken_by(before, "c", state => offer(edit state)).contains("for itself")
+  (caller, phase) = each<(Str, Phase)>(("a", :canceled), ("c", :failed), ("", :expired))
   expect broken_by(before, caller, state => set_phase(edit state, phase)).contains("for itself")
 }
 
@@ -326,10 +365,7 @@ test "a watch's route can't be offered the last of the room that a link's waitin
   var before = line_with(:waiting)
   queue_for_watch(edit before, "route", ["a", "b", "c"])
   (now, is_refused) = each((noon + 168h - 1ms, true), (noon + 168h, false))
-  broken = broken_by(before, "a", state => {
-    _ = state.tests.update("route", test => { test.phase = accepted_by(none) })
-  }, now)
-
+  broken = broken_by(before, "a", state => offer(edit state, "route"), now)
   expect if is_refused { broken.contains("leaves room") } else { broken == "" }
 }
 

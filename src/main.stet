@@ -39,7 +39,7 @@ fn add_routes(edit router: http.Router<access.Caller>) {
   watch_api.add_routes(edit router)
   work_api.add_routes(edit router)
   router.health("/healthz", () => true)
-  router.background(timers.time_out_runs)
+  router.background(timers.time_out_attempts)
   router.background(() => {
     jobs.when_due(database, state => state.tests.times(it => it.deadline), scheduler.time_out)
   })
@@ -58,6 +58,9 @@ fn main() {
   // Check the settings first, since opening the data may upgrade it, and that can't be undone.
   http_config.validate(host)
   with saved_state.Store = database.open() {
+    // If memory is short, the service still has to start, so as to be pruned. Its job tries again.
+    timers.restore() catch e { Log.line("the timers can't be restored yet: {e}") }
+
     cores.each(config.core_count(port), _ => {
       http.serve(
         host,

@@ -35,5 +35,6 @@ pub fn add(edit state: State, edit tx: Tx, take plan: Plan, take watch: WatchTag
 pub fn cancel(edit state: State, id: Str) {
   var test = error.found(state.tests.get(id))
   test.cancel()
+  state.timers.remove(id)
   state.tests.put(id, test)
 }

@@ -9,7 +9,7 @@ import ./evidence
 import ./interference { interfere }
 import ./measurement { Report }
 import ./mesh { pair }
-import ./speed_test { Role, SpeedTest, time_to_accept, time_to_report, time_to_send }
+import ./speed_test { Role, SpeedTest, time_to_accept, time_to_send }
 import ./state { Silence, State }
 import ./tracing
 
@@ -19,16 +19,15 @@ pub fn current_test(state: State, radio: Str) -> (Text, SpeedTest)? {
 }
 
 // Returns the oldest test that could be offered now, of those that this radio is an end of.
-pub fn next_test(state: State, radio: Str, now: Moment) -> Text? {
+pub fn next_test(state: State, radio: Str, now: Moment, steady: MonotonicTime) -> Text? {
   if state.tests.count_by(it => it.waiting_end, radio) == 0 { return none }
   if current_test(state, radio) is not none { return none }
 
   var air = Airspace.of(state)
   for row in state.tests.all_with_key(it => it.waiting_end, radio) {
-    test = row.value()
-    if air.is_clear_for(state.mesh, test.plan.route) and needs_only_air(state, test, now) {
-      return row.key()
-    }
+    (id, test) = (row.key(), row.value())
+    if not air.is_clear_for(state.mesh, test.plan.route) { continue }
+    if needs_only_air(state, id, test, now, steady) { return id }
   }
 
   none
@@ -42,17 +41,25 @@ pub fn offer(edit state: State, tx: Tx, id: Str) {
 
   var test = state.tests.get(id) else return
   _ = callers_role(test, tx)
-  if not needs_only_air(state, test, tx.now) { return }
+  steady = Clock.monotonic()
+  if not needs_only_air(state, id, test, tx.now, steady) { return }
   for row in state.tests.all_with_key(it => it.holds_air, true) {
     if interfere(state.mesh, test.plan.route, row.value().plan.route) { return }
   }
 
   test.offer(tx.now)
+  state.set_timer(id, test, tx.now, steady)
   state.tests.put(id, test)
 }
 
-fn needs_only_air(state: State, test: SpeedTest, now: Moment) -> Bool {
-  test.is_ready(now)
+fn needs_only_air(
+  state: State,
+  id: Str,
+  test: SpeedTest,
+  now: Moment,
+  steady: MonotonicTime,
+) -> Bool {
+  test.is_ready(now, state.has_run_out(id, steady))
     and not state.silent.has(test.plan.radio_for(:sender))
     and not state.silent.has(test.plan.radio_for(:receiver))
     and allowance.ends_today(now, time_to_accept + time_to_send)
@@ -92,7 +99,7 @@ pub fn accept(edit state: State, tx: Tx, id: Str, attempt: Int) {
 
     if not allowance.ends_today(tx.now, time_to_send) { fail allowance.used_up() }
     state.usage.charge(state.mesh, test.plan, time.date(tx.now))
-    state.extend_timer(id, Clock.monotonic() + time_to_send + time_to_report)
+    state.set_timer(id, test, tx.now, Clock.monotonic())
   }
 
   state.tests.put(id, test)
@@ -105,7 +112,7 @@ pub fn report(edit state: State, edit tx: Tx, id: Str, attempt: Int, new_report:
   var test = error.found(state.tests.get(id))
   was_running = test.is_running()
   test.report(callers_role(test, tx), attempt, new_report, tx.now)
-  if not test.is_running() { state.timers.remove(id) }
+  if was_running and not test.is_running() { state.set_timer(id, test, tx.now, Clock.monotonic()) }
   if was_running and test.phase is :measured(_) { test.result_id = tx.new_id() }
   if was_running and test.is_slow() and test.plan.route.size > 2 {
     test.link_tests = tracing.choose_link_tests(edit state.tests, edit tx, id, test)
@@ -120,17 +127,37 @@ spec fn changes_only_attempt(before: State, after: State, id: Str, attempt: Int)
     or (before.tests.row(id) is some(test) and attempt == test.misses.size + 1)
 }
 
+// Moves a test on if its time is up. An offer's is by either clock, and a run's by its timer.
 pub fn time_out(edit state: State, edit tx: Tx, id: Str) {
-  // Whatever the date is, a test is left alone until its timer has run out.
-  claim if (old state).timers.row(id) is some(end) {
-    identical(state, old state) or any Clock.monotonic() returned steady { steady >= end }
+  // Whatever the date is, a run is left alone until its timer has run out. An offer or a run whose
+  // timer has run out is missed, and gives up the air.
+  claim if (old state).tests.row(id) is some(was) and (old state).timers.row(id) is some(end) {
+    any Clock.monotonic() returned steady {
+      if steady < end {
+        not was.is_running() or identical(state, old state)
+      } else if was.holds_air() {
+        state.tests.row(id) is some(ended)
+          and not ended.holds_air()
+          and ended.misses.size == was.misses.size + 1
+      } else {
+        true
+      }
+    }
   }
 
-  if Clock.monotonic() < state.timer_end(id) { return }
+  // Any other test that's overdue by the clock is dealt with at once.
+  claim if (old state).tests.row(id) is some(was) and not was.is_running() {
+    state.tests.row(id) is some(after) and if after.deadline() is some(due) { tx.now < due }
+  }
 
   // It may have ended and been pruned since it fell due.
   var test = state.tests.get(id) else return
-  if test.phase is :offered(lapsed) and tx.now >= lapsed.deadline() {
+  steady = Clock.monotonic()
+  if test.is_running() and steady < state.timer_end(id) { return }
+  deadline = test.deadline() else return
+  if tx.now < deadline and not (test.holds_air() and state.has_run_out(id, steady)) { return }
+
+  if test.phase is :offered(lapsed) {
     for role in Role.all {
       if lapsed.accepted_by != some(role) {
         state.silent.put(test.plan.radio_for(role), Silence {})
@@ -139,7 +166,7 @@ pub fn time_out(edit state: State, edit tx: Tx, id: Str) {
   }
 
   test.time_out(tx.now)
-  if not test.is_running() { state.timers.remove(id) }
+  state.set_timer(id, test, tx.now, steady)
   state.tests.put(id, test)
 }
 

@@ -60,7 +60,7 @@ test "an unreported test keeps the air through a restart, until its time is up" 
     _ = start_work(a, b)
     kill()
     start([])
-    skip(80s)
+    wait(83s)
     expect ask_for_work(c).status() == 204
     expect becomes_true(15s, () => ask_for_work(c).status() == 200)
   })

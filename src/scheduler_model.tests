@@ -135,7 +135,8 @@ fn World.poll(edit self, radio: Int) {
   scheduler.end_silence(edit @state, edit tx)
   @model.silent.retain(other => other != radio)
   expected = @model.tests.find_where(test => test.has_end(radio) and @model.may_ask(test))
-  expect scheduler.next_test(@state, names[radio], @now()) == expected.map(at => @id(at))
+  chosen = scheduler.next_test(@state, names[radio], @now(), Clock.monotonic())
+  expect chosen == expected.map(at => @id(at))
   at = expected else return
   scheduler.offer(edit @state, tx, @id(at))
   @model.tests[at].begin(:asked, @model.now)
@@ -193,7 +194,7 @@ fn World.add_earshot(edit self, a: Int, b: Int) {
 }
 
 fn World.pass_time(edit self, seconds: Int) {
-  _ = tasks.sleep(1s * seconds)  // for the runs' timers
+  _ = tasks.sleep(1s * seconds)  // for the timers
   @model.now += seconds
   now = @model.now
   var tx = @tx("")

@@ -122,10 +122,21 @@ pub fn SpeedTest.deadline(self) -> Moment? {
   }
 }
 
-pub fn SpeedTest.is_ready(self, now: Moment) -> Bool {
+// Returns when its offer, its run or its pause before a retry began, and how long that lasts.
+pub fn SpeedTest.timed_stage(self) -> (Moment, Duration)? {
+  match @phase {
+    :waiting => @misses.last().map(miss => (miss.ended_at, retry_pauses[@misses.size - 1]))
+    :offered(offer) => (offer.made_at, time_to_accept)
+    :running(run) => (run.started_at, time_to_send + time_to_report)
+    :measured(_) | :failed | :expired | :canceled => none
+  }
+}
+
+// A pause is over as soon as either the clock or its timer says so.
+pub fn SpeedTest.is_ready(self, now: Moment, timer_has_run_out: Bool) -> Bool {
   if @phase is not :waiting or now >= @expires_at() { return false }
-  miss = @misses.last() else return true
-  now >= miss.ended_at + retry_pauses[@misses.size - 1]
+  (missed_at, pause) = @timed_stage() else return true
+  timer_has_run_out or now >= missed_at + pause
 }
 
 pub fn SpeedTest.offer(edit self, now: Moment) {
@@ -242,15 +253,13 @@ pub fn SpeedTest.spoil(edit self) {
   if @phase is :running(run) { @phase = :running(Run { ..run, is_spoiled: true }) }
 }
 
-// Moves the test on if its deadline has passed.
+// Moves on a test whose time is up.
 pub fn SpeedTest.time_out(edit self, now: Moment) {
-  // A test that's overdue is dealt with at once, and holds nobody up.
-  claim if (old self).deadline() is some(due) and now >= due {
-    not @holds_air() and if @deadline() is some(next) { now < next }
-  }
+  require @is_open()
 
-  deadline = @deadline() else return
-  if now < deadline { return }
+  // It then holds nobody up, and isn't overdue.
+  claim not @holds_air() and if @deadline() is some(next) { now < next }
+
   match @phase {
     :offered(_) => @miss(:unaccepted, now)
     :running(_) => @miss(:unreported, now)

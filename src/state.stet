@@ -78,8 +78,14 @@ pub data State {
   usage: Usage = Usage {},
   tests: Tests = store.Table(),  // oldest first
   silent: store.Table<Text, Silence> = store.Table(),
-  timers: store.Table<Text, MonotonicTime, store.Unsaved> = store.Table(),  // by running test
   watches: store.Table<Text, Watch, store.InMemory, WatchIndexes> = store.Table(),
+
+  // When each test's offer, run or pause ends in real time.
+  timers: store.Table<Text, MonotonicTime, store.Unsaved> = store.Table(),
+
+  // Its one row is the steady clock, as it was when a timer was last set. The rules go by that,
+  // since a proof doesn't know that a reading of their own would be no earlier.
+  readings: store.Table<Text, MonotonicTime, store.Unsaved> = store.Table(),
 }
 
 pub State is store.Tables
@@ -94,8 +100,9 @@ pub State is saved_state.Stored {
       usage: _,
       tests: _,
       silent: _,
-      timers: _,
       watches: _,
+      timers: _,
+      readings: _,
     } = after
 
     are_within_earshot = invariants.links_are_within_earshot(before.mesh, after.mesh)
@@ -134,13 +141,16 @@ pub State is saved_state.Stored {
     kept_air = tx.keeps_rule("a test keeps the air for as long as it may be sending", keep_air)
     proved require kept_air
 
-    keep_timers = invariants.runs_keep_their_timers(before, after)
-    kept_timers = tx.keeps_rule("a running test keeps its timer", keep_timers)
+    keep_timers = invariants.attempts_keep_their_timers(before, after)
+    kept_timers = tx.keeps_rule("an offer or a run keeps its timer", keep_timers)
     proved require kept_timers
 
+    outlast = invariants.runs_outlast_their_timers(before, after)
+    kept_outlasting = tx.keeps_rule("a test isn't timed out before its timer ends", outlast)
+    proved require kept_outlasting
+
     // This is only guarded, since a proof doesn't know that the steady clock never goes back.
-    outlast = invariants.runs_outlast_their_timers(before, after, Clock.monotonic())
-    tx.guard_rule("a test isn't timed out before its timer ends", outlast)
+    tx.guard_rule("real time isn't counted early", after.last_reading() <= Clock.monotonic())
 
     stay_put = invariants.channels_stay_put(before, after)
     kept_channels = tx.keeps_rule("a link keeps its channel while a test runs across it", stay_put)
@@ -237,13 +247,24 @@ pub fn State.check_token(self, token_hash: Text?) {
   if @mesh.radio_with_token(hash) is none { fail error.new(401, code: "token_revoked") }
 }
 
-// Timers don't outlast a restart, and a run that has lost its own goes by the clock alone.
 pub fn State.timer_end(self, id: Str) -> MonotonicTime {
   @timers.get(id) else MonotonicTime.distant_past()
 }
 
-pub fn State.extend_timer(edit self, id: Str, end: MonotonicTime) {
-  @timers.put(id, max(@timer_end(id), end))
+pub fn State.has_run_out(self, id: Str, steady: MonotonicTime) -> Bool {
+  @timers.get(id) is some(end) and steady >= end
+}
+
+pub fn State.last_reading(self) -> MonotonicTime {
+  @readings.get("last") else MonotonicTime.distant_past()
+}
+
+// Call this as a test changes phase, or after a restart. Its timer gets what the clock says is left
+// of its offer, run or pause, but never more than all of it.
+pub fn State.set_timer(edit self, id: Str, test: SpeedTest, now: Moment, steady: MonotonicTime) {
+  @readings.put("last", steady)
+  (began, length) = test.timed_stage() else return @timers.remove(id)
+  @timers.put(id, steady + min(began + length - now, length))
 }
 
 // Returns whether a slow route's trace judges one of its links by this test.

@@ -9,9 +9,8 @@ import ./interference { clash }
 import ./invariants
 import ./route { Route }
 import ./scheduler
-import ./speed_test { Role, Run, SpeedTest, TestSize, time_to_report, time_to_send }
+import ./speed_test { Role, Run, SpeedTest, TestSize, time_to_send }
 import ./state { State, database }
-import ./timers
 
 // What a radio should do next.
 type Step = accept | wait | run | report
@@ -35,7 +34,7 @@ fn next_step(test: SpeedTest, role: Role, now: Moment) -> (Step, Moment)? {
     :offered(offer) => (:accept, offer.deadline())
     :running(run) if run.report_from(role) is not none => (:wait, run.deadline())
     :running(run) if now < run.send_by() and not run.is_spoiled =>
-      (:run, min(run.send_by(), now + time_to_send))  // The clock may have been set back.
+      (:run, min(run.send_by(), now + time_to_send))
     :running(run) => (:report, run.deadline())
     else => none
   }
@@ -172,29 +171,37 @@ fn respond(work: Work?) -> Response {
   if work is some(found) { http.json_of(200, found) } else { http.empty(204) }
 }
 
+// The time that a radio's steps go by. That's the clock's, unless it has been set back, and then
+// it's what the clock would have said, going by the attempt's timer.
+fn attempt_time(state: State, radio: Str, now: Moment, steady: MonotonicTime) -> Moment {
+  (id, test) = scheduler.current_test(state, radio) else return now
+  deadline = test.deadline() else panic("an offer or a run has a deadline")
+  max(now, deadline - (state.timer_end(id) - steady))
+}
+
 pub fn tell(radio: RadioCaller) -> Response {
-  // The reply is the caller's own work, by the saved data and the clock as they are now. It's
-  // refused just if that same data no longer has the caller's token, or the air can't be kept for
-  // it.
+  // The reply is the caller's own work, by the saved data and the clocks as they are now. It's
+  // refused just if that same data no longer has the caller's token.
   claim any saved_state.Database<State>.state(_) returned state {
     if radio.by.id.token_hash is some(hash) and state.mesh.radio_with_token(hash) is none {
-      fails
-    } else if timers.keep_air failed {
       fails
     } else {
       succeeds
         and any Clock.now() returned now {
-          identical(result, respond(work_for(state, radio.name(), now)))
+          any Clock.monotonic() returned steady {
+            at = attempt_time(state, radio.name(), now, steady)
+            identical(result, respond(work_for(state, radio.name(), at)))
+          }
         }
     }
   }
 
-  // No radio is told to run until the timer covers its time to send, and 30 s more.
+  // No radio is told to run unless the timer covers its time to send, and 30 s more.
   claim before respond(sent) {
     if sent is some(told) and told.step is :run {
-      any Clock.monotonic() returned steady {
-        any timers.keep_air(_, _, id, attempt, end) returned _ {
-          id == told.test and attempt == told.attempt and end == steady + 1ms * told.ms_left + 30s
+      any saved_state.Database<State>.state(_) returned state {
+        any Clock.monotonic() returned steady {
+          state.timer_end(told.test) >= steady + 1ms * told.ms_left + 30s
         }
       }
     }
@@ -202,12 +209,6 @@ pub fn tell(radio: RadioCaller) -> Response {
 
   state = database.state()
   state.check_token(radio.by.id.token_hash)
-  steady = Clock.monotonic()
-  work = work_for(state, radio.name(), Clock.now())
-  if work is some(told) and told.step is :run {
-    end = steady + Duration.from_ms(told.ms_left) + time_to_report
-    timers.keep_air(radio, state, told.test, told.attempt, end)
-  }
-
-  respond(work)
+  now = attempt_time(state, radio.name(), Clock.now(), Clock.monotonic())
+  respond(work_for(state, radio.name(), now))
 }

@@ -34,7 +34,6 @@ test "each step comes with the time that's left for it" {
   })
 }
 
-// If the clock were then put right, the test would give up the air with its radios still sending.
 test "a clock that's set back gives a radio no longer to send" {
   with_server(() => {
     [a, b] = new_line(["a", "b"], "36") else panic("two radios")
@@ -42,5 +41,9 @@ test "a clock that's set back gives a radio no longer to send" {
     _ = start_work(a, b)
     move_clock(-1h)
     expect step_of(ask_for_work(a)) == "run 60"
+    wait(50s)
+    expect step_of(ask_for_work(a)) == "run 10"
+    wait(10s)
+    expect step_of(ask_for_work(a)) == "report 30"
   })
 }

@@ -33,8 +33,8 @@ fn poll(radio: RadioCaller, request: Request) -> Response {
     database.change(radio.by, (state, tx) => scheduler.end_silence(edit state, edit tx))
   }
 
-  now = Clock.now()
-  id = database.read(request, state => scheduler.next_test(state, radio.name(), now))
+  (now, steady) = (Clock.now(), Clock.monotonic())
+  id = database.read(request, state => scheduler.next_test(state, radio.name(), now, steady))
   if id is some(chosen) {
     database.change(radio.by, (state, tx) => scheduler.offer(edit state, tx, chosen))
   }
