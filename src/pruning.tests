@@ -170,6 +170,20 @@ test "tests go by when they were queued, though the clock was set back" {
 
 // ## Traces
 
+test "a slow route stays until its trace has concluded" {
+  with_route(network => {
+    _ = ask(the_route)
+    _ = network.measure("gw", "h1", slow)
+    _ = network.measure("gw", "ridge", fast)
+    expect prune_before(tomorrow()) == 0
+    expect admin().get("/traces").text_at("items.0.trace.conclusion") == "tracing"
+
+    _ = (network.measure("ridge", "mast", slow), network.measure("mast", "h1", fast))
+    expect admin().get("/traces").text_at("items.0.trace.conclusion") == "slow_links_found"
+    expect prune_before(tomorrow()) == 4
+  })
+}
+
 test "a watch's slow latest test keeps its whole trace, until its next turn" {
   with_route(network => {
     _ = watch_home("h1", every_hours: 1)
