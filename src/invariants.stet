@@ -128,6 +128,14 @@ pub fn needed_tests_stay(before: State, after: State) -> Bool {
   })
 }
 
+// A slow route is removed only once every test that its trace goes by has ended.
+pub fn unfinished_traces_stay(before: State, after: State) -> Bool {
+  after.tests.all_changes(before.tests, (_, old_test, new_test) => {
+    (some(was), none) = (old_test, new_test) else return true
+    not was.link_tests.any(id => before.tests.get(id) is some(link_test) and link_test.is_open())
+  })
+}
+
 pub fn removes_no_test(before: State, after: State) -> Bool {
   after.tests.all_changes(before.tests, (_, _, new_test) => new_test is not none)
 }

@@ -495,3 +495,12 @@ test "a test that a trace goes by can't be removed before the slow route" {
     state.tests.remove("route")
   }) == ""
 }
+
+test "a slow route can't be removed while one of its links is pending" {
+  var before =
+    line_with(each<Phase>(:waiting, accepted_by(none), :running(Run { started_at: noon })))
+  put_test(edit before, "second", ["b", "c"], :canceled)
+  put_test(edit before, "route", ["a", "b", "c"], measured_at(noon, whole))
+  _ = before.tests.update("route", test => { test.link_tests = ["t", "second"] })
+  expect broken_by(before, admin, state => state.tests.remove("route")).contains("being traced")
+}

@@ -117,6 +117,10 @@ pub State is saved_state.Stored {
     kept_needed = tx.keeps_rule("a test stays until it has ended and isn't needed", are_unneeded)
     proved require kept_needed
 
+    have_concluded = invariants.unfinished_traces_stay(before, after)
+    kept_tracing = tx.keeps_rule("a slow route stays while it's being traced", have_concluded)
+    proved require kept_tracing
+
     can_pass = invariants.new_tests_can_pass(before, after)
     kept_passable = tx.keeps_rule("a test that's asked for can be passed", can_pass)
     proved require kept_passable

@@ -143,6 +143,7 @@ fn Model.prune(edit self, cutoff: Moment) {
     @tests[at].status is "measured" | "canceled"
       and queued_at(ids[at]) < cutoff
       and @watch?.latest != some(at)
+      and not @tests[at].judged_by.any(link_test => @tests[link_test].status == "waiting")
   })
 
   needed = List
