@@ -1,7 +1,7 @@
 # Notes
 
 ## Open questions
-- Should pruning remove a test that a remaining trace judges a link by? The ticket says to remove each old finished test, but the trace would then lose the measurement that rule 5 requires. So such a test stays, and isn't counted in `removed`, until every slow route that's judged by it has gone too. That mostly keeps the link tests of a watch's slow `latest`.
+None.
 
 ## Rules that must always hold
 1. Tests that share a radio, or use the same channel within earshot, never overlap.
@@ -16,7 +16,7 @@
 10. A watch never has two unfinished tests, and never queues two for one turn.
 11. A trace judges each link only by a matching test, measured recently or after the route was found slow.
 12. No trace concludes `no_single_link` from a measurement made before its route was found slow.
-13. Pruning never removes an unfinished test, a watch's `latest`, or a test queued at or after `before`.
+13. Pruning never removes an unfinished test, an unfinished trace, a watch's `latest`, or a test queued at or after `before`.
 14. Once a prune has replied, the tests that it removed never come back, even after a crash.
 15. No attempt that breaks off is measured as fast.
 16. Setting the clock back never holds the air for more than 5 real minutes, and never lets interfering tests overlap.
@@ -55,7 +55,6 @@
 - A watch waits for a clock that was far ahead, since setting the clock back repeats no turn.
 - Changing a link, or removing and entering it again, doesn't end its recent measurement.
 - Tests are kept in memory until they're pruned, and each day's usage for good. Once three quarters of memory is used, writes that add data get 507, but pruning still works. Offers and time-outs may then have to wait for a prune. If the service restarts meanwhile, radios aren't told of the attempts that were under way until there's room.
-- A slow route is pruned even if its trace is unfinished. Its unfinished narrower tests go on.
 - A test that's a week old is pruned only once it has been marked `expired`.
 - A test that ends, or stops being needed, while a prune is under way may be left for the next one.
 - A prune is cut short after an hour, and can then be repeated.

@@ -59,6 +59,9 @@ spec fn removes_only_old(before: State, after: State, cutoff: Moment) -> Bool {
         and test.phase is :measured(_) | :failed | :expired | :canceled
         and test.queued_at < cutoff
         and not before.is_a_watchs_latest(id, test)
+        and (every link in test.link_tests {
+          before.tests.row(link)?.phase is not some(:waiting | :offered(_) | :running(_))
+        })
         and every route: Text {
           if after.tests.row(route) is some(slow) { not slow.link_tests.has(id) }
         })
@@ -70,4 +73,9 @@ fn can_remove(state: State, id: Str, test: SpeedTest, cutoff: Moment) -> Bool {
     and not test.is_open()
     and not state.is_a_watchs_latest(id, test)
     and not state.is_evidence(id)
+    and not is_being_traced(state, test)
+}
+
+fn is_being_traced(state: State, test: SpeedTest) -> Bool {
+  test.link_tests.any(id => state.tests.get(id) is some(link_test) and link_test.is_open())
 }

@@ -207,11 +207,15 @@ test "an old measurement stays until every trace that shares it has gone" {
       network.measure(home, "gw", slow)
     })
 
+    for (end, peer) in [("gw", "ridge"), ("h1", "mast"), ("h2", "mast")] {
+      _ = network.measure(end, peer, fast)
+    }
+
     traced = shown(routes[1])
-    expect traced.text_at("trace.suspects.1.test") == culprit
+    expect traced.text_at("trace.suspects.0.test") == culprit
     expect prune_before(at("06:05")) == 0
-    expect prune_before(at("06:15")) == 1 and shown(routes[1]).body == traced.body
-    expect prune_before(at("06:25")) == 2 and shown(culprit).status() == 404
+    expect prune_before(at("06:15")) == 2 and shown(routes[1]).body == traced.body
+    expect prune_before(at("06:25")) == 4 and shown(culprit).status() == 404
   })
 }
 
@@ -220,11 +224,10 @@ test "narrower tests outlast their route, and still name it" {
     id = ask(the_route)
     set_clock(at("06:10"))
     _ = network.measure("gw", "h1", slow)
-    _ = network.measure("gw", "ridge", fast)
+    measure_links(network)
     expect prune_before(at("06:05")) == 1
-    _ = network.measure("ridge", "mast", slow)
     expect admin().get("/tests").body.count(`"route_test":"` + id) == 3
-    expect count_of("/traces") == 0 and prune_before(tomorrow()) == 2
+    expect count_of("/traces") == 0 and prune_before(tomorrow()) == 3
   })
 }
 
@@ -249,14 +252,20 @@ fn ask_to_prune() -> Reply {
   admin().post("/tests/prune", `{"before":"2027-03-02T00:00:00Z"}`)
 }
 
-// Leaves a measurement, a later slow route that's judged by it, and two waiting narrower tests.
-// Returns the route's id.
+// Leaves a measurement, a later slow route that's judged by it, the route's two narrower tests,
+// and two tests that are waiting. Returns the route's id.
 fn trace_by_old_measurement(network: Network) -> Text {
   _ = ask(["ridge", "mast"])
   _ = network.measure("ridge", "mast", slow)
   _ = watch_home("h1")
   expect admin().delete("/watches/h1").status() == 204
-  network.measure("gw", "h1", slow)
+  id = network.measure("gw", "h1", slow)
+  for link in [["gw", "ridge"], ["mast", "h1"]] {
+    _ = network.measure(link[0], link[1], fast)
+    _ = ask(link)
+  }
+
+  id
 }
 
 test "whatever fails, a prune breaks no trace, can be repeated, and is final once it has replied" {
@@ -268,7 +277,7 @@ test "whatever fails, a prune breaks no trace, can be repeated, and is final onc
     power_loss()
     start([])
     left = count_of("/tests")
-    if first.end is :status(200) { expect first.int_at("removed") == 2 and left == 2 }
+    if first.end is :status(200) { expect first.int_at("removed") == 4 and left == 2 }
     expect shown(id).status() == 404 or shown(id).body == traced.body
     expect prune_before(tomorrow()) == left - 2
     expect admin().get("/tests").body.count(`"waiting"`) == 2 and count_of("/tests") == 2
