@@ -231,6 +231,31 @@ test "narrower tests outlast their route, and still name it" {
   })
 }
 
+test "a prune doesn't bring back the blame on a repaired link" {
+  with_route(network => {
+    _ = watch_home("h1")
+    _ = network.measure("gw", "h1", slow)
+    measure_links(network)
+    set_clock(at("06:10"))
+    _ = ask(["ridge", "mast"])
+    _ = network.measure("ridge", "mast", fast)
+    expect prune_before(tomorrow()) == 0
+
+    _ = watch_home("h2")
+    set_clock(at("06:20"))
+    id = network.measure("gw", "h2", slow)
+    expect count_of("/tests") == 6 + 3 and shown(id).json_at("trace").count(`"pending"`) == 3
+    for (from, to, kbps) in [("gw", "ridge", fast), ("ridge", "mast", fast), ("mast", "h2", slow)] {
+      _ = network.measure(from, to, kbps)
+    }
+
+    expect shown(id).int_at("trace.suspects.size") == 1
+    expect shown(id).json_at("trace.suspects.0.link") == `["mast","h2"]`
+    for home in ["h1", "h2"] { expect admin().delete("/watches/{home}").status() == 204 }
+    expect prune_before(tomorrow()) == 9
+  })
+}
+
 test "a link's last measurement is the last of those that remain" {
   with_route(network => {
     set_clock(at("06:20"))
