@@ -49,10 +49,29 @@ fn recent_measurement(tests: Tests, plan: Plan, link: Int, now: Moment) -> (Text
       and is_recent(test, now)
   }
 
-  matching = tests.all_by(it => it.measured_link).under(link_key(plan, link))
-  (id, test) = try matching.reversed().limit(1).to_list().first()
+  (id, test) = try last_measurement(tests, plan, link)
   :measured(last) = test.phase else panic("only measured tests are in this index")
   if last.started_at <= now < last.started_at + recent_for { (id, test) } else { none }
+}
+
+// Returns the link's matching measurement that was saved last.
+pub fn last_measurement(tests: Tests, plan: Plan, link: Int) -> (Text, SpeedTest)? {
+  claim if result is some((id, last)) {
+    identical(tests.row(id), some(last)) and measures(last, plan, link)
+  }
+
+  claim every id: Text {
+    if tests.row(id) is some(test) and measures(test, plan, link) {
+      result is some((_, last)) and not test.was_measured_after(last)
+    }
+  }
+
+  matching = tests.all_by(it => it.measured_link).under(link_key(plan, link))
+  matching.reversed().limit(1).to_list().first()
+}
+
+pub spec fn measures(test: SpeedTest, plan: Plan, link: Int) -> Bool {
+  test.phase is :measured(_) and tests_link(test.plan, plan, link)
 }
 
 // Returns the oldest matching test that's waiting, and isn't a week old.

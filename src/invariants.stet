@@ -136,6 +136,16 @@ pub fn unfinished_traces_stay(before: State, after: State) -> Bool {
   })
 }
 
+// Removing a link's measurement never leaves one that it had replaced as the last.
+pub fn replaced_results_stay_replaced(before: State, after: State) -> Bool {
+  after.tests.all_changes(before.tests, (_, old_test, new_test) => {
+    (some(was), none) = (old_test, new_test) else return true
+    if was.plan.route.size > 2 or was.phase is not :measured(_) { return true }
+    (_, last) = evidence.last_measurement(after.tests, was.plan, 0) else return true
+    not was.was_measured_after(last)
+  })
+}
+
 pub fn removes_no_test(before: State, after: State) -> Bool {
   after.tests.all_changes(before.tests, (_, _, new_test) => new_test is not none)
 }

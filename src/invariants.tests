@@ -504,3 +504,20 @@ test "a slow route can't be removed while one of its links is pending" {
   _ = before.tests.update("route", test => { test.link_tests = ["t", "second"] })
   expect broken_by(before, admin, state => state.tests.remove("route")).contains("being traced")
 }
+
+test "a link's last measurement can't be removed before one that it replaced" {
+  var before = line_with(measured_at(noon, whole))
+  is_from_old_build = each(false, true)
+  started_at = if is_from_old_build { noon + 1m } else { noon - 1m }
+  put_test(edit before, "last", ["a", "b"], measured_at(started_at, fast_report))
+  if not is_from_old_build {
+    _ = before.tests.update("last", test => { test.result_id = "1" })
+  }
+
+  expect broken_by(before, admin, state => state.tests.remove("last")).contains("counts again")
+  expect broken_by(before, admin, state => state.tests.remove("t")) == ""
+  expect broken_by(before, admin, state => {
+    state.tests.remove("last")
+    state.tests.remove("t")
+  }) == ""
+}

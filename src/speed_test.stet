@@ -108,6 +108,13 @@ pub fn SpeedTest.is_slow(self) -> Bool {
   @phase is :measured(measurement) and measurement.is_slower_than(@plan.slow_below_kbps)
 }
 
+// Returns whether both tests have a result, and this one's was saved later.
+pub fn SpeedTest.was_measured_after(self, other: SpeedTest) -> Bool {
+  (:measured(own), :measured(others)) = (@phase, other.phase) else return false
+  @result_id > other.result_id
+    or (@result_id == other.result_id and own.started_at > others.started_at)
+}
+
 pub fn SpeedTest.expires_at(self) -> Moment { @queued_at + time_in_queue }
 
 pub fn SpeedTest.deadline(self) -> Moment? {

@@ -121,6 +121,10 @@ pub State is saved_state.Stored {
     kept_tracing = tx.keeps_rule("a slow route stays while it's being traced", have_concluded)
     proved require kept_tracing
 
+    stay_replaced = invariants.replaced_results_stay_replaced(before, after)
+    kept_replaced = tx.keeps_rule("a replaced measurement never counts again", stay_replaced)
+    proved require kept_replaced
+
     can_pass = invariants.new_tests_can_pass(before, after)
     kept_passable = tx.keeps_rule("a test that's asked for can be passed", can_pass)
     proved require kept_passable

@@ -60,7 +60,8 @@ fn ModelTest.matches(self, other: ModelTest) -> Bool {
 fn ModelTest.is_pruned(self) -> Bool { @status == "pruned" }
 
 fn Model.recent(self, link: ModelTest) -> Int? {
-  last = try @measured.last_where(at => @tests[at].matches(link) and not @tests[at].is_pruned())
+  last = try @measured.last_where(at => @tests[at].matches(link))
+  if @tests[last].is_pruned() { return none }
   age = now() - @tests[last].started_at
   if 0s <= age < 30m { last } else { none }
 }
@@ -152,9 +153,19 @@ fn Model.prune(edit self, cutoff: Moment) {
     })
     .flat_map(link_tests => link_tests)
 
+  var goes = List.filled_by(ids.size, at => is_old[at] and not needed.has(at))
+  for last in @measured {
+    link = @tests[last]
+    results = @measured.filter(at => link.route.size == 2 and @tests[at].matches(link))
+    if results.last() == some(last)
+        and results.any(at => not goes[at] and not @tests[at].is_pruned()) {
+      goes[last] = false
+    }
+  }
+
   var removed = 0
   for at in 0..ids.size {
-    if not is_old[at] or needed.has(at) { continue }
+    if not goes[at] { continue }
     @tests[at].status = "pruned"
     removed += 1
   }
