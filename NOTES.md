@@ -20,6 +20,7 @@ None.
 14. Once a prune has replied, the tests that it removed never come back, even after a crash.
 15. No attempt that breaks off is measured as fast.
 16. Setting the clock back never holds the air for more than 5 real minutes, and never lets interfering tests overlap.
+17. A prune never lets a replaced measurement count again.
 
 ## Other rules
 - A name is 1 to 40 lower-case letters, digits, hyphens or underscores.

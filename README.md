@@ -89,6 +89,7 @@ That removes each finished test whose `queued_at` is earlier, whoever queued it,
 - A watch's `latest`.
 - A slow route whose conclusion is still `tracing`.
 - A test that a remaining trace judges a link by, so that the trace keeps its measurements. It can go in the same prune as the last slow route that needs it.
+- A link's last matching measurement, for as long as an earlier one that it replaced stays, however old they are. They can go in the same prune.
 
 A removed test is in no list, any call about it gets 404, and later traces don't use it. A narrower test that stays still names it as `route_test`. The map, silences, usage and watches' turns don't change. Removing 200,000 tests takes about 5 s, and radios are answered meanwhile. A call that's cut short may have removed only some, and can be repeated.
 
@@ -126,6 +127,7 @@ Times and days here go by the server's clock, unless they're called real time. S
 - **No turn is taken twice, or drifts.** After its first test, a watch queues at most one at a time, only once `next_at` has come. `next_at` then moves by whole periods to the first turn that's still ahead, and the other turns that it passes are added to `skipped`. That a turn is taken within seconds, and skipped only for the reasons above, is only tested.
 - **Silent ends wait.** No test is offered while one of its ends is silent. A radio falls silent only when an offer that it hadn't accepted is 60 s old, by the clock or by its timer, and only its own call or its removal ends that. If a silent radio's poll is answered, it has ended that silence (src/work_api.stet). That every lapse begins a silence, and that a removal ends one and the radio's other calls don't, is only tested.
 - **Four kinds of test are never removed:** an unfinished test, a watch's `latest`, a slow route that's still being traced, and a test that a remaining trace judges a link by.
+- **A replaced measurement never counts again.** Removing a link's measurement never leaves an earlier matching one as its last.
 - **A prune removes only tests whose `queued_at` is earlier than `before`,** and changes nothing else. This one is proved just of the function that removes each batch (src/pruning.stet). It's only tested that a prune does nothing more, removes all that it can and counts them, and that they stay gone after a crash.
 - **No impossible tests or times.** A perfect link would pass any test that's added, apart from a trace's, which copies its route's size. No time of over 90 s is added to a run or its measurement.
 - **The administrator alone** changes the map or a token, makes or deletes a watch, cancels or removes a test, or adds one that isn't part of a trace or a watch's turn. Nobody else but its two ends can change a test, until it's overdue.

@@ -70,6 +70,13 @@ pub fn last_measurement(tests: Tests, plan: Plan, link: Int) -> (Text, SpeedTest
   matching.reversed().limit(1).to_list().first()
 }
 
+// Returns whether this is a link's last measurement, and an earlier one would stand in for it.
+pub fn is_last_of_several(tests: Tests, id: Str, test: SpeedTest) -> Bool {
+  if test.plan.route.size > 2 or test.phase is not :measured(_) { return false }
+  matching = tests.all_by(it => it.measured_link).under(link_key(test.plan, 0))
+  matching.reversed().limit(2).keys() is [last, _] and last == id
+}
+
 pub spec fn measures(test: SpeedTest, plan: Plan, link: Int) -> Bool {
   test.phase is :measured(_) and tests_link(test.plan, plan, link)
 }

@@ -1,6 +1,7 @@
 // Clearing out old tests, when the administrator asks.
 
 import ./access { Admin }
+import ./evidence
 import ./speed_test { SpeedTest }
 import ./state { State, database }
 
@@ -12,8 +13,16 @@ const batch_size = 100
 pub fn prune(admin: Admin, cutoff: Moment) -> Int {
   claim before remove_old(_, _, given) { given == cutoff }
 
-  // The first sweep may pass a test that's needed only by a slow route that it goes on to remove.
-  sweep(admin, cutoff) + sweep(admin, cutoff)
+  // A sweep may pass a test that's needed only by one that it goes on to remove. At worst a slow
+  // route goes first, then a measurement that it used, and then the one that replaced that.
+  var removed = 0
+  for _ in 0..3 {
+    count = sweep(admin, cutoff)
+    if count == 0 { break }
+    removed += count
+  }
+
+  removed
 }
 
 // Goes through every test, since their ids aren't in order of time if the clock has been set back.
@@ -74,6 +83,7 @@ fn can_remove(state: State, id: Str, test: SpeedTest, cutoff: Moment) -> Bool {
     and not state.is_a_watchs_latest(id, test)
     and not state.is_evidence(id)
     and not is_being_traced(state, test)
+    and not evidence.is_last_of_several(state.tests, id, test)
 }
 
 fn is_being_traced(state: State, test: SpeedTest) -> Bool {

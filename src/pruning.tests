@@ -256,18 +256,33 @@ test "a prune doesn't bring back the blame on a repaired link" {
   })
 }
 
-test "a link's last measurement is the last of those that remain" {
+test "a link's last measurement stays with one that it replaced, though that was queued later" {
   with_route(network => {
-    set_clock(at("06:20"))
-    culprit = ask(["ridge", "mast"])
-    _ = network.measure("ridge", "mast", slow)
-    set_clock(at("06:10"))
-    _ = ask(["ridge", "mast"])
-    _ = network.measure("ridge", "mast", fast)
+    ids = [("06:20", slow), ("06:10", slow), ("06:05", fast)].map(((time_of_day, kbps)) => {
+      set_clock(at(time_of_day))
+      _ = ask(["ridge", "mast"])
+      network.measure("ridge", "mast", kbps)
+    })
+
     set_clock(at("06:25"))
-    expect prune_before(at("06:15")) == 1
+    expect prune_before(at("06:15")) == 1 and shown(ids[1]).status() == 404
     _ = watch_home("h1")
-    expect shown(network.measure("gw", "h1", slow)).text_at("trace.suspects.1.test") == culprit
+    expect shown(network.measure("gw", "h1", slow)).json_at("trace").count(`"pending"`) == 3
+    set_clock(at("06:00") + 100h)
+    expect prune_before(at("06:15")) == 0 and prune_before(at("06:21")) == 2
+  })
+}
+
+test "one prune removes a slow route, its old measurement, and the older test that replaced that" {
+  with_route(network => {
+    (ridge, mast) = (network.radio("ridge"), network.radio("mast"))
+    older = ask(["ridge", "mast"])
+    work = start_work(ridge, mast)
+    for end in [ridge, mast] { _ = report_work(end, work, 1460, 1) }
+    _ = trace_by_old_measurement(network)
+    set_clock(at("06:10"))
+    expect network.measure("ridge", "mast", fast) == older
+    expect prune_before(tomorrow()) == 5
   })
 }
 
