@@ -157,15 +157,24 @@ fn World.accept(edit self, at: Int, radio: Int) {
   for link in test.low()..test.high() { @model.starts.push((link, @model.now / day)) }
 }
 
-fn World.report(edit self, at: Int, radio: Int, is_slow: Bool) {
+fn World.report(edit self, at: Int, radio: Int, is_slow: Bool, breaks_off: Bool) {
   test = copy @model.tests[at]
   if test.answered.has(radio) { return }
   is_second = not test.answered.is_empty()
-  report = Report { bytes: 1000, ms: if is_second and is_slow { 81 } else { 80 } }
+
+  // Only a receiver that reports last breaks off. Its 499 bytes are fast in 39 ms, and slow in 40.
+  is_short = breaks_off and is_second and radio == test.to
+  report = match (is_short, is_second and is_slow) {
+    (true, true) => Report { bytes: 499, ms: 40 }
+    (true, false) => Report { bytes: 499, ms: 39 }
+    (false, true) => Report { bytes: 1000, ms: 81 }
+    (false, false) => Report { bytes: 1000, ms: if is_second { 80 } else { 1 } }
+  }
+
   var tx = @tx(names[radio])
   scheduler.report(edit @state, edit tx, @id(at), test.tries + 1, report)
   if not is_second { return @model.tests[at].answered.push(radio) }
-  if test.is_spoiled { return @model.tests[at].try_later(@model.now) }
+  if test.is_spoiled or (is_short and not is_slow) { return @model.tests[at].try_later(@model.now) }
   @model.tests[at].stage = :over
   if not is_slow or test.high() - test.low() == 1 { return }
   step = (test.to - test.from).sign()
@@ -175,12 +184,12 @@ fn World.report(edit self, at: Int, radio: Int, is_slow: Bool) {
   }
 }
 
-fn World.answer(edit self, radio: Int, is_slow: Bool) {
+fn World.answer(edit self, radio: Int, is_slow: Bool, breaks_off: Bool) {
   at = @model.tests.find_where(test => test.is_live() and test.has_end(radio)) else return
   if @model.tests[at].stage is :asked { return @accept(at, radio) }
 
   // A watch's route is never slow here, since watch_model.tests covers its traces.
-  @report(at, radio, is_slow and not @model.tests[at].is_watched)
+  @report(at, radio, is_slow and not @model.tests[at].is_watched, breaks_off)
 }
 
 fn World.add_earshot(edit self, a: Int, b: Int) {
@@ -232,7 +241,7 @@ test "the scheduler agrees with a plain model, across a midnight" (seed: u64) {
       6..=10 => world.pass_time(30 * rng.below(3) + 1)
       11 => world.pass_time(600)
       12..=40 => world.poll(radio)
-      else => world.answer(radio, is_slow: other < 4)
+      else => world.answer(radio, is_slow: other < 4, breaks_off: other % 4 == 0)
     }
 
     expect world.stages() == world.model.tests.map(test => test.stage)
