@@ -174,9 +174,19 @@ fn respond(work: Work?) -> Response {
 // The time that a radio's steps go by. That's the clock's, unless it has been set back, and then
 // it's what the clock would have said, going by the attempt's timer.
 fn attempt_time(state: State, radio: Str, now: Moment, steady: MonotonicTime) -> Moment {
+  // It's never behind the clock, nor ahead of both the clock and the radio's own timer.
+  claim result == now
+    or result > now and any id: Text {
+      state.tests.row(id) is some(test)
+        and is_an_end(test, radio)
+        and test.timed_stage() is some((began, length))
+        and (result - began) + (state.timer_end(id) - steady) <= length
+    }
+
   (id, test) = scheduler.current_test(state, radio) else return now
-  deadline = test.deadline() else panic("an offer or a run has a deadline")
-  max(now, deadline - (state.timer_end(id) - steady))
+  (began, length) = test.timed_stage() else panic("an offer or a run is timed")
+  elapsed = length - (state.timer_end(id) - steady)
+  max(now, began + elapsed)
 }
 
 pub fn tell(radio: RadioCaller) -> Response {
