@@ -72,9 +72,30 @@ pub fn last_measurement(tests: Tests, plan: Plan, link: Int) -> (Text, SpeedTest
 
 // Returns whether this is a link's last measurement, and an earlier one would stand in for it.
 pub fn is_last_of_several(tests: Tests, id: Str, test: SpeedTest) -> Bool {
+  claim if not result and identical(tests.row(id), some(test)) and measures(test, test.plan, 0) {
+    has_later_result(tests, id, test) or every other: Text {
+      if tests.row(other) is some(found) and measures(found, test.plan, 0) { other == id }
+    }
+  }
+
   if test.plan.route.size > 2 or test.phase is not :measured(_) { return false }
-  matching = tests.all_by(it => it.measured_link).under(link_key(test.plan, 0))
-  matching.reversed().limit(2).keys() is [last, _] and last == id
+  (last, _) = last_measurement(tests, test.plan, 0) else panic("the test is a measurement itself")
+  if last != id { return false }
+  for row in tests.all_by(it => it.measured_link).under(link_key(test.plan, 0)) {
+    if row.key() != id { return true }
+  }
+
+  false
+}
+
+// Another measurement of this test's link was saved no earlier.
+pub spec fn has_later_result(tests: Tests, id: Str, test: SpeedTest) -> Bool {
+  any other: Text {
+    other != id
+      and tests.row(other) is some(later)
+      and measures(later, test.plan, 0)
+      and not test.was_measured_after(later)
+  }
 }
 
 pub spec fn measures(test: SpeedTest, plan: Plan, link: Int) -> Bool {

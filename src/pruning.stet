@@ -45,10 +45,12 @@ fn sweep(admin: Admin, cutoff: Moment) -> Int {
 fn remove_old(edit state: State, ids: [Text], cutoff: Moment) -> Int {
   claim identical(state, State { ..old state, tests: state.tests })
   claim removes_only_old(old state, state, cutoff)
+  claim keeps_last_results(old state, state)
 
   var removed = 0
   for id in ids {
     invariant removes_only_old(old state, state, cutoff)
+    invariant keeps_last_results(old state, state)
 
     if state.tests.get(id) is some(test) and can_remove(state, id, test, cutoff) {
       state.tests.remove(id)
@@ -74,6 +76,21 @@ spec fn removes_only_old(before: State, after: State, cutoff: Moment) -> Bool {
         and every route: Text {
           if after.tests.row(route) is some(slow) { not slow.link_tests.has(id) }
         })
+  }
+}
+
+// If a measurement has gone and its link has any left, one of those is no earlier.
+spec fn keeps_last_results(before: State, after: State) -> Bool {
+  every id: Text {
+    every other: Text {
+      if before.tests.row(id) is some(gone)
+          and after.tests.row(id) is none
+          and after.tests.row(other) is some(kept)
+          and evidence.measures(gone, gone.plan, 0)
+          and evidence.measures(kept, gone.plan, 0) {
+        evidence.has_later_result(after.tests, id, gone)
+      }
+    }
   }
 }
 
