@@ -111,8 +111,7 @@ pub fn SpeedTest.is_slow(self) -> Bool {
 // Returns whether both tests have a result, and this one's was saved later.
 pub fn SpeedTest.was_measured_after(self, other: SpeedTest) -> Bool {
   (:measured(own), :measured(others)) = (@phase, other.phase) else return false
-  @result_id > other.result_id
-    or (@result_id == other.result_id and own.started_at > others.started_at)
+  (@result_id, own.started_at) > (other.result_id, others.started_at)
 }
 
 pub fn SpeedTest.expires_at(self) -> Moment { @queued_at + time_in_queue }
