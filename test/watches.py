@@ -58,10 +58,22 @@ def check_shared_traces():
     assert all(shown["latest"]["trace"] == trace for shown in watches)
 
 
+def check_room_is_left():
+    together(lambda name: call("DELETE", f"/watches/{name}"), names)
+    together(lambda name: call("POST", "/watches", watch(name)), names)
+    waiting = call("POST", "/tests", plan(route[-2:]))["id"]
+    last_link = "/links/%s/%s" % tuple(route[-2:])
+    used = call("PUT", last_link, {"channel": "0", "daily_allowance_bytes": 10**12})["used_today_bytes"]
+    call("PUT", last_link, {"channel": "0", "daily_allowance_bytes": used + 1999})
+    assert timed("a poll that every watch gives way in", "POST", "/work", token=tokens[route[0]]) is None
+    call("POST", f"/tests/{waiting}/cancel")
+    assert call("POST", "/work", token=tokens[route[0]])["route"] == route
+
+
 def check_when_queue_is_full():
     timed("removing a link that no watch crosses", "DELETE", f"/links/{route[-1]}/{spare}")
     timed("deleting a watch", "DELETE", f"/watches/{names[0]}")
-    together(lambda _: call("POST", "/tests", plan(route)), range(10_000))
+    together(lambda _: call("POST", "/tests", plan(route)), range(10_000 - len(names)))
     assert call("POST", "/watches", watch(names[0]), expect=[409])["error"] == "over_quota"
     assert len(read_all(f"/watches/{names[1]}/tests")) == 1
 
@@ -71,6 +83,7 @@ try:
     fill_map()
     make_watches()
     check_shared_traces()
+    check_room_is_left()
     check_when_queue_is_full()
 finally:
     server.kill()
