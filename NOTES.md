@@ -1,7 +1,8 @@
 # Notes
 
 ## Open questions
-None.
+- Should every restart keep a running test on the air for a full 90 s? A restart goes by what the clock says is left, so rule 16 has one gap. If the service restarts with the clock behind, a radio may be told to `run` again. If the clock is then put right and the service restarts once more within 90 s, the air can be given up while that radio sends.
+- Should offers and runs end even when memory is full? Timing one out adds data, so today it can wait for a prune, and outlast rule 16's 5 minutes.
 
 ## Rules that must always hold
 1. Tests that share a radio, or use the same channel within earshot, never overlap.
@@ -55,7 +56,7 @@ None.
 - A turn that can't be saved, as when the disk is full, stays overdue until it can.
 - A watch waits for a clock that was far ahead, since setting the clock back repeats no turn.
 - Changing a link, or removing and entering it again, doesn't end its recent measurement.
-- Tests are kept in memory until they're pruned, and each day's usage for good. Once three quarters of memory is used, writes that add data get 507, but pruning still works. Offers and time-outs may then have to wait for a prune. If the service restarts meanwhile, radios aren't told of the attempts that were under way until there's room.
+- Tests are kept in memory until they're pruned, and each day's usage for good. Once three quarters of memory is used, writes that add data get 507, but pruning still works. An offer or a time-out may then wait for a prune too. If the service restarts meanwhile, radios aren't told of the attempts that were under way until there's room.
 - A test that's a week old is pruned only once it has been marked `expired`.
 - A test that ends, or stops being needed, while a prune is under way may be left for the next one.
 - A prune is cut short after an hour, and can then be repeated.
