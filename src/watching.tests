@@ -1,6 +1,6 @@
 import tasks
 import time
-import server/scenarios { becomes_true, kill, move_clock, set_disk_fault, start, wait }
+import server/scenarios { anonymous, becomes_true, kill, move_clock, set_disk_fault, start, wait }
 import ./homes { at, cancel, count_of, fast, now, set_clock, slow, watch_home, with_homes }
 import ./scenes { admin, set_link, status_of }
 
@@ -102,6 +102,10 @@ test "a test that expired during a stop skips no turn" {
   with_homes(_ => {
     id = watch_home("h1", every_hours: 168).text_at("latest.id")
     simulate(only: [], () => stop_until(at("06:00") + 169h))
+
+    // The simulation can hold the start up for longer than that waits.
+    expect becomes_true(10s, () => anonymous().get("/healthz").end is :status(200))
+    wait(3s)
     expect turns() == (2, 0, "06:00") and status_of(id) == "expired"
   })
 }
