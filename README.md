@@ -10,10 +10,6 @@ An HTTP service that pairs rooftop radios for speed tests. It keeps interfering 
 
 It listens on `HOST:PORT` (127.0.0.1:8080), and keeps its data in the folder `DATA` (./data). Tokens are sent as bearer tokens, so put it behind TLS before radios call it over the air.
 
-If the server's clock is set back, offers, runs and the pauses before retries still end in their usual real time, though a restart may begin that count again. Expiry, allowances and watches' turns go by the clock.
-
-If it jumps forward, a test that has started still keeps the air until both ends have reported, or 90 s have really passed. The jump may cost it that attempt. **As it starts, the service has only the clock to go by,** so a test that was running can lose the air early if the clock has jumped forward while it ran. To rule that out, leave the service stopped for 90 s.
-
 This enters three radios in a line, and runs one test across them:
 
     call() { curl -s -H "authorization: Bearer $1" -X "$2" "127.0.0.1:8080$3" ${4:+--json "$4"}; echo; }
@@ -68,7 +64,7 @@ A trace has the route's `cleared` links and its `suspects`, each with the test t
 
 ### Watches
 
-A watch's turns fall at whole multiples of `every_hours` after it was made. A turn is skipped if the watch's previous test is unfinished, or `POST /tests` would now refuse the test. An unfinished trace doesn't skip it. After a stop or a jump of the clock, only the last overdue turn is tried, and the others count as skipped. Setting the clock back repeats no turn, so **if the clock has been far ahead, delete each watch and make it again.**
+A watch's turns fall at whole multiples of `every_hours` after it was made. A turn is skipped if the watch's previous test is unfinished, or `POST /tests` would now refuse the test. An unfinished trace doesn't skip it. After a stop or a jump of the clock, only the last overdue turn is tried, and the others count as skipped.
 
 A watch's trace uses existing tests where it can. A test *matches* a link if it's of that link alone, with the route's direction, `bytes` and `slow_below_kbps`, whoever queued it. As the slow result is saved, each link gets the first of these that applies, for good:
 1. Its last matching measurement, if that's *recent*: it started less than 30 minutes ago, and not in the future. These are used only if one of the route's links has a recent measurement that's slow.
@@ -81,7 +77,7 @@ A watch's test of several links isn't offered if running it would leave one of t
 
 ### Clearing out old tests
 
-Tests are kept in memory until you prune them. Once three quarters of it is used, writes that add data get 507, but pruning still works:
+Tests are kept in memory until you prune them:
 
     call $ADMIN_TOKEN POST /tests/prune '{"before": "2027-01-01T00:00:00Z"}'
 
@@ -92,8 +88,6 @@ That removes each finished test whose `queued_at` is earlier, whoever queued it,
 - A link's last matching measurement, for as long as an earlier one that it replaced stays, however old they are. They can go in the same prune.
 
 A removed test is in no list, any call about it gets 404, and later traces don't use it. A narrower test that stays still names it as `route_test`. The map, silences, usage and watches' turns don't change. Removing 200,000 tests takes about 5 s, and radios are answered meanwhile. A call that's cut short may have removed only some, and can be repeated.
-
-When you upgrade from a build without pruning, each slow route takes a little more memory, which is up to a quarter more in all if nearly every test was slow. If such a store is already full, raise `STET_MEMORY` until you've pruned it.
 
 ## For a radio
 
@@ -110,9 +104,38 @@ When an offer lapses, each end that hadn't accepted it is *silent* until it next
 
 All three calls are safe to repeat. After a 409, go back to polling. After a 503 or a 504, try again.
 
+## Limits
+
+**Measurements**
+- The service can't check that the map is true, or that radios stop when they're told and report honestly.
+- Each end's `ms` should run from its first byte to its last. A receiver that counts its wait for the sender makes a good link look slow.
+- A narrower test may run hours after its route, so `no_single_link` can also mean that a link recovered.
+- A watch that outruns its allowance tests only in the first hours of each UTC day.
+
+**The server's clock**
+- Expiry, allowances and watches' turns go by the clock. So a clock that shows the wrong day gives each link that day's allowance too.
+- Setting the clock back repeats no turn. If it has been far ahead, delete each watch and make it again.
+- If the clock is set back, offers, runs and the pauses before retries still end in their usual real time, though a restart may begin that count again.
+- If it jumps forward, a test that has started keeps the air until both ends have reported, or 90 s have really passed. The jump may cost it that attempt.
+- **A restart goes by the clock, so it can give up the air early.** That can happen if the clock jumped forward while a test ran, or on a second restart just after a clock that was behind is put right. To rule it out, leave the service stopped for 90 s.
+
+**Memory and the disk**
+- Tests stay in memory until they're pruned, and each day's usage stays for good. Once three quarters of `STET_MEMORY` is used, the store is full, and writes that add data get 507.
+- With memory full, an offer or a time-out can wait for a prune. If the service restarts meanwhile, radios aren't told of the attempts that were under way until there's room.
+- Pruning a full store needs a `STET_MEMORY` of 64M or more. Under that, the limit may have to be raised first.
+- A store from a build without pruning takes up to a quarter more memory in this one, if nearly every test was slow. If it's already full, raise `STET_MEMORY` until you've pruned it.
+- A full store may need a smaller `limit` to be listed.
+- `GET /healthz` says that the service answers, and not that it can save.
+
+**Sizes**
+- There can be 1,000 radios, 1,000 channels, 50,000 pairs within earshot, 1,000 watches and 10,000 unfinished tests.
+- A route has at most 32 radios, and an allowance is at most 10^12 bytes.
+- A page has 100 items, unless you pass a `limit` of 1 to 1,000.
+- A prune is cut short after an hour.
+
 ## What's proved, and what isn't
 
-Times and days here go by the server's clock, unless they're called real time. So a clock that shows the wrong day gives each link that day's allowance too.
+Times and days here go by the server's clock, unless they're called real time.
 
 **What's saved.** These are proved for every route and job that changes the data, and are stated in src/invariants.stet. They say what can't be saved, and don't promise that any test gets run.
 - **No overlap.** A test never starts while a running one shares a radio with it, or uses the same channel within earshot. Linked radios always count as within earshot. If the map only later shows that two running tests interfere, neither attempt counts. A test stops running only when both ends have reported, or 90 s have passed by the clock or by its timer.
@@ -155,5 +178,3 @@ Finding the test that was asked for, putting its trace in the reply, the lists a
 **Where the proofs stop.** They trust Stet's store and HTTP server. They hold for data that began empty and that only this program has changed, and nothing checks a folder that came from elsewhere. The rules about a single change are also checked at run time, and a change that broke one wouldn't be saved.
 
 The rest is only tested: that a test which can run is offered (against a plain model), retries and the jobs that time tests out, a watch's refusals and history, that a link stays while a watch crosses it, opening an earlier build's data, recovery from crashes and disk faults, pruning when memory is full, and speed with every quota full or with 500 radios polling at once. So is secrecy: no token is saved, logged or shown again, and a relay can't tell that a test is waiting to cross it.
-
-The service can't check that the map is true, or that radios stop when they're told and report honestly.
