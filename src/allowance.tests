@@ -1,17 +1,11 @@
 import server/scenarios { checkpoint, move_clock, wait }
-import ./homes {
-  Network, ask, at, fast, set_clock, shown, size, slow, threshold, watch_home, with_route,
-}
+import ./homes { Network, ask, at, fast, size, slow, threshold, watch_home, with_route }
 import ./scenes {
-  accept_work, admin, measure, ask_for_work, new_line, new_test, set_link, start_work, status_of,
-  with_server,
+  accept_work, admin, ask_for_work, measure, new_line, new_test, set_clock, set_link, shown,
+  start_work, status_of, used_today, with_server,
 }
 
 with scenarios
-
-fn used_today(link: Int) -> Int {
-  admin().get("/links").int_at("items.{link}.used_today_bytes")
-}
 
 fn move_to_before_midnight(left: Duration) {
   move_clock(24h - Duration.from_ms(checkpoint().at % 24h.ms()) - left)
@@ -23,12 +17,12 @@ test "every link of a route is charged when the test starts, and for that day al
     _ = new_test(["c", "b", "a"], 500)
     work = ask_for_work(a)
     _ = accept_work(a, work)
-    expect used_today(0) == 0
+    expect used_today("a", "b") == 0
     _ = accept_work(c, work)
     _ = accept_work(c, work)
-    expect [used_today(0), used_today(1), used_today(2)] == [500, 500, 0]
+    expect [used_today("a", "b"), used_today("b", "c"), used_today("c", "d")] == [500, 500, 0]
     move_clock(24h)
-    expect used_today(0) == 0
+    expect used_today("a", "b") == 0
   })
 }
 
@@ -54,7 +48,7 @@ test "a cut stops a test that's waiting or offered, and charges no link for it" 
     _ = accept_work(a, work)
     _ = set_link("b", "c", "36", 499)
     expect accept_work(c, work).text_at("error") == "allowance_used"
-    expect used_today(0) == 0
+    expect used_today("a", "b") == 0
   })
 }
 
@@ -75,7 +69,7 @@ test "a test that doesn't fit today waits for tomorrow, and both directions shar
     ids = [new_test(["a", "b"], 600), new_test(["b", "a"], 401), new_test(["b", "a"], 400)]
     expect measure(a, b, 100) == ids[0]
     expect measure(a, b, 100) == ids[2]
-    expect ask_for_work(a).status() == 204 and used_today(0) == 1000
+    expect ask_for_work(a).status() == 204 and used_today("a", "b") == 1000
     move_clock(24h)
     expect measure(a, b, 100) == ids[1]
 
@@ -125,7 +119,7 @@ test "watches leave room for the test that their traces are waiting for" {
       expect shown(id).text_at("trace.conclusion") == "slow_links_found"
     }
 
-    expect used_today(9) == 40_000_000
+    expect used_today("ridge", "mast") == 40_000_000
 
     expect status_of(ids[7]) == "waiting" and shown(ids[7]).int_at("missed_attempts.size") == 0
     expect ask_for_work(network.radio("gw")).status() == 204

@@ -4,9 +4,9 @@ import random
 import server/scenarios {
   Reply, TestClient, becomes_true, checkpoint, kill, move_clock, set_disk_fault, start, wait,
 }
-import ./homes { Network, ask, shown, size, with_route }
+import ./homes { Network, ask, size, with_route }
 import ./scenes {
-  accept_work, admin, ask_for_work, new_line, new_test, report_work, silent_radios, start_work,
+  accept_work, ask_for_work, new_line, new_test, report_work, shown, silent_radios, start_work,
   status_of, with_server,
 }
 
@@ -29,7 +29,7 @@ test "a test keeps the air for 90 real seconds when the clock jumps forward" {
 
     wait(2s)
     expect ask_for_work(mill).text_at("test") == second
-    expect admin().get("/tests/{first}").text_at("missed_attempts.0.reason") == "unreported"
+    expect shown(first).text_at("missed_attempts.0.reason") == "unreported"
   })
 }
 

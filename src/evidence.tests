@@ -1,15 +1,13 @@
 import server/scenarios { Reply, kill, move_clock, start }
 import ./homes {
-  Network, at, cancel, count_of, fast, set_clock, size, slow, threshold, watch_body, watch_home,
-  with_homes,
+  Network, ask, at, fast, size, slow, the_route, threshold, watch_body, watch_home, with_homes,
 }
-import ./scenes { admin, new_test, report_work, start_work }
+import ./scenes {
+  admin, cancel, count_of, new_test, report_work, set_clock, shown, start_work, status_of,
+  used_today,
+}
 
 with scenarios
-
-fn shown(id: Str) -> Reply { admin().get("/tests/{id}") }
-
-fn new_matching_test(route: [Str]) -> Text { new_test(route, size, threshold) }
 
 // Makes a home's watch, has its test found slow, and returns that test's id.
 fn slow_watch(network: Network, home: Str) -> Text {
@@ -46,7 +44,7 @@ test "two slow watches share the waiting tests of their common links, even one t
       expect shown(id).text_at("trace.suspects.0.verdict") == "unmeasured"
     }
 
-    expect admin().get("/links").int_at("items.0.used_today_bytes") == 3 * size
+    expect used_today("gw", "ridge") == 3 * size
   })
 }
 
@@ -54,18 +52,18 @@ test "a trace shares the oldest waiting test that matches, whoever queued it" {
   is_watched = each(false, true)
   with_homes(network => {
     _ = watch_home("h1")
-    _ = new_matching_test(["mast", "ridge"])
+    _ = ask(["mast", "ridge"])
     _ = new_test(["ridge", "mast"], size + 1, threshold)
     _ = new_test(["ridge", "mast"], size, threshold + 1)
-    _ = new_matching_test(["ridge", "mast", "h1"])
-    cancel(new_matching_test(["ridge", "mast"]))
+    _ = ask(["ridge", "mast", "h1"])
+    cancel(ask(["ridge", "mast"]))
     oldest = if is_watched {
       admin().post("/watches", watch_body("trunk", ["ridge", "mast"])).text_at("latest.id")
     } else {
-      new_matching_test(["ridge", "mast"])
+      ask(["ridge", "mast"])
     }
 
-    _ = new_matching_test(["ridge", "mast"])
+    _ = ask(["ridge", "mast"])
 
     queued = shown(oldest)
     expect suspects(network.measure("gw", "h1", slow))[1] == oldest
@@ -82,13 +80,13 @@ fn miss_attempt(network: Network, from: Str, to: Str) {
 
 test "a shared test keeps its attempts and its expiry" {
   with_homes(network => {
-    id = new_matching_test(["ridge", "mast"])
+    id = ask(["ridge", "mast"])
     miss_attempt(network, "ridge", "mast")
     set_clock(at("06:00") + 167h)
     route = slow_watch(network, "h1")
     expect suspects(route)[1] == id and shown(id).int_at("missed_attempts.size") == 1
     set_clock(at("06:01") + 168h)
-    expect shown(id).text_at("status") == "expired"
+    expect status_of(id) == "expired"
     expect shown(route).text_at("trace.suspects.1.verdict") == "unmeasured"
     expect shown(route).text_at("trace.suspects.0.verdict") == "pending"
   })
@@ -96,7 +94,7 @@ test "a shared test keeps its attempts and its expiry" {
 
 test "a test that's a week old isn't shared, even before it has been marked expired" {
   with_homes(network => {
-    id = new_matching_test(["ridge", "mast"])
+    id = ask(["ridge", "mast"])
     set_clock(at("05:59") + 168h + 30s)
     route = watch_home("h1").text_at("latest.id")
     (gw, home) = (network.radio("gw"), network.radio("h1"))
@@ -110,7 +108,7 @@ test "a test that's a week old isn't shared, even before it has been marked expi
 
 test "a route that a volunteer queues shares no waiting test" {
   with_homes(network => {
-    _ = (watch_home("h1"), new_matching_test(["gw", "ridge", "mast", "h1"]))
+    _ = (watch_home("h1"), ask(the_route))
     watched = network.measure("gw", "h1", slow)
     asked = network.measure("gw", "h1", slow)
     expect count_of("/tests") == 8
@@ -140,17 +138,13 @@ test "eight homes behind one slow link have it tested alone just once" {
     }
 
     expect count_of("/tests") == 18 and count_of("/traces") == 8
-    links = admin().get("/links")
-    for (place, radios) in [(0, `["gw","ridge"]`), (9, `["mast","ridge"]`)] {
-      expect links.json_at("items.{place}.radios") == radios
-      expect links.int_at("items.{place}.used_today_bytes") == 45_000_000
-    }
+    expect used_today("gw", "ridge") == 45_000_000 and used_today("ridge", "mast") == 45_000_000
   })
 }
 
 // Queues a test of one link, runs it at this speed, and returns its id.
 fn measure_link(network: Network, from: Str, to: Str, kbps: Int) -> Text {
-  id = new_matching_test([from, to])
+  id = ask([from, to])
   expect network.measure(from, to, kbps) == id
   id
 }
@@ -192,11 +186,7 @@ test "a slow measurement is used only if it's recent and matches, and only for a
       else => "06:29"
     }))
 
-    if difference is :volunteer {
-      _ = new_matching_test(["gw", "ridge", "mast", "h1"])
-    } else {
-      _ = watch_home("h1")
-    }
+    if difference is :volunteer { _ = ask(the_route) } else { _ = watch_home("h1") }
 
     route = network.measure("gw", "h1", slow)
     if difference is :nothing {
@@ -211,7 +201,7 @@ test "a slow measurement is used only if it's recent and matches, and only for a
 test "a recent measurement comes before a waiting test, and the choice is final" {
   with_homes(network => {
     first = measure_link(network, "ridge", "mast", slow)
-    waiting = new_matching_test(["ridge", "mast"])
+    waiting = ask(["ridge", "mast"])
     route = slow_watch(network, "h1")
     chosen = shown(route)
     expect suspects(route)[1] == first
@@ -237,7 +227,7 @@ test "a link's last measurement is the one that was saved last, though the clock
 
 test "a link's last measurement may be of a test that was queued earlier" {
   with_homes(network => {
-    older = new_matching_test(["ridge", "mast"])
+    older = ask(["ridge", "mast"])
     miss_attempt(network, "ridge", "mast")
     _ = measure_link(network, "ridge", "mast", fast)
     set_clock(at("06:02"))

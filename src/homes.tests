@@ -1,12 +1,12 @@
-// The network that the tests of watches share: gw, ridge and mast in a line, and the homes h1 to h8
-// behind the mast. It's all on one channel, and each scene begins at 06:00.
+// A network that many scenes share: gw, ridge and mast in a line, and the homes h1 to h8 behind the
+// mast. Each scene begins at 06:00.
 
 import json
 import time
-import server/scenarios { Reply, TestClient, checkpoint, move_clock, start, wait }
+import server/scenarios { Reply, TestClient, move_clock, start }
 import ./main
 import ./scenes {
-  admin, admin_token, measure, new_channel, new_line, new_radio, new_test, set_link,
+  admin, admin_token, measure, new_channel, new_line, new_radio, new_test, now, set_link,
 }
 
 pub const allowance = 50_000_000
@@ -23,14 +23,7 @@ pub fn at(time_of_day: Str) -> Moment {
   time.parse("2027-03-01T{time_of_day}:00Z") else panic("a time of day")
 }
 
-pub fn now() -> Moment { Moment.from_ms(checkpoint().at) }
-
-// Jobs notice a jump of the clock within 2 s.
-pub fn set_clock(moment: Moment) {
-  move_clock(moment - now())
-  wait(3s)
-}
-
+// Every link is on one channel.
 pub fn with_homes(scene: fn(Network)) {
   scenarios.run(main.main, autostart: false, () => {
     move_clock(at("06:00") - now())
@@ -47,7 +40,7 @@ pub fn with_homes(scene: fn(Network)) {
   })
 }
 
-// Each of the route's links has a channel of its own.
+// As `with_homes`, but each link of `the_route` has a channel of its own.
 pub fn with_route(scene: fn(Network)) {
   with_homes(network => {
     for (from, to, channel) in [("ridge", "mast", "40"), ("mast", "h1", "44")] {
@@ -60,8 +53,6 @@ pub fn with_route(scene: fn(Network)) {
 }
 
 pub fn ask(route: [Str]) -> Text { new_test(route, size, threshold) }
-
-pub fn shown(id: Str) -> Reply { admin().get("/tests/{id}") }
 
 // Runs the next test of two radios to its end, at this speed, and returns its id.
 pub fn Network.measure(self, first: Str, second: Str, kbps: Int) -> Text {
@@ -84,17 +75,4 @@ pub fn watch_body(name: Str, route: [Str], every_hours: Int = 24, bytes: Int = s
 // The watch has its home's name, and runs from gw to that home.
 pub fn watch_home(home: Str, every_hours: Int = 24, bytes: Int = size) -> Reply {
   admin().post("/watches", watch_body(home, ["gw", "ridge", "mast", home], every_hours, bytes))
-}
-
-pub fn count_of(list: Str) -> Int { admin().get("{list}?limit=1000").int_at("items.size") }
-
-// Returns how many tests were removed.
-pub fn prune_before(cutoff: Moment) -> Int {
-  reply = admin().post("/tests/prune", json.object().put("before", "{cutoff}").finish())
-  expect reply.status() == 200
-  reply.int_at("removed")
-}
-
-pub fn cancel(id: Str) {
-  expect admin().post("/tests/{id}/cancel", "").status() == 200
 }

@@ -5,8 +5,8 @@ import server/access_test { Customer }
 import server/request_search
 import server/scenarios { TestClient, anonymous, becomes_true, move_clock, wait }
 import ./scenes {
-  accept_work, admin, ask_for_work, measure, new_line, new_radio, new_test, report_work, set_link,
-  start_work, with_server, with_token,
+  accept_work, admin, ask_for_work, cancel, count_of, measure, new_line, new_radio, new_test,
+  report_work, set_link, shown, start_work, used_today, with_server, with_token,
 }
 
 with scenarios
@@ -52,18 +52,15 @@ test "whatever fails, each link is charged for just what ran, and the slow link 
       for radio in radios { take_a_step(radio) }
     }
 
-    result = admin().get("/tests/{id}")
+    result = shown(id)
     expect result.text_at("trace.conclusion") == "slow_links_found"
     expect result.int_at("trace.suspects.size") == 1
     expect result.json_at("trace.suspects.0.link") == `["b","c"]`
-    expect admin().get("/tests").int_at("items.size") == 3
+    expect count_of("/tests") == 3
 
     // A long outage can cost the route an attempt that it had been charged for.
     reruns = result.json_at("missed_attempts").count("unreported")
-    for link in 0..2 {
-      expect admin().get("/links").int_at("items.{link}.used_today_bytes")
-        == (2 + reruns) * 1_000_000
-    }
+    for end in ["a", "c"] { expect used_today(end, "b") == (2 + reruns) * 1_000_000 }
   })
 }
 
@@ -101,7 +98,7 @@ fn revoke(how: Revocation, waiting: Str) -> TestClient {
     return with_token("b", admin().post("/radios/b/token", "").text_at("token"))
   }
 
-  _ = admin().post("/tests/{waiting}/cancel", "")
+  cancel(waiting)
   for path in ["/links/a/b", "/radios/b"] { expect admin().delete(path).status() == 204 }
   b = new_radio("b")
   _ = set_link("a", "b", "36")

@@ -1,6 +1,6 @@
 import server/scenarios { wait }
 import ./scenes {
-  admin, ask_for_work, new_channel, new_line, new_test, report_work, set_link, start_work,
+  admin, ask_for_work, new_channel, new_line, new_test, report_work, set_link, shown, start_work,
   with_server,
 }
 
@@ -23,8 +23,8 @@ test "running tests that turn out to be within earshot don't count, and are run 
     for (sender, receiver, work) in runs {
       expect ask_for_work(sender).text_at("step") == "report"
       for radio in [sender, receiver] { _ = report_work(radio, work, 100, 10) }
-      shown = admin().get("/tests/{work.text_at("test")}")
-      expect shown.text_at("missed_attempts.0.reason") == "interfered"
+      result = shown(work.text_at("test"))
+      expect result.text_at("missed_attempts.0.reason") == "interfered"
     }
 
     wait(1m)

@@ -1,6 +1,9 @@
 import server/scenarios { wait }
-import ./homes { Network, ask, fast, now, set_clock, shown, slow, the_route, with_route }
-import ./scenes { admin, new_line, new_test, report_work, start_work, status_of, with_server }
+import ./homes { Network, ask, fast, slow, the_route, with_route }
+import ./scenes {
+  jump_clock, new_line, new_test, report_work, shown, start_work, status_of, used_today,
+  with_server,
+}
 
 with scenarios
 
@@ -25,9 +28,7 @@ test "an attempt that breaks off clears no link, and is tried again" {
     expect status_of(link) == "waiting" and shown(link).int_at("missed_attempts.size") == 1
     expect shown(link).text_at("missed_attempts.0.reason") == "incomplete"
     expect shown(route).text_at("trace.suspects.0.verdict") == "pending"
-    links = admin().get("/links")
-    expect links.json_at("items.9.radios") == `["mast","ridge"]`
-    expect links.int_at("items.9.used_today_bytes") == 10_000_000
+    expect used_today("ridge", "mast") == 10_000_000
 
     wait(1m)
     expect network.measure("ridge", "mast", slow) == link
@@ -41,7 +42,7 @@ test "a link whose every attempt breaks off is unmeasured" {
     (route, link) = trace_to_middle_link(network)
     for _ in 0..5 {
       break_off(network)
-      set_clock(now() + 125m)
+      jump_clock(125m)
     }
 
     expect status_of(link) == "failed"

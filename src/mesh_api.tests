@@ -1,5 +1,5 @@
 import server/scenarios { anonymous, count_writes_containing, kill, start }
-import ./scenes { admin, new_channel, new_radio, set_link, with_server, with_token }
+import ./scenes { admin, count_of, new_channel, new_radio, set_link, with_server, with_token }
 
 with scenarios
 
@@ -74,7 +74,7 @@ test "a link needs two known radios, a known channel and an allowance" {
     expect set_link("barn", "silo", "036").text_at("error") == "unknown_channel"
     expect set_link("barn", "silo", "36", -1).status() == 400
     expect admin().put("/links/barn/silo", `{"channel":"36"}`).status() == 400
-    expect admin().get("/earshot").int_at("items.size") == 0
+    expect count_of("/earshot") == 0
   })
 }
 
@@ -88,10 +88,10 @@ test "nothing that a link relies on can be removed before the link" {
 
     expect admin().delete("/links/silo/barn").status() == 204
     expect admin().delete("/channels/36").status() == 204
-    expect admin().get("/channels").int_at("items.size") == 0
-    expect admin().get("/earshot").int_at("items.size") == 1
+    expect count_of("/channels") == 0
+    expect count_of("/earshot") == 1
     expect admin().delete("/radios/silo").status() == 204
-    expect admin().get("/earshot").int_at("items.size") == 0
+    expect count_of("/earshot") == 0
   })
 }
 

@@ -1,11 +1,11 @@
 import runtime
 import tasks
 import server/scenarios { Reply, power_loss, start }
-import ./homes {
-  Network, ask, at, cancel, count_of, fast, now, prune_before, set_clock, shown, size, slow,
-  the_route, watch_home, with_route,
+import ./homes { Network, ask, at, fast, size, slow, the_route, watch_home, with_route }
+import ./scenes {
+  admin, ask_for_work, cancel, count_of, jump_clock, now, prune_before, report_work, set_clock,
+  shown, start_work, status_of,
 }
-import ./scenes { admin, ask_for_work, report_work, start_work, status_of }
 
 with scenarios
 
@@ -143,10 +143,10 @@ test "failed and expired tests go, and a silence that one of them began stays" {
     ids = [ask(["gw", "ridge"]), ask(["mast", "h1"])]
     for _ in 0..5 {
       for radio in ["ridge", "gw"] { _ = ask_for_work(network.radio(radio)) }
-      for pause in [2m, 130m] { set_clock(now() + pause) }
+      for pause in [2m, 130m] { jump_clock(pause) }
     }
 
-    set_clock(now() + 168h)
+    jump_clock(168h)
     expect ids.map(id => status_of(id)) == ["failed", "expired"]
     expect prune_before(now()) == 2 and count_of("/silent-radios") == 2
   })

@@ -1,7 +1,7 @@
 // Steps that the scenario tests share.
 
 import json
-import server/scenarios { Reply, TestClient, as_user }
+import server/scenarios { Reply, TestClient, as_user, checkpoint, move_clock, wait }
 import ./main
 
 pub const admin_token = "the-administrators-token"
@@ -9,6 +9,20 @@ pub const admin_token = "the-administrators-token"
 pub fn with_server(scene: fn()) {
   scenarios.run(main.main, settings: ["ADMIN_TOKEN={admin_token}"], scene)
 }
+
+// ## The server's clock
+
+pub fn now() -> Moment { Moment.from_ms(checkpoint().at) }
+
+// Makes the clock jump, and waits for the jobs, which notice that within 2 s.
+pub fn jump_clock(by: Duration) {
+  move_clock(by)
+  wait(3s)
+}
+
+pub fn set_clock(moment: Moment) { jump_clock(moment - now()) }
+
+// ## The administrator's calls
 
 pub fn with_token(name: Str, token: Str) -> TestClient {
   as_user(name).with_header("authorization", "Bearer {token}")
@@ -55,9 +69,38 @@ pub fn new_test(route: [Str], bytes: Int = 1_000_000, slow_below: Int = 1000) ->
   ask_for_test(route, bytes, slow_below).text_at("id")
 }
 
-pub fn status_of(id: Str) -> Text { admin().get("/tests/{id}").text_at("status") }
+pub fn cancel(id: Str) {
+  expect admin().post("/tests/{id}/cancel", "").status() == 200
+}
+
+// Returns how many tests were removed.
+pub fn prune_before(cutoff: Moment) -> Int {
+  reply = admin().post("/tests/prune", json.object().put("before", "{cutoff}").finish())
+  expect reply.status() == 200
+  reply.int_at("removed")
+}
+
+pub fn shown(id: Str) -> Reply { admin().get("/tests/{id}") }
+
+pub fn status_of(id: Str) -> Text { shown(id).text_at("status") }
+
+pub fn count_of(list: Str) -> Int { admin().get("{list}?limit=1000").int_at("items.size") }
+
+// The bytes that the link between two radios has used today.
+pub fn used_today(a: Str, b: Str) -> Int {
+  (links, radios) = (admin().get("/links"), "[\"{min(a, b)}\",\"{max(a, b)}\"]")
+  for i in 0..links.int_at("items.size") {
+    if links.json_at("items.{i}.radios") == radios {
+      return links.int_at("items.{i}.used_today_bytes")
+    }
+  }
+
+  panic("the radios are linked")
+}
 
 pub fn silent_radios() -> Text { admin().get("/silent-radios").json_at("items") }
+
+// ## A radio's calls
 
 pub fn ask_for_work(radio: TestClient) -> Reply { radio.post("/work", "") }
 

@@ -2,16 +2,11 @@ import tasks
 import server/saved_state
 import server/scenarios { becomes_true, kill, move_clock, set_disk_fault, start, wait }
 import ./scenes {
-  accept_work, admin, ask_for_work, measure, new_line, new_test, new_radio, report_work,
-  silent_radios, start_work, status_of, with_server,
+  accept_work, admin, ask_for_work, cancel, jump_clock, measure, new_line, new_radio, new_test,
+  report_work, shown, silent_radios, start_work, status_of, used_today, with_server,
 }
 
 with scenarios
-
-fn skip(time: Duration) {
-  move_clock(time)
-  wait(3s)  // for the server's job to notice
-}
 
 test "an offer lapses, and an acceptance isn't carried over to the next" {
   with_server(() => {
@@ -19,15 +14,15 @@ test "an offer lapses, and an acceptance isn't carried over to the next" {
     id = new_test(["a", "b"])
     first = ask_for_work(a)
     _ = accept_work(a, first)
-    skip(1m)
+    jump_clock(1m)
     expect accept_work(b, first).text_at("error") == "attempt_over"
-    expect admin().get("/tests/{id}").text_at("missed_attempts.0.reason") == "unaccepted"
+    expect shown(id).text_at("missed_attempts.0.reason") == "unaccepted"
 
-    skip(1m)
+    jump_clock(1m)
     expect accept_work(b, ask_for_work(b)).text_at("step") == "wait"
     expect accept_work(a, first).text_at("error") == "attempt_over"
     expect status_of(id) == "offered"
-    expect admin().get("/links").int_at("items.0.used_today_bytes") == 0
+    expect used_today("a", "b") == 0
   })
 }
 
@@ -38,17 +33,17 @@ test "reports on different attempts are never paired, and each attempt is charge
     first = start_work(a, b)
     _ = report_work(a, first, 500, 10)
     wait(91s)
-    expect admin().get("/tests/{id}").text_at("missed_attempts.0.reason") == "unreported"
+    expect shown(id).text_at("missed_attempts.0.reason") == "unreported"
 
-    skip(1m)
+    jump_clock(1m)
     second = start_work(a, b)
     expect report_work(b, first, 500, 10).text_at("error") == "attempt_over"
     expect report_work(b, second, 500, 20).status() == 204
     expect report_work(a, first, 500, 10).status() == 204  // This repeats what it had said.
     expect status_of(id) == "running"
     expect report_work(a, second, 500, 20).status() == 204
-    expect admin().get("/tests/{id}").int_at("measurement.attempt") == 2
-    expect admin().get("/links").int_at("items.0.used_today_bytes") == 1000
+    expect shown(id).int_at("measurement.attempt") == 2
+    expect used_today("a", "b") == 1000
   })
 }
 
@@ -72,14 +67,14 @@ test "a test fails after five attempts, with longer and longer pauses between th
     id = new_test(["a", "b"])
     for pause in [1m, 5m, 25m, 125m] {
       expect ask_for_work(a).status() == 200
-      skip(1m)
-      skip(pause - 10s)
+      jump_clock(1m)
+      jump_clock(pause - 10s)
       for radio in [b, a] { expect ask_for_work(radio).status() == 204 }
-      skip(10s)
+      jump_clock(10s)
     }
 
     expect ask_for_work(a).int_at("attempt") == 5
-    skip(1m)
+    jump_clock(1m)
     expect status_of(id) == "failed"
   })
 }
@@ -88,9 +83,9 @@ test "a test that nobody polls for expires after a week" {
   with_server(() => {
     _ = new_line(["a", "b"], "36")
     id = new_test(["a", "b"])
-    skip(167h)
+    jump_clock(167h)
     expect status_of(id) == "waiting"
-    skip(1h)
+    jump_clock(1h)
     expect status_of(id) == "expired"
   })
 }
@@ -111,15 +106,15 @@ test "a dead radio holds up its peer for one offer, and gets its tests when it c
     start([])
     for _ in 0..60 {
       expect ask_for_work(silo).status() == 204
-      skip(3m)
+      jump_clock(3m)
     }
 
     for i, id in to_mill {
-      shown = admin().get("/tests/{id}")
-      expect shown.text_at("status") == "waiting"
-      expect shown.int_at("missed_attempts.size") == if i == 0 { 1 } else { 0 }
+      result = shown(id)
+      expect result.text_at("status") == "waiting"
+      expect result.int_at("missed_attempts.size") == if i == 0 { 1 } else { 0 }
       if i == 0 {
-        expect shown.text_at("missed_attempts.0.reason") == "unaccepted"
+        expect result.text_at("missed_attempts.0.reason") == "unaccepted"
       }
     }
 
@@ -158,12 +153,12 @@ test "a canceled offer, an unreported run and an expiry make nobody silent" {
     [a, b] = new_line(["a", "b"], "36") else panic("two radios")
     (first, second) = (new_test(["a", "b"]), new_test(["a", "b"]))
     expect ask_for_work(a).text_at("test") == first
-    _ = admin().post("/tests/{first}/cancel", "")
+    cancel(first)
     wait(61s)
     expect silent_radios() == "[]"
     _ = start_work(a, b)
     wait(91s)
-    skip(168h)
+    jump_clock(168h)
     expect status_of(second) == "expired" and silent_radios() == "[]"
   })
 }
@@ -177,7 +172,7 @@ test "only a poll ends a silence, and a silent radio's test still expires" {
     expect accept_work(b, work).status() == 409 and report_work(b, work, 1, 1).status() == 409
     _ = admin().post("/radios/b/token", "")
     expect ask_for_work(b).status() == 401
-    skip(168h)
+    jump_clock(168h)
     expect status_of(id) == "expired" and silent_radios() == `["a","b"]`
 
     // While nothing at all can be saved, a poll is refused, and doesn't seem to have worked.
@@ -198,7 +193,7 @@ test "silent radios are listed by name in pages, and one that's removed isn't si
     expect first.json_at("items") == `["barn"]`
     expect admin().get("/silent-radios?from={first.text_at("next")}").body == `{"items":["silo"]}`
 
-    _ = admin().post("/tests/{id}/cancel", "")
+    cancel(id)
     for path in ["/links/barn/silo", "/radios/barn"] { expect admin().delete(path).status() == 204 }
     _ = new_radio("barn")
     expect silent_radios() == `["silo"]`

@@ -7,7 +7,7 @@
 
 import server/scenarios { TestClient, checkpoint, move_clock, start }
 import ./main
-import ./scenes { admin, admin_token, ask_for_work, measure, report_work, with_token }
+import ./scenes { admin, admin_token, ask_for_work, measure, report_work, shown, with_token }
 
 with scenarios
 
@@ -46,9 +46,9 @@ test "an earlier build's test runs and is traced, though it's too small to pass"
     (barn, silo, mill) = (old_radio("barn"), old_radio("silo"), old_radio("mill"))
     id = measure(barn, mill, 800)
     for end in [barn, mill] { _ = measure(end, silo, 800) }
-    shown = admin().get("/tests/{id}")
-    expect shown.text_at("trace.conclusion") == "slow_links_found"
-    expect shown.int_at("trace.suspects.size") == 2
+    result = shown(id)
+    expect result.text_at("trace.conclusion") == "slow_links_found"
+    expect result.int_at("trace.suspects.size") == 2
   })
 }
 
@@ -74,6 +74,6 @@ test "a watch's trace uses an earlier build's last measurement, and its waiting 
     plan = `"route":["barn","silo","mill"],"bytes":1000000,"slow_below_kbps":1000`
     expect admin().post("/watches", `{"name":"mill","every_hours":1,` + plan + "}").status() == 201
     id = measure(old_radio("barn"), old_radio("mill"), 400)
-    expect admin().get("/tests/{id}").json_at("trace") == old_trace
+    expect shown(id).json_at("trace") == old_trace
   })
 }

@@ -1,5 +1,7 @@
 import server/scenarios
-import ./scenes { admin, ask_for_test, measure, new_line, new_test, status_of, with_server }
+import ./scenes {
+  admin, ask_for_test, count_of, measure, new_line, new_test, shown, status_of, with_server,
+}
 
 with scenarios
 
@@ -42,12 +44,12 @@ test "a test has to be large enough to reach its threshold" {
     [barn, silo] = new_line(["barn", "silo"], "36") else panic("two radios")
     refused = ask_for_test(["barn", "silo"], 124)
     expect refused.status() == 400 and refused.text_at("error") == "too_small"
-    expect admin().get("/tests").int_at("items.size") == 0
+    expect count_of("/tests") == 0
 
     expect ask_for_test(["barn", "silo"], 125).status() == 201
-    shown = admin().get("/tests/{measure(barn, silo, 1000)}")
-    expect shown.json_at("measurement.sent") == `{"bytes":125,"ms":1}`
-    expect shown.int_at("measurement.kbps") == 1000
-    expect shown.json_at("measurement.is_slow") == "false"
+    result = shown(measure(barn, silo, 1000))
+    expect result.json_at("measurement.sent") == `{"bytes":125,"ms":1}`
+    expect result.int_at("measurement.kbps") == 1000
+    expect result.json_at("measurement.is_slow") == "false"
   })
 }

@@ -1,5 +1,7 @@
 import server/scenarios { Reply, TestClient }
-import ./scenes { admin, measure, new_line, new_test, report_work, start_work, with_server }
+import ./scenes {
+  admin, cancel, count_of, measure, new_line, new_test, report_work, shown, start_work, with_server,
+}
 
 with scenarios
 
@@ -11,14 +13,12 @@ fn measure_route(kbps: Int) -> (List<TestClient>, Text) {
   (radios, id)
 }
 
-fn shown(id: Str) -> Reply { admin().get("/tests/{id}") }
-
 test "a route that's just fast enough isn't traced" {
   with_server(() => {
     (_, id) = measure_route(1000)
     expect not shown(id).contains("trace")
-    expect admin().get("/tests").int_at("items.size") == 1
-    expect admin().get("/traces").int_at("items.size") == 0
+    expect count_of("/tests") == 1
+    expect count_of("/traces") == 0
   })
 }
 
@@ -40,7 +40,7 @@ test "a slow route is traced to its slow link, with the measurements" {
     expect result.int_at("trace.cleared.0.measurement.kbps") == 8000
 
     expect shown(slow).text_at("route_test") == id
-    expect admin().get("/tests").int_at("items.size") == 3
+    expect count_of("/tests") == 3
     expect admin().get("/traces").json_at("items") == "[{result.body}]"
   })
 }
@@ -58,7 +58,7 @@ test "a link that couldn't be measured stays a suspect" {
   with_server(() => {
     (radios, id) = measure_route(500)
     _ = measure(radios[2], radios[1], 8000)
-    _ = admin().post("/tests/{shown(id).text_at("trace.suspects.0.test")}/cancel", "")
+    cancel(shown(id).text_at("trace.suspects.0.test"))
     expect shown(id).text_at("trace.conclusion") == "inconclusive"
     expect shown(id).text_at("trace.suspects.0.verdict") == "unmeasured"
   })
@@ -97,7 +97,7 @@ test "a trace's conclusion, for each thing that can become of its two links" {
       match outcome {
         :fast => expect measure(outer_end, middle, 1000) == link_test
         :slow => expect measure(outer_end, middle, 999) == link_test
-        :canceled => expect admin().post("/tests/{link_test}/cancel", "").status() == 200
+        :canceled => cancel(link_test)
         :waiting => {}
       }
 
@@ -120,7 +120,7 @@ test "a slow test of one link is its own evidence" {
     id = new_test(["a", "b"])
     _ = measure(a, b, 500)
     expect shown(id).text_at("trace.suspects.0.test") == id
-    expect admin().get("/tests").int_at("items.size") == 1
+    expect count_of("/tests") == 1
   })
 }
 
@@ -130,6 +130,6 @@ test "a dead route is traced, and only once however often it's reported" {
     _ = new_test(["a", "b", "c"])
     work = start_work(a, c)
     for radio in [a, c, c, a] { expect report_work(radio, work, 0, 60_000).status() == 204 }
-    expect admin().get("/tests").int_at("items.size") == 3
+    expect count_of("/tests") == 3
   })
 }

@@ -1,8 +1,8 @@
 import tasks
 import time
 import server/scenarios { power_loss, start }
-import ./homes { cancel, count_of, fast, size, slow, watch_body, watch_home, with_homes }
-import ./scenes { admin, new_test, status_of }
+import ./homes { fast, size, slow, watch_body, watch_home, with_homes }
+import ./scenes { admin, cancel, count_of, new_test, shown, status_of }
 
 with scenarios
 
@@ -81,7 +81,7 @@ test "a watch's slow test is listed as a trace, and no other test names the watc
     expect admin().get("/watches/h1").json_at("latest") == traces.json_at("items.0")
 
     for other in [network.measure("gw", "ridge", fast), new_test(["gw", "ridge"], size)] {
-      expect not admin().get("/tests/{other}").body.contains("watch")
+      expect not shown(other).body.contains("watch")
     }
   })
 }
@@ -90,8 +90,7 @@ test "a watch's history has the tests that it queued, and not their narrower tes
   with_homes(network => {
     for home in ["h1", "h2"] { _ = watch_home(home) }
     id = network.measure("gw", "h1", slow)
-    expect admin().get("/watches/h1/tests").json_at("items")
-      == "[{admin().get("/tests/{id}").body}]"
+    expect admin().get("/watches/h1/tests").json_at("items") == "[{shown(id).body}]"
     expect admin().get("/watches/h3/tests").status() == 404
   })
 }
@@ -106,7 +105,7 @@ test "a deleted watch's test goes on, and a new watch of that name has no histor
 
     again = watch_home("h1")
     expect network.measure("gw", "h1", fast) == first
-    expect admin().get("/tests/{first}").text_at("watch") == "h1"
+    expect shown(first).text_at("watch") == "h1"
     expect admin().get("/watches/h1").body == again.body
     expect admin().get("/watches/h1/tests").json_at("items") == "[{again.json_at("latest")}]"
   })

@@ -4,8 +4,11 @@
 import random
 import time
 import server/scenarios { kill, start }
-import ./homes { Network, cancel, now, prune_before, set_clock, threshold, watch_body, with_homes }
-import ./scenes { accept_work, admin, ask_for_work, new_test, report_work }
+import ./homes { Network, the_route, threshold, watch_body, with_homes }
+import ./scenes {
+  accept_work, admin, ask_for_work, cancel, new_test, now, prune_before, report_work, set_clock,
+  shown,
+}
 
 with scenarios
 
@@ -130,12 +133,12 @@ fn Model.run_next_test(edit self, network: Network, radio: Str, is_slow: Bool) {
   chosen = @trace(test)
   @tests[at].judged_by = chosen
   ids = @ids()
-  shown = admin().get("/tests/{ids[at]}").json_at("trace")
-  for link_test in chosen { expect shown.contains(ids[link_test]) }
+  traced = shown(ids[at]).json_at("trace")
+  for link_test in chosen { expect traced.contains(ids[link_test]) }
 }
 
 fn queued_at(id: Str) -> Moment {
-  time.parse(admin().get("/tests/{id}").text_at("queued_at")) else panic("a time")
+  time.parse(shown(id).text_at("queued_at")) else panic("a time")
 }
 
 fn Model.prune(edit self, cutoff: Moment) {
@@ -188,18 +191,17 @@ fn Model.jump(edit self, by: Duration) {
 
 fn Model.check_watch(self) {
   watch = @watch else return
-  shown = admin().get("/watches/w")
-  expect shown.int_at("skipped") == watch.skipped
-  expect shown.text_at("latest.id") == @ids()[watch.latest]
+  listed = admin().get("/watches/w")
+  expect listed.int_at("skipped") == watch.skipped
+  expect listed.text_at("latest.id") == @ids()[watch.latest]
 }
 
-const line: [Str; 4] = ["gw", "ridge", "mast", "h1"]
 const jumps = [-25m, -8m, 8m, 14m, 25m, 55m, 130m]
 
 // Most routes go one way with one size, so that tests often match.
 fn draw_plan(edit rng: random.Rng, links: Int) -> (List<Str>, Int) {
-  first = rng.below(line.size - links)
-  var route = copy line[first..=first + links]
+  first = rng.below(the_route.size - links)
+  var route = copy the_route[first..=first + links]
   if rng.below(8) == 0 { route.reverse() }
   (route, if rng.below(8) == 0 { 2000 } else { 1000 })
 }
@@ -230,7 +232,7 @@ test "turns, shared evidence and pruning agree with a plain model" (seed: u64) {
           cutoff = if rng.choice(ids) is some(id) { queued_at(id) } else { now() }
           model.prune(cutoff + 1ms * rng.below(2))
         }
-        else => model.run_next_test(network, line[rng.below(line.size)], rng.below(3) > 0)
+        else => model.run_next_test(network, the_route[rng.below(the_route.size)], rng.below(3) > 0)
       }
 
       model.check_watch()

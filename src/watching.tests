@@ -1,15 +1,15 @@
 import tasks
 import time
 import server/scenarios { anonymous, becomes_true, kill, move_clock, set_disk_fault, start, wait }
-import ./homes { at, cancel, count_of, fast, now, set_clock, slow, watch_home, with_homes }
-import ./scenes { admin, set_link, status_of }
+import ./homes { at, fast, slow, watch_home, with_homes }
+import ./scenes { admin, cancel, count_of, now, set_clock, set_link, shown, status_of }
 
 with scenarios
 
 // The number of watch h1's tests, its skipped turns, and the time of day of its next turn.
 fn turns() -> (Int, Int, Text) {
-  shown = admin().get("/watches/h1")
-  (count_of("/watches/h1/tests"), shown.int_at("skipped"), copy shown.text_at("next_at")[11..16])
+  watch = admin().get("/watches/h1")
+  (count_of("/watches/h1/tests"), watch.int_at("skipped"), copy watch.text_at("next_at")[11..16])
 }
 
 fn next_at() -> Moment {
@@ -80,7 +80,7 @@ test "a turn is skipped if its test would be refused, and the watch still holds 
 
     expect admin().delete("/watches/h1").status() == 204
     expect admin().get("/watches/h1").status() == 404
-    expect admin().get("/tests/{id}").text_at("watch") == "h1"
+    expect shown(id).text_at("watch") == "h1"
     expect admin().delete("/links/mast/h1").status() == 204
     set_clock(at("08:01"))
     expect count_of("/tests") == 1
@@ -93,7 +93,7 @@ test "an unfinished trace skips no turn, and the new test joins the back of the 
     traced = network.measure("gw", "h1", slow)
     set_clock(at("07:00"))
     expect turns() == (2, 0, "08:00")
-    expect admin().get("/tests/{traced}").text_at("trace.conclusion") == "tracing"
+    expect shown(traced).text_at("trace.conclusion") == "tracing"
     expect admin().get("/tests").text_at("items.0.watch") == "h1"
   })
 }

@@ -1,8 +1,8 @@
 import tasks
 import server/scenarios { wait }
 import ./scenes {
-  accept_work, admin, report_work, ask_for_work, new_line, new_test, set_link, start_work,
-  status_of, with_server,
+  accept_work, admin, ask_for_work, cancel, new_line, new_test, report_work, set_link, shown,
+  start_work, status_of, with_server,
 }
 
 with scenarios
@@ -71,7 +71,7 @@ test "an offer can be canceled, and a running test can't" {
     [a, b] = new_line(["a", "b"], "36") else panic("two radios")
     (first, second) = (new_test(["a", "b"]), new_test(["a", "b"]))
     work = ask_for_work(a)
-    expect admin().post("/tests/{first}/cancel", "").status() == 200
+    cancel(first)
     expect accept_work(a, work).text_at("error") == "attempt_over"
     _ = start_work(a, b)
     expect admin().post("/tests/{second}/cancel", "").text_at("error") == "running"
@@ -116,8 +116,8 @@ test "a test counts, and gives up the air, only when both ends have reported" {
     expect ask_for_work(c).text_at("step") == "report"
     expect report_work(c, work, 900_000, 1500).status() == 204
     expect report_work(c, work, 900_000, 1500).status() == 204
-    shown = admin().get("/tests/{id}")
-    expect shown.text_at("status") == "measured" and shown.int_at("measurement.kbps") == 3600
+    result = shown(id)
+    expect result.text_at("status") == "measured" and result.int_at("measurement.kbps") == 3600
     expect admin().post("/tests/{id}/cancel", "").text_at("error") == "ended"
     expect ask_for_work(b).text_at("test") == next
   })
@@ -130,7 +130,7 @@ test "reports that can't both be true don't count, and the test is run again" {
     first = start_work(a, b)
     _ = report_work(a, first, 10, 1000)
     _ = report_work(b, first, 11, 1000)
-    expect admin().get("/tests/{id}").text_at("missed_attempts.0.reason") == "mismatched"
+    expect shown(id).text_at("missed_attempts.0.reason") == "mismatched"
     expect ask_for_work(a).status() == 204
     wait(1m)
     expect ask_for_work(a).int_at("attempt") == 2
@@ -145,15 +145,15 @@ test "a report of a longer time than any attempt lasts is refused, and may be ma
       id = new_test(["barn", "silo"], 5_000_000, slow_below: 2000)
       work = start_work(barn, silo)
       for radio in [barn, silo] {
-        before = admin().get("/tests/{id}")
+        before = shown(id)
         expect report_work(radio, work, 5_000_000, 90_001).status() == 400
-        expect admin().get("/tests/{id}").body == before.body
+        expect shown(id).body == before.body
         expect report_work(radio, work, 5_000_000, ms).status() == 204
       }
 
-      shown = admin().get("/tests/{id}")
-      expect shown.int_at("measurement.attempt") == 1 and shown.int_at("measurement.kbps") == kbps
-      expect shown.json_at("measurement.is_slow") == is_slow
+      result = shown(id)
+      expect result.int_at("measurement.attempt") == 1 and result.int_at("measurement.kbps") == kbps
+      expect result.json_at("measurement.is_slow") == is_slow
     }
   })
 }
