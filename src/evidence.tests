@@ -3,8 +3,8 @@ import ./homes {
   Network, ask, at, fast, size, slow, the_route, threshold, watch_body, watch_home, with_homes,
 }
 import ./scenes {
-  admin, cancel, count_of, new_test, report_work, set_clock, shown, start_work, status_of,
-  used_today,
+  admin, cancel, count_of, new_test, report_work, run_attempt, set_clock, shown, start_work,
+  status_of, used_today,
 }
 
 with scenarios
@@ -72,16 +72,12 @@ test "a trace shares the oldest waiting test that matches, whoever queued it" {
 }
 
 // The attempt doesn't count, since more arrives than was sent.
-fn miss_attempt(network: Network, from: Str, to: Str) {
-  (sender, receiver) = (network.radio(from), network.radio(to))
-  work = start_work(sender, receiver)
-  _ = (report_work(sender, work, 1, 1), report_work(receiver, work, 2, 1))
-}
+const mismatched = [(1, 1), (2, 1)]
 
 test "a shared test keeps its attempts and its expiry" {
   with_homes(network => {
     id = ask(["ridge", "mast"])
-    miss_attempt(network, "ridge", "mast")
+    _ = run_attempt(network.radio("ridge"), network.radio("mast"), _ => mismatched)
     set_clock(at("06:00") + 167h)
     route = slow_watch(network, "h1")
     expect suspects(route)[1] == id and shown(id).int_at("missed_attempts.size") == 1
@@ -228,7 +224,7 @@ test "a link's last measurement is the one that was saved last, though the clock
 test "a link's last measurement may be of a test that was queued earlier" {
   with_homes(network => {
     older = ask(["ridge", "mast"])
-    miss_attempt(network, "ridge", "mast")
+    _ = run_attempt(network.radio("ridge"), network.radio("mast"), _ => mismatched)
     _ = measure_link(network, "ridge", "mast", fast)
     set_clock(at("06:02"))
     expect network.measure("ridge", "mast", slow) == older

@@ -6,7 +6,8 @@ import time
 import server/scenarios { Reply, TestClient, move_clock, start }
 import ./main
 import ./scenes {
-  admin, admin_token, measure, new_channel, new_line, new_radio, new_test, now, set_link,
+  admin, admin_token, measure, new_channel, new_line, new_radio, new_test, now, run_attempt,
+  set_link,
 }
 
 pub const allowance = 50_000_000
@@ -57,6 +58,11 @@ pub fn ask(route: [Str]) -> Text { new_test(route, size, threshold) }
 // Runs the next test of two radios to its end, at this speed, and returns its id.
 pub fn Network.measure(self, first: Str, second: Str, kbps: Int) -> Text {
   measure(@radio(first), @radio(second), kbps)
+}
+
+// Both ends report one quick packet, so the attempt is missed as `incomplete`.
+pub fn Network.break_off(self, first: Str, second: Str) {
+  _ = run_attempt(@radio(first), @radio(second), _ => [(1460, 1); 2])
 }
 
 pub fn Network.radio(self, name: Str) -> TestClient { @radios.get(name) else panic("a radio") }

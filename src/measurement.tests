@@ -1,8 +1,7 @@
 import server/scenarios { wait }
 import ./homes { Network, ask, fast, slow, the_route, with_route }
 import ./scenes {
-  jump_clock, new_line, new_test, report_work, shown, start_work, status_of, used_today,
-  with_server,
+  Said, jump_clock, new_line, new_test, run_attempt, shown, status_of, used_today, with_server,
 }
 
 with scenarios
@@ -15,16 +14,10 @@ fn trace_to_middle_link(network: Network) -> (Text, Text) {
   (route, shown(route).text_at("trace.suspects.0.test"))
 }
 
-fn break_off(network: Network) {
-  (ridge, mast) = (network.radio("ridge"), network.radio("mast"))
-  work = start_work(ridge, mast)
-  for end in [ridge, mast] { expect report_work(end, work, 1460, 1).status() == 204 }
-}
-
 test "an attempt that breaks off clears no link, and is tried again" {
   with_route(network => {
     (route, link) = trace_to_middle_link(network)
-    break_off(network)
+    network.break_off("ridge", "mast")
     expect status_of(link) == "waiting" and shown(link).int_at("missed_attempts.size") == 1
     expect shown(link).text_at("missed_attempts.0.reason") == "incomplete"
     expect shown(route).text_at("trace.suspects.0.verdict") == "pending"
@@ -41,7 +34,7 @@ test "a link whose every attempt breaks off is unmeasured" {
   with_route(network => {
     (route, link) = trace_to_middle_link(network)
     for _ in 0..5 {
-      break_off(network)
+      network.break_off("ridge", "mast")
       jump_clock(125m)
     }
 
@@ -52,7 +45,7 @@ test "a link whose every attempt breaks off is unmeasured" {
 }
 
 // The test's bytes, each end's bytes and ms, and the result, against 5,000 kbit/s.
-const first_attempts: [(Int, (Int, Int), (Int, Int), Str); 8] = [
+const first_attempts: [(Int, Said, Said, Str); 8] = [
   (5_000_000, (5_000_000, 150), (100_000, 150), "incomplete"),
   (5_000_000, (5_000_000, 1000), (2_499_999, 1000), "incomplete"),
   (5_000_000, (5_000_000, 1000), (2_500_000, 1000), "20000 kbit/s, slow: false"),
@@ -74,9 +67,7 @@ test "an attempt breaks off if under half of its bytes arrive, in under 30 s" {
   with_server(() => {
     [gw, ridge] = new_line(["gw", "ridge"], "36") else panic("two radios")
     id = new_test(["gw", "ridge"], bytes, slow_below: 5000)
-    work = start_work(gw, ridge)
-    expect report_work(gw, work, sent.0, sent.1).status() == 204
-    expect report_work(ridge, work, received.0, received.1).status() == 204
+    _ = run_attempt(gw, ridge, _ => [sent, received])
     expect result_of(id) == expected
   })
 }

@@ -275,10 +275,8 @@ test "a link's last measurement stays with one that it replaced, though that was
 
 test "one prune removes a slow route, its old measurement, and the older test that replaced that" {
   with_route(network => {
-    (ridge, mast) = (network.radio("ridge"), network.radio("mast"))
     older = ask(["ridge", "mast"])
-    work = start_work(ridge, mast)
-    for end in [ridge, mast] { _ = report_work(end, work, 1460, 1) }
+    network.break_off("ridge", "mast")
     _ = trace_by_old_measurement(network)
     set_clock(at("06:10"))
     expect network.measure("ridge", "mast", fast) == older

@@ -126,13 +126,22 @@ pub fn report_work(radio: TestClient, work: Reply, bytes: Int, ms: Int) -> Reply
   )
 }
 
-// Runs the next test of two radios to its end, at this speed, and returns its id.
-pub fn measure(first: TestClient, second: TestClient, kbps: Int) -> Text {
+// The bytes and the ms that one end reports.
+pub type Said = (Int, Int)
+
+// Starts the next test of two radios, has each report in turn, and returns its id. `reports` is
+// given the test's bytes.
+pub fn run_attempt(first: TestClient, second: TestClient, reports: fn(Int) -> [Said; 2]) -> Text {
   work = start_work(first, second)
-  bytes = work.int_at("bytes")
-  for radio in [first, second] {
-    expect report_work(radio, work, bytes, (bytes * 8).ceil_div(kbps)).status() == 204
+  said = reports(work.int_at("bytes"))
+  for i, radio in [first, second] {
+    expect report_work(radio, work, said[i].0, said[i].1).status() == 204
   }
 
   work.text_at("test")
+}
+
+// Both ends report all of the bytes, at this speed.
+pub fn measure(first: TestClient, second: TestClient, kbps: Int) -> Text {
+  run_attempt(first, second, bytes => [(bytes, (bytes * 8).ceil_div(kbps)); 2])
 }
