@@ -104,6 +104,11 @@ pub fn silent_radios() -> Text { admin().get("/silent-radios").json_at("items") 
 
 pub fn ask_for_work(radio: TestClient) -> Reply { radio.post("/work", "") }
 
+// The step, and its time left in seconds, rounded up.
+pub fn step_of(work: Reply) -> Text {
+  "{work.text_at("step")} {work.int_at("ms_left").ceil_div(1000)}"
+}
+
 fn attempt_path(work: Reply) -> Text {
   "/tests/{work.text_at("test")}/attempts/{work.int_at("attempt")}"
 }

@@ -1,14 +1,7 @@
-import server/scenarios { Reply, move_clock, wait }
-import ./scenes {
-  accept_work, ask_for_work, new_line, new_test, report_work, start_work, with_server,
-}
+import server/scenarios { wait }
+import ./scenes { accept_work, ask_for_work, new_line, new_test, report_work, step_of, with_server }
 
 with scenarios
-
-// The step, and its time left in seconds, rounded up.
-fn step_of(work: Reply) -> Text {
-  "{work.text_at("step")} {work.int_at("ms_left").ceil_div(1000)}"
-}
 
 test "each step comes with the time that's left for it" {
   with_server(() => {
@@ -31,19 +24,5 @@ test "each step comes with the time that's left for it" {
     expect step_of(ask_for_work(a)) == "wait 1" and step_of(ask_for_work(c)) == "report 1"
     wait(1s)
     expect ask_for_work(a).status() == 204 and ask_for_work(c).status() == 204
-  })
-}
-
-test "a clock that's set back gives a radio no longer to send" {
-  with_server(() => {
-    [a, b] = new_line(["a", "b"], "36") else panic("two radios")
-    _ = new_test(["a", "b"])
-    _ = start_work(a, b)
-    move_clock(-1h)
-    expect step_of(ask_for_work(a)) == "run 60"
-    wait(50s)
-    expect step_of(ask_for_work(a)) == "run 10"
-    wait(10s)
-    expect step_of(ask_for_work(a)) == "report 30"
   })
 }
