@@ -135,6 +135,17 @@ test "a route that isn't a watch's leaves no room" {
   })
 }
 
+test "a test that's queued after a watch's route is offered doesn't stop it from starting" {
+  with_route(network => {
+    expect set_link("ridge", "mast", "40", 9_999_999).status() == 200
+    route = watch_home("h1").text_at("latest.id")
+    expect ask_for_work(network.radio("gw")).text_at("test") == route
+    link = ask(["ridge", "mast"])
+    expect network.measure("gw", "h1", fast) == route and status_of(route) == "measured"
+    expect ask_for_work(network.radio("ridge")).status() == 204 and status_of(link) == "waiting"
+  })
+}
+
 type Rival = matching | retrying | silent | week_old | reversed | larger | stricter
 
 test "a watch's route gives way only to a matching test that's under a week old" {

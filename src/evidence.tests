@@ -1,10 +1,11 @@
 import server/scenarios { Reply, kill, move_clock, start }
 import ./homes {
-  Network, ask, at, fast, size, slow, the_route, threshold, watch_body, watch_home, with_homes,
+  Network, allowance, ask, at, fast, size, slow, the_route, threshold, watch_body, watch_home,
+  with_homes, with_route,
 }
 import ./scenes {
-  admin, cancel, count_of, new_test, report_work, run_attempt, set_clock, shown, start_work,
-  status_of, used_today,
+  admin, cancel, count_of, new_channel, new_test, report_work, run_attempt, set_clock, set_link,
+  shown, start_work, status_of, used_today,
 }
 
 with scenarios
@@ -205,6 +206,19 @@ test "a recent measurement comes before a waiting test, and the choice is final"
     expect network.measure("ridge", "mast", fast) == waiting
     set_clock(at("08:00"))
     expect shown(route).body == chosen.body
+  })
+}
+
+test "a recent measurement still counts after its link is entered again on a new channel" {
+  with_route(network => {
+    first = measure_link(network, "ridge", "mast", slow)
+    expect admin().delete("/links/ridge/mast").status() == 204
+    new_channel("48")
+    expect set_link("ridge", "mast", "48", allowance).status() == 200
+
+    route = slow_watch(network, "h1")
+    expect verdicts(route) == ["pending", "slow", "pending"] and suspects(route)[1] == first
+    expect count_of("/tests") == 4
   })
 }
 

@@ -1,7 +1,8 @@
 import server/scenarios { wait }
+import ./homes { allowance, ask, with_route }
 import ./scenes {
   admin, ask_for_work, new_channel, new_line, new_test, report_work, set_link, shown, start_work,
-  with_server,
+  status_of, with_server,
 }
 
 with scenarios
@@ -30,6 +31,24 @@ test "running tests that turn out to be within earshot don't count, and are run 
     wait(1m)
     expect start_work(a, b).text_at("step") == "run"
     expect ask_for_work(x).status() == 204
+  })
+}
+
+test "a spoiled attempt is missed as interfered, even if it's also mismatched or incomplete" {
+  with_route(_ => {
+    [a, b] = new_line(["a", "b"], "48", allowance) else panic("two radios")
+    [x, y] = new_line(["x", "y"], "48", allowance) else panic("two radios")
+    ids = [ask(["a", "b"]), ask(["x", "y"])]
+    (first, second) = (start_work(a, b), start_work(x, y))
+    expect admin().put("/earshot/b/x", "").status() == 204
+
+    expect report_work(a, first, 1000, 1).status() == 204
+    expect report_work(b, first, 1460, 1).status() == 204
+    for end in [x, y] { expect report_work(end, second, 1460, 1).status() == 204 }
+    for id in ids {
+      expect status_of(id) == "waiting" and shown(id).int_at("missed_attempts.size") == 1
+      expect shown(id).text_at("missed_attempts.0.reason") == "interfered"
+    }
   })
 }
 

@@ -138,6 +138,25 @@ test "a cancel that repeats its idempotency key doesn't show a pruned test" {
   })
 }
 
+test "a prune ignores its idempotency key, and a pruned test's key queues nothing" {
+  with_route(_ => {
+    plan = `{"route":["gw","ridge","mast","h1"],"bytes":5000000,"slow_below_kbps":5000}`
+    asker = admin().with_header("idempotency-key", "a")
+    first = asker.post("/tests", plan)
+    cancel(first.text_at("id"))
+
+    pruner = admin().with_header("idempotency-key", "b")
+    for removed in [1, 0] {
+      reply = pruner.post("/tests/prune", `{"before":"2027-03-02T00:00:00Z"}`)
+      expect reply.int_at("removed") == removed
+    }
+
+    again = asker.post("/tests", plan)
+    expect again.status() == 201 and again.text_at("status") == "waiting"
+    expect again.body == first.body and count_of("/tests") == 0
+  })
+}
+
 test "failed and expired tests go, and a silence that one of them began stays" {
   with_route(network => {
     ids = [ask(["gw", "ridge"]), ask(["mast", "h1"])]

@@ -1,4 +1,5 @@
 import server/scenarios
+import ./homes { ask, the_route, with_route }
 import ./scenes {
   admin, ask_for_test, count_of, measure, new_line, new_test, shown, status_of, with_server,
 }
@@ -14,6 +15,19 @@ test "tests wait in the queue, and are listed newest first" {
     listed = admin().get("/tests")
     expect listed.text_at("items.0.id") == second and listed.text_at("items.1.id") == first
     expect admin().get("/tests/nothing").status() == 404
+  })
+}
+
+test "a page has 100 tests, unless it's asked for 1 to 1,000" {
+  with_route(_ => {
+    ids = List.filled_by(101, _ => ask(the_route))
+    first = admin().get("/tests")
+    expect first.int_at("items.size") == 100
+    for i in 0..100 { expect first.text_at("items.{i}.id") == ids[100 - i] }
+
+    last = admin().get("/tests?from={first.text_at("next")}")
+    expect last.body == "\{\"items\":[{shown(ids[0]).body}]}"
+    for limit in [0, 1001] { expect admin().get("/tests?limit={limit}").status() == 400 }
   })
 }
 

@@ -8,13 +8,48 @@ import server/scenarios {
 }
 import ./homes { Network, ask, size, with_route }
 import ./scenes {
-  accept_work, ask_for_work, new_line, new_test, report_work, shown, silent_radios, start_work,
+  accept_work, ask_for_work, new_line, new_test, now, report_work, shown, silent_radios, start_work,
   status_of, step_of, with_server,
 }
 
 with scenarios
 
 fn real_ms() -> Int { checkpoint().since }
+
+// ## A restart
+
+test "an offer keeps its acceptance and the rest of its time through a restart" {
+  with_route(network => {
+    (gw, ridge) = (network.radio("gw"), network.radio("ridge"))
+    _ = ask(["gw", "ridge"])
+    _ = accept_work(gw, ask_for_work(gw))
+    wait(20s)
+    kill()
+    start([])
+
+    (waiting, offer) = (ask_for_work(gw), ask_for_work(ridge))
+    expect waiting.text_at("step") == "wait" and offer.text_at("step") == "accept"
+    for work in [waiting, offer] { expect 39_000 < work.int_at("ms_left") < 40_000 }
+    expect offer.int_at("attempt") == 1 and accept_work(ridge, offer).text_at("step") == "run"
+  })
+}
+
+test "a pause before a retry keeps the rest of its time through a restart" {
+  with_route(network => {
+    _ = ask(["gw", "ridge"])
+    network.break_off("gw", "ridge")
+    reported_at = now()
+    wait(30s)
+    kill()
+    start([])
+
+    wait(reported_at + 55s - now())
+    expect ask_for_work(network.radio("gw")).status() == 204
+    wait(reported_at + 61s - now())
+    work = ask_for_work(network.radio("gw"))
+    expect work.text_at("step") == "accept" and work.int_at("attempt") == 2
+  })
+}
 
 // ## A full disk, and full memory
 

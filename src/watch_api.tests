@@ -1,7 +1,7 @@
 import tasks
 import time
 import server/scenarios { power_loss, start }
-import ./homes { fast, size, slow, watch_body, watch_home, with_homes }
+import ./homes { fast, size, slow, the_route, watch_body, watch_home, with_homes, with_route }
 import ./scenes { admin, cancel, count_of, new_test, shown, status_of }
 
 with scenarios
@@ -61,6 +61,25 @@ test "a watch that's refused adds no watch and no test" {
     expect count_of("/tests") == 1
     expect watch_home("h2", every_hours: 168, bytes: 625).status() == 201
     expect watch_home("h3", every_hours: 1, bytes: 50_000_000).status() == 201
+  })
+}
+
+test "a watch gets its test's refusal before it's told that its name is taken" {
+  with_route(_ => {
+    expect admin().post("/watches", watch_body("w", the_route)).status() == 201
+    refusals = [
+      (watch_body("w", the_route, bytes: 624), 400, "too_small"),
+      (watch_body("w", ["gw", "mast"]), 404, "unknown_link"),
+      (watch_body("w", the_route, bytes: 50_000_001), 409, "too_large"),
+      (watch_body("w", the_route), 409, "name_taken"),
+    ]
+
+    for (body, status, code) in refusals {
+      reply = admin().post("/watches", body)
+      expect reply.status() == status and reply.text_at("error") == code
+    }
+
+    expect count_of("/tests") == 1
   })
 }
 
