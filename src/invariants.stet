@@ -194,7 +194,7 @@ pub fn silences_have_causes(before: State, after: State, caller: Str, now: Momen
     not after.tests.all_changes(before.tests, (id, old_test, _) => {
       was = old_test else return true
       :offered(offer) = was.phase else return true
-      has_lapsed = now >= offer.made_at + 60s or has_run_out(before, after, id)
+      has_lapsed = now >= offer.made_at + 60s or timer_has_ended(before, after, id)
       not (has_lapsed and (owes_answer(was, :sender, radio) or owes_answer(was, :receiver, radio)))
     })
   })
@@ -204,9 +204,9 @@ fn owes_answer(test: SpeedTest, role: Role, radio: Str) -> Bool {
   test.phase is :offered(offer) and is_end(test, role, radio) and offer.accepted_by != some(role)
 }
 
-// The timer that the test had before this change has ended.
-fn has_run_out(before: State, after: State, id: Str) -> Bool {
-  before.timers.get(id) is some(end) and after.last_reading() >= end
+// The test had a timer before this change, and the change's own reading has reached it.
+fn timer_has_ended(before: State, after: State, id: Str) -> Bool {
+  before.timers.ends.get(id) is some(end) and after.timers.last_reading() >= end
 }
 
 pub fn starts_are_clear(before: State, after: State) -> Bool {
@@ -328,7 +328,7 @@ pub fn runs_keep_the_air(before: State, after: State, caller: Str, now: Moment) 
     was = old_test else return true
     :running(run) = was.phase else return true
     if new_test?.phase is some(:running(_)) { return true }
-    if now >= run.deadline() or has_run_out(before, after, id) { return true }
+    if now >= run.deadline() or timer_has_ended(before, after, id) { return true }
     is_last_end = (run.sent is not none and is_end(was, :receiver, caller))
       or (run.received is not none and is_end(was, :sender, caller))
 
@@ -347,10 +347,10 @@ pub fn attempts_keep_their_timers(before: State, after: State) -> Bool {
       else => return true
     }
 
-    after.timers.get(id) == some(after.last_reading() + length)
+    after.timers.ends.get(id) == some(after.timers.last_reading() + length)
   })
 
-  are_set and after.timers.all_changes(before.timers, (id, old_end, new_end) => {
+  are_set and after.timers.ends.all_changes(before.timers.ends, (id, old_end, new_end) => {
     match (before.tests.get(id)?.phase, after.tests.get(id)?.phase) {
       (some(:offered(_)), some(:offered(_))) | (some(:running(_)), some(:running(_))) =>
         old_end is none or new_end == old_end
@@ -364,8 +364,8 @@ pub fn runs_outlast_their_timers(before: State, after: State) -> Bool {
   after.tests.all_changes(before.tests, (id, old_test, new_test) => {
     (some(was), some(test)) = (old_test, new_test) else return true
     if was.phase is not :running(_) or test.phase is :running(_) { return true }
-    end = before.timers.get(id) else return true
-    after.last_reading() >= end or has_both_reports(test, was.misses.size)
+    end = before.timers.ends.get(id) else return true
+    after.timers.last_reading() >= end or has_both_reports(test, was.misses.size)
   })
 }
 
@@ -499,7 +499,7 @@ pub fn changes_only_own_tests(before: State, after: State, caller: Str, now: Mom
   after.tests.all_changes(before.tests, (id, old_test, new_test) => {
     (some(was), some(test)) = (old_test, new_test) else return true
     is_overdue = (was.deadline() is some(due) and now >= due)
-      or (was.holds_air() and has_run_out(before, after, id))
+      or (was.holds_air() and timer_has_ended(before, after, id))
 
     test == was
       or (test.phase is not :canceled

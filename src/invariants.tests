@@ -59,9 +59,11 @@ fn start(edit state: State, now: Moment = noon) {
 }
 
 fn set_timer(edit state: State, id: Str, length: Duration) {
-  state.readings.put("last", Clock.monotonic())
-  state.timers.put(id, state.last_reading() + length)
+  state.timers.keep_reading(Clock.monotonic())
+  state.timers.ends.put(id, state.timers.last_reading() + length)
 }
+
+fn timer_end(state: State) -> MonotonicTime { state.timers.ends.get("t") else panic("a timer") }
 
 fn offer(edit state: State, id: Str = "t") {
   _ = state.tests.update(id, test => { test.phase = accepted_by(none) })
@@ -181,14 +183,15 @@ test "a run has a timer from its start, which nothing cuts short or overrules" {
   var before = line_with(accepted_by(:sender))
   untimed = broken_by(before, "b", state => {
     start(edit state)
-    state.timers.remove("t")
+    state.timers.ends.remove("t")
   })
 
   expect untimed.contains("keeps its timer")
   start(edit before)
-  expect broken_by(before, "", state => state.timers.remove("t")).contains("keeps its timer")
-  sooner = before.timer_end("t") - 1ms
-  expect broken_by(before, "", state => state.timers.put("t", sooner)).contains("keeps its timer")
+  expect broken_by(before, "", state => state.timers.ends.remove("t")).contains("keeps its timer")
+  sooner = timer_end(before) - 1ms
+  expect broken_by(before, "", state => state.timers.ends.put("t", sooner))
+    .contains("keeps its timer")
   expect broken_by(before, "", state => set_phase(edit state, :waiting), noon + 1h)
     .contains("before its timer ends")
 }
@@ -202,20 +205,21 @@ test "an offer's or a run's timer can't be too long, or be put off" {
   expect overlong.contains("keeps its timer")
   var before = line_with(:waiting)
   if each(true, false) { offer(edit before) } else { start(edit before) }
-  later = before.timer_end("t") + 1ms
-  expect broken_by(before, "a", state => state.timers.put("t", later)).contains("keeps its timer")
+  later = timer_end(before) + 1ms
+  expect broken_by(before, "a", state => state.timers.ends.put("t", later))
+    .contains("keeps its timer")
 }
 
 // Ends the attempt by a steady clock that's this far ahead of the real one.
 fn time_out(edit state: State, ahead: Duration) {
-  state.readings.put("last", Clock.monotonic() + ahead)
+  state.timers.keep_reading(Clock.monotonic() + ahead)
   set_phase(edit state, :waiting)
 }
 
 test "a job can end an attempt before its deadline only once its timer has really run out" {
   var before = line_with(:waiting)
   if each(true, false) { offer(edit before) } else { start(edit before) }
-  _ = tasks.sleep(before.timer_end("t") - Clock.monotonic() - 1s)
+  _ = tasks.sleep(timer_end(before) - Clock.monotonic() - 1s)
   expect broken_by(before, "", state => time_out(edit state, 0s)) != ""
   expect broken_by(before, "", state => time_out(edit state, 1s)).contains("counted early")
   _ = tasks.sleep(1s)

@@ -32,9 +32,8 @@ pub fn add(edit state: State, edit tx: Tx, take plan: Plan, take watch: WatchTag
   id
 }
 
-pub fn cancel(edit state: State, id: Str) {
+pub fn cancel(edit state: State, tx: Tx, id: Str) {
   var test = error.found(state.tests.get(id))
   test.cancel()
-  state.timers.remove(id)
-  state.tests.put(id, test)
+  state.save_test(id, test, tx.now, Clock.monotonic())
 }

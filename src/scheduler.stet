@@ -11,6 +11,7 @@ import ./measurement { Report }
 import ./mesh { pair }
 import ./speed_test { Role, SpeedTest, time_to_accept, time_to_send }
 import ./state { Silence, State }
+import ./timers { TimerStatus }
 import ./tracing
 
 // Returns the offered or running test that this radio is an end of.
@@ -48,8 +49,7 @@ pub fn offer(edit state: State, tx: Tx, id: Str) {
   }
 
   test.offer(tx.now)
-  state.set_timer(id, test, tx.now, steady)
-  state.tests.put(id, test)
+  state.save_test(id, test, tx.now, steady)
 }
 
 fn needs_only_air(
@@ -59,7 +59,7 @@ fn needs_only_air(
   now: Moment,
   steady: MonotonicTime,
 ) -> Bool {
-  test.is_ready(now, state.has_run_out(id, steady))
+  test.is_ready(now, state.timers.status(id, steady) is :run_out)
     and not state.silent.has(test.plan.radio_for(:sender))
     and not state.silent.has(test.plan.radio_for(:receiver))
     and allowance.ends_today(now, time_to_accept + time_to_send)
@@ -86,7 +86,7 @@ pub fn accept(edit state: State, tx: Tx, id: Str, attempt: Int) {
   claim if (old state).tests.row(id)?.phase is some(:offered(_))
       and state.tests.row(id)?.phase is some(:running(_)) {
     any Clock.monotonic() returned steady {
-      state.timers.row(id) is some(end) and end >= steady + 90s
+      state.timers.ends.row(id) is some(end) and end >= steady + 90s
     }
   }
 
@@ -99,10 +99,9 @@ pub fn accept(edit state: State, tx: Tx, id: Str, attempt: Int) {
 
     if not allowance.ends_today(tx.now, time_to_send) { fail allowance.used_up() }
     state.usage.charge(state.mesh, test.plan, time.date(tx.now))
-    state.set_timer(id, test, tx.now, Clock.monotonic())
   }
 
-  state.tests.put(id, test)
+  state.save_test(id, test, tx.now, Clock.monotonic())
 }
 
 // A slow route's narrower tests are queued in the same change as its result.
@@ -112,13 +111,12 @@ pub fn report(edit state: State, edit tx: Tx, id: Str, attempt: Int, new_report:
   var test = error.found(state.tests.get(id))
   was_running = test.is_running()
   test.report(callers_role(test, tx), attempt, new_report, tx.now)
-  if was_running and not test.is_running() { state.set_timer(id, test, tx.now, Clock.monotonic()) }
   if was_running and test.phase is :measured(_) { test.result_id = tx.new_id() }
   if was_running and test.is_slow() and test.plan.route.size > 2 {
     test.link_tests = tracing.choose_link_tests(edit state.tests, edit tx, id, test)
   }
 
-  state.tests.put(id, test)
+  state.save_test(id, test, tx.now, Clock.monotonic())
 }
 
 // What a radio says about one attempt is never applied to another.
@@ -127,11 +125,11 @@ spec fn changes_only_attempt(before: State, after: State, id: Str, attempt: Int)
     or (before.tests.row(id) is some(test) and attempt == test.misses.size + 1)
 }
 
-// Moves a test on if its time is up. An offer's is by either clock, and a run's by its timer.
+// Moves a test on if its time is up.
 pub fn time_out(edit state: State, edit tx: Tx, id: Str) {
   // Whatever the date is, a run is left alone until its timer has run out. An offer or a run whose
   // timer has run out is missed, and gives up the air.
-  claim if (old state).tests.row(id) is some(was) and (old state).timers.row(id) is some(end) {
+  claim if (old state).tests.row(id) is some(was) and (old state).timers.ends.row(id) is some(end) {
     any Clock.monotonic() returned steady {
       if steady < end {
         not was.is_running() or identical(state, old state)
@@ -153,9 +151,7 @@ pub fn time_out(edit state: State, edit tx: Tx, id: Str) {
   // It may have ended and been pruned since it fell due.
   var test = state.tests.get(id) else return
   steady = Clock.monotonic()
-  if test.is_running() and steady < state.timer_end(id) { return }
-  deadline = test.deadline() else return
-  if tx.now < deadline and not (test.holds_air() and state.has_run_out(id, steady)) { return }
+  if not is_overdue(test, tx.now, state.timers.status(id, steady)) { return }
 
   if test.phase is :offered(lapsed) {
     for role in Role.all {
@@ -166,8 +162,19 @@ pub fn time_out(edit state: State, edit tx: Tx, id: Str) {
   }
 
   test.time_out(tx.now)
-  state.set_timer(id, test, tx.now, steady)
-  state.tests.put(id, test)
+  state.save_test(id, test, tx.now, steady)
+}
+
+// A waiting test expires by the clock, and an offer lapses by the clock or its timer. A run's
+// radios may still be sending whatever the date is, so it goes by its timer if it has one.
+fn is_overdue(test: SpeedTest, now: Moment, timer: TimerStatus) -> Bool {
+  is_past_deadline = test.deadline() is some(deadline) and now >= deadline
+  match test.phase {
+    :waiting => is_past_deadline
+    :offered(_) => is_past_deadline or timer is :run_out
+    :running(_) => if timer is :missing { is_past_deadline } else { timer is :run_out }
+    :measured(_) | :failed | :expired | :canceled => false
+  }
 }
 
 pub fn end_silence(edit state: State, edit tx: Tx) {

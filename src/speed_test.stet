@@ -34,16 +34,31 @@ pub fn Plan.role_of(self, radio: Str) -> Role? {
   if radio == @radio_for(:receiver) { :receiver } else { none }
 }
 
+pub type StageKind = offer | run | pause
+
+// An offer, a run, or the pause before a retry, as the clock has it. Each has a timer too.
+pub data Stage { kind: StageKind, began: Moment, length: Duration }
+
+pub fn Stage.ends_at(self) -> Moment { @began + @length }
+
 // Only the first acceptance is kept here, since the second starts the test.
 pub data Offer { made_at: Moment, accepted_by: Role? = none }
 
-pub fn Offer.deadline(self) -> Moment { @made_at + time_to_accept }
+fn Offer.stage(self) -> Stage {
+  Stage { kind: :offer, began: @made_at, length: time_to_accept }
+}
+
+pub fn Offer.deadline(self) -> Moment { @stage().ends_at() }
 
 pub data Run {
   started_at: Moment,
   sent: Report? = none,
   received: Report? = none,
   is_spoiled: Bool = false,  // The map has since shown that another test was interfering.
+}
+
+fn Run.stage(self) -> Stage {
+  Stage { kind: :run, began: @started_at, length: time_to_send + time_to_report }
 }
 
 // The rules in invariants.stet call these two, and so wouldn't notice a slip in them.
@@ -56,7 +71,7 @@ pub fn Run.send_by(self) -> Moment {
 pub fn Run.deadline(self) -> Moment {
   claim result == @started_at + 90s
 
-  @send_by() + time_to_report
+  @stage().ends_at()
 }
 
 pub fn Run.report_from(self, role: Role) -> Report? {
@@ -116,33 +131,33 @@ pub fn SpeedTest.was_measured_after(self, other: SpeedTest) -> Bool {
 
 pub fn SpeedTest.expires_at(self) -> Moment { @queued_at + time_in_queue }
 
-pub fn SpeedTest.deadline(self) -> Moment? {
-  // No test waits for ever on a radio that has gone silent.
-  claim (result is not none) == @is_open()
-
+// Returns none if the test has ended, or is waiting for its first attempt.
+pub fn SpeedTest.stage(self) -> Stage? {
   match @phase {
-    :waiting => @expires_at()
-    :offered(offer) => offer.deadline()
-    :running(run) => run.deadline()
+    :waiting => {
+      miss = try @misses.last()
+      Stage { kind: :pause, began: miss.ended_at, length: retry_pauses[@misses.size - 1] }
+    }
+    :offered(offer) => offer.stage()
+    :running(run) => run.stage()
     :measured(_) | :failed | :expired | :canceled => none
   }
 }
 
-// Returns when its offer, its run or its pause before a retry began, and how long that lasts.
-pub fn SpeedTest.timed_stage(self) -> (Moment, Duration)? {
-  match @phase {
-    :waiting => @misses.last().map(miss => (miss.ended_at, retry_pauses[@misses.size - 1]))
-    :offered(offer) => (offer.made_at, time_to_accept)
-    :running(run) => (run.started_at, time_to_send + time_to_report)
-    :measured(_) | :failed | :expired | :canceled => none
-  }
+// When the clock says to give up on it. The end of a pause only lets it be offered again.
+pub fn SpeedTest.deadline(self) -> Moment? {
+  // No test waits for ever on a radio that has gone silent.
+  claim (result is not none) == @is_open()
+
+  if @phase is :waiting { return @expires_at() }
+  (try @stage()).ends_at()
 }
 
 // A pause is over as soon as either the clock or its timer says so.
 pub fn SpeedTest.is_ready(self, now: Moment, timer_has_run_out: Bool) -> Bool {
   if @phase is not :waiting or now >= @expires_at() { return false }
-  (missed_at, pause) = @timed_stage() else return true
-  timer_has_run_out or now >= missed_at + pause
+  pause = @stage() else return true
+  timer_has_run_out or now >= pause.ends_at()
 }
 
 pub fn SpeedTest.offer(edit self, now: Moment) {

@@ -10,6 +10,7 @@ import ./invariants
 import ./mesh { Mesh, Pair }
 import ./route { Route, crosses }
 import ./speed_test { Plan, SpeedTest }
+import ./timers { Timers }
 import ./watch { Watch, WatchIndexes }
 
 // Tests of one link match if they have the same sender, receiver, bytes and threshold.
@@ -79,13 +80,7 @@ pub data State {
   tests: Tests = store.Table(),  // oldest first
   silent: store.Table<Text, Silence> = store.Table(),
   watches: store.Table<Text, Watch, store.InMemory, WatchIndexes> = store.Table(),
-
-  // When each test's offer, run or pause ends in real time.
-  timers: store.Table<Text, MonotonicTime, store.Unsaved> = store.Table(),
-
-  // Its one row is the steady clock, as it was when a timer was last set. The rules go by that,
-  // since a proof doesn't know that a reading of their own would be no earlier.
-  readings: store.Table<Text, MonotonicTime, store.Unsaved> = store.Table(),
+  timers: Timers = Timers(),
 }
 
 pub State is store.Tables
@@ -102,7 +97,6 @@ pub State is saved_state.Stored {
       silent: _,
       watches: _,
       timers: _,
-      readings: _,
     } = after
 
     are_within_earshot = invariants.links_are_within_earshot(before.mesh, after.mesh)
@@ -158,7 +152,8 @@ pub State is saved_state.Stored {
     proved require kept_outlasting
 
     // This is only guarded, since a proof doesn't know that the steady clock never goes back.
-    tx.guard_rule("real time isn't counted early", after.last_reading() <= Clock.monotonic())
+    is_past = after.timers.last_reading() <= Clock.monotonic()
+    tx.guard_rule("real time isn't counted early", is_past)
 
     stay_put = invariants.channels_stay_put(before, after)
     kept_channels = tx.keeps_rule("a link keeps its channel while a test runs across it", stay_put)
@@ -255,24 +250,18 @@ pub fn State.check_token(self, token_hash: Text?) {
   if @mesh.radio_with_token(hash) is none { fail error.new(401, code: "token_revoked") }
 }
 
-pub fn State.timer_end(self, id: Str) -> MonotonicTime {
-  @timers.get(id) else MonotonicTime.distant_past()
-}
-
-pub fn State.has_run_out(self, id: Str, steady: MonotonicTime) -> Bool {
-  @timers.get(id) is some(end) and steady >= end
-}
-
-pub fn State.last_reading(self) -> MonotonicTime {
-  @readings.get("last") else MonotonicTime.distant_past()
-}
-
-// Call this as a test changes phase, or after a restart. Its timer gets what the clock says is left
-// of its offer, run or pause, but never more than all of it.
-pub fn State.set_timer(edit self, id: Str, test: SpeedTest, now: Moment, steady: MonotonicTime) {
-  @readings.put("last", steady)
-  (began, length) = test.timed_stage() else return @timers.remove(id)
-  @timers.put(id, steady + min(began + length - now, length))
+// Saves a test that has taken a step, and keeps its timer in step with it.
+pub fn State.save_test(
+  edit self,
+  id: Str,
+  take test: SpeedTest,
+  now: Moment,
+  steady: MonotonicTime,
+) {
+  was = @tests.get(id) else panic("a test takes a step only once it has been queued")
+  stage = test.stage()
+  if stage != was.stage() { @timers.set(id, stage, now, steady) }
+  @tests.put(id, test)
 }
 
 // Returns whether a slow route's trace judges one of its links by this test.

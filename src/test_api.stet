@@ -63,8 +63,8 @@ fn cancel_test(admin: Admin, request: Request, id: Str) -> Response {
   // Otherwise a repeated idempotency key would get its stored reply about a pruned test.
   if not database.state().tests.has(id) { fail error.not_found() }
 
-  database.write(request, admin, (state, _) => {
-    queue.cancel(edit state, id)
+  database.write(request, admin, (state, tx) => {
+    queue.cancel(edit state, tx, id)
     http.json_of(200, find_view(state, id))
   })
 }

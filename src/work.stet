@@ -179,14 +179,20 @@ fn attempt_time(state: State, radio: Str, now: Moment, steady: MonotonicTime) ->
     or result > now and any id: Text {
       state.tests.row(id) is some(test)
         and is_an_end(test, radio)
-        and test.timed_stage() is some((began, length))
-        and (result - began) + (state.timer_end(id) - steady) <= length
+        and test.stage() is some(stage)
+        and match state.timers.ends.row(id) {
+          some(end) => (result - stage.began) + (end - steady) <= stage.length
+          none => result == stage.ends_at()
+        }
     }
 
   (id, test) = scheduler.current_test(state, radio) else return now
-  (began, length) = test.timed_stage() else panic("an offer or a run is timed")
-  elapsed = length - (state.timer_end(id) - steady)
-  max(now, began + elapsed)
+  stage = test.stage() else panic("an offer or a run is a stage")
+
+  // Without a timer nothing would keep the air for the radio, so it's given no time.
+  end = state.timers.ends.get(id) else return max(now, stage.ends_at())
+  elapsed = stage.length - (end - steady)
+  max(now, stage.began + elapsed)
 }
 
 pub fn tell(radio: RadioCaller) -> Response {
@@ -211,7 +217,7 @@ pub fn tell(radio: RadioCaller) -> Response {
     if sent is some(told) and told.step is :run {
       any saved_state.Database<State>.state(_) returned state {
         any Clock.monotonic() returned steady {
-          state.timer_end(told.test) >= steady + 1ms * told.ms_left + 30s
+          state.timers.ends.row(told.test) is some(end) and end >= steady + 1ms * told.ms_left + 30s
         }
       }
     }
