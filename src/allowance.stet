@@ -19,12 +19,11 @@ pub fn Usage.on(self, radios: Pair, day: Date) -> ByteCount {
 }
 
 pub fn Usage.has_room(self, mesh: Mesh, plan: Plan, day: Date) -> Bool {
-  links_along(plan.route).all(radios => @with_test(mesh, radios, day, plan.bytes) is not none)
+  links_along(plan.route).all(radios => @with_bytes(mesh, radios, day, plan.bytes) is not none)
 }
 
 pub fn Usage.has_room_for_two(self, mesh: Mesh, radios: Pair, day: Date, bytes: ByteCount) -> Bool {
-  mesh.links.get(radios) is some(link)
-    and @on(radios, day) + 2 * bytes <= link.daily_allowance_bytes
+  @with_bytes(mesh, radios, day, 2 * bytes) is not none
 }
 
 // Charges all of a test's bytes to each link that it crosses. There are no refunds, since a test
@@ -49,7 +48,7 @@ pub fn Usage.charge(edit self, mesh: Mesh, plan: Plan, day: Date) {
     }
 
     radios = pair(plan.route[i - 1], plan.route[i])
-    total = @with_test(mesh, radios, day, plan.bytes) else fail used_up()
+    total = @with_bytes(mesh, radios, day, plan.bytes) else fail used_up()
     @days.put((radios.0, radios.1, day), total)
   }
 }
@@ -71,7 +70,7 @@ spec fn fits(usage: Usage, mesh: Mesh, plan: Plan, day: Date, i: Int) -> Bool {
 }
 
 // Returns what a link's usage would be with these bytes added, or none if that's too much.
-fn Usage.with_test(self, mesh: Mesh, radios: Pair, day: Date, bytes: ByteCount) -> ByteCount? {
+fn Usage.with_bytes(self, mesh: Mesh, radios: Pair, day: Date, bytes: Size) -> ByteCount? {
   link = try mesh.links.get(radios)
   total = @on(radios, day) + bytes
   if total <= link.daily_allowance_bytes { total } else { none }

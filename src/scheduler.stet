@@ -111,9 +111,13 @@ pub fn report(edit state: State, edit tx: Tx, id: Str, attempt: Int, new_report:
   var test = error.found(state.tests.get(id))
   was_running = test.is_running()
   test.report(callers_role(test, tx), attempt, new_report, tx.now)
-  if was_running and test.phase is :measured(_) { test.result_id = tx.new_id() }
-  if was_running and test.is_slow() and test.plan.route.size > 2 {
-    test.link_tests = tracing.choose_link_tests(edit state.tests, edit tx, id, test)
+
+  // A report that's repeated finds the test already measured, and adds nothing.
+  if was_running and test.phase is :measured(_) {
+    test.result_id = tx.new_id()
+    if test.is_slow() and test.plan.route.size > 2 {
+      test.link_tests = tracing.choose_link_tests(edit state.tests, edit tx, id, test)
+    }
   }
 
   state.save_test(id, test, tx.now, Clock.monotonic())

@@ -80,6 +80,21 @@ pub fn Run.report_from(self, role: Role) -> Report? {
 
 pub type MissReason = unaccepted | unreported | mismatched | interfered | incomplete
 
+type Outcome = counts(Measurement) | missed(MissReason)
+
+// Returns none until both ends have reported.
+fn Run.outcome(self, plan: Plan) -> Outcome? {
+  (sent, received) = (try @sent, try @received)
+  if @is_spoiled { return :missed(:interfered) }
+  if received.bytes > sent.bytes { return :missed(:mismatched) }
+  measurement = Measurement { started_at: @started_at, sent, received }
+  if measurement.broke_off(plan.bytes) and not measurement.is_slower_than(plan.slow_below_kbps) {
+    return :missed(:incomplete)
+  }
+
+  :counts(measurement)
+}
+
 // An attempt that didn't count. Its reports are kept to be shown, and are never used again.
 pub data Miss { reason: MissReason, ended_at: Moment, run: Run? }
 
@@ -240,15 +255,11 @@ pub fn SpeedTest.report(edit self, role: Role, attempt: Int, report: Report, now
   var run = so_far
   if role is :sender { run.sent = report } else { run.received = report }
   @phase = :running(run)
-  (some(sent), some(received)) = (run.sent, run.received) else return
-  if run.is_spoiled { return @miss(:interfered, now) }
-  if received.bytes > sent.bytes { return @miss(:mismatched, now) }
-  measurement = Measurement { started_at: run.started_at, sent, received }
-  if measurement.broke_off(@plan.bytes) and not measurement.is_slower_than(@plan.slow_below_kbps) {
-    return @miss(:incomplete, now)
+  outcome = run.outcome(@plan) else return
+  match outcome {
+    :counts(measurement) => @phase = :measured(measurement)
+    :missed(reason) => @miss(reason, now)
   }
-
-  @phase = :measured(measurement)
 }
 
 spec fn can_count(plan: Plan, sent: Report, received: Report) -> Bool {

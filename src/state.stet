@@ -26,7 +26,7 @@ pub data TestIndexes {
   waiting_end: store.Index<Text>,
   working_end: store.Index<Text>,
   deadline: store.Due,
-  has_trace: store.Index<Bool>,
+  is_listed_trace: store.Index<Bool>,  // A slow narrower test has a trace too, but isn't listed.
   watch_id: store.Index<Text>,
   waiting_link: store.Index<LinkKey>,
   measured_link: store.Index<(Text, Text, Int, Int, Text, Moment)>,  // a LinkKey, then the order
@@ -37,7 +37,7 @@ pub TestIndexes is store.Indexes<Text, SpeedTest> {
   fn add_keys(edit self, _id: Text, test: SpeedTest) {
     (sender, receiver) = (test.plan.radio_for(:sender), test.plan.radio_for(:receiver))
     if not test.is_running() { @deadline.add(test.deadline()) }  // timers.stet times runs out.
-    if test.is_slow() and test.route_test is none { @has_trace.add(true) }
+    if test.is_slow() and test.route_test is none { @is_listed_trace.add(true) }
     if test.watch is some(tag) { @watch_id.add(tag.id) }
     if test.is_open() { @is_open.add(true) }
     if test.phase is :waiting {

@@ -14,7 +14,11 @@ const max_watches = 1000
 // Makes a watch, and queues its first test. If this fails, the change has to fail too.
 pub fn add(edit state: State, edit tx: Tx, name: Name, plan: Plan, every_hours: Hours) {
   id = tx.new_id()
-  if state.tests.count_by(it => it.watch_id, id) > 0 { panic("no id is given twice") }
+
+  // This never happens, but the proof that a watch has one unfinished test doesn't know that an id
+  // is new. An older test with the same one would count as this watch's.
+  if state.tests.count_by(it => it.watch_id, id) > 0 { panic("a test has the new watch's id") }
+
   latest = queue.add(edit state, edit tx, plan, WatchTag { id, name })
   if state.watches.has(name) {
     fail error.conflict("a watch has that name", code: "name_taken")
@@ -52,9 +56,9 @@ pub fn take_turn(edit state: State, edit tx: Tx, name: Str) {
 }
 
 // Returns none if the watch's previous test is unfinished, or the queue refuses another.
-fn queue_next_test(edit state: State, edit tx: Tx, name: Name, watch: Watch) -> Text? {
+fn queue_next_test(edit state: State, edit tx: Tx, name: Str, watch: Watch) -> Text? {
   previous = state.tests.get(watch.latest) else panic("a watch's latest is kept")
   if previous.is_open() { return none }
-  tag = WatchTag { id: watch.id, name }
+  tag = WatchTag { id: watch.id, name: Name.of(name) else panic("a watch is kept under its name") }
   queue.add(edit state, edit tx, watch.plan, tag) catch error.Error(_) { return none }
 }
