@@ -1,9 +1,11 @@
-// The existing tests that a watch's trace can use, so that routes which share a link don't each
-// test it again. A test matches a link of a route if it has the plan that a narrower test would.
+// Finds the existing tests of one link. A watch's trace uses them, so that routes which share a
+// link don't each test it again. The scheduler leaves room for the waiting ones, and a prune keeps
+// a link's last measurement. A test matches a link of a route if it has the plan that a narrower
+// test would.
 
-import ./invariants { is_recent, tests_link, was_slow }
-import ./speed_test { Plan, SpeedTest }
-import ./state { Tests, link_key }
+import ./invariants { is_recent, link_measured_by, tests_link, was_measured_after, was_slow }
+import ./speed_test { LinkKey, Plan, SpeedTest }
+import ./state { Tests }
 
 const recent_for = 30m
 
@@ -49,39 +51,42 @@ fn recent_measurement(tests: Tests, plan: Plan, link: Int, now: Moment) -> (Text
       and is_recent(test, now)
   }
 
-  (id, test) = try last_measurement(tests, plan, link)
+  (id, test) = try last_measurement(tests, plan.link_key(link))
   :measured(last) = test.phase else panic("only measured tests are in this index")
   if last.started_at <= now < last.started_at + recent_for { (id, test) } else { none }
 }
 
 // Returns the link's matching measurement that was saved last.
-pub fn last_measurement(tests: Tests, plan: Plan, link: Int) -> (Text, SpeedTest)? {
+pub fn last_measurement(tests: Tests, link: LinkKey) -> (Text, SpeedTest)? {
   claim if result is some((id, last)) {
-    identical(tests.row(id), some(last)) and measures(last, plan, link)
+    identical(tests.row(id), some(last)) and link_measured_by(last) == some(link)
   }
 
   claim every id: Text {
-    if tests.row(id) is some(test) and measures(test, plan, link) {
-      result is some((_, last)) and not test.was_measured_after(last)
+    if tests.row(id) is some(test) and link_measured_by(test) == some(link) {
+      result is some((_, last)) and not was_measured_after(test, last)
     }
   }
 
-  matching = tests.all_by(it => it.measured_link).under(link_key(plan, link))
+  matching = tests.all_by(it => it.measured_link).under(link)
   matching.reversed().limit(1).to_list().first()
 }
 
 // Returns whether this is a link's last measurement, and an earlier one would stand in for it.
 pub fn is_last_of_several(tests: Tests, id: Str, test: SpeedTest) -> Bool {
-  claim if not result and identical(tests.row(id), some(test)) and measures(test, test.plan, 0) {
+  claim if not result
+      and identical(tests.row(id), some(test))
+      and link_measured_by(test) is not none {
     has_later_result(tests, id, test) or every other: Text {
-      if tests.row(other) is some(found) and measures(found, test.plan, 0) { other == id }
+      if tests.row(other) is some(found) and measure_same_link(test, found) { other == id }
     }
   }
 
-  if test.plan.route.size > 2 or test.phase is not :measured(_) { return false }
-  (last, _) = last_measurement(tests, test.plan, 0) else panic("the test is a measurement itself")
+  if test.phase is not :measured(_) { return false }
+  link = test.plan.own_link() else return false
+  (last, _) = last_measurement(tests, link) else panic("the test is a measurement itself")
   if last != id { return false }
-  for row in tests.all_by(it => it.measured_link).under(link_key(test.plan, 0)) {
+  for row in tests.all_by(it => it.measured_link).under(link) {
     if row.key() != id { return true }
   }
 
@@ -93,13 +98,14 @@ pub spec fn has_later_result(tests: Tests, id: Str, test: SpeedTest) -> Bool {
   any other: Text {
     other != id
       and tests.row(other) is some(later)
-      and measures(later, test.plan, 0)
-      and not test.was_measured_after(later)
+      and measure_same_link(test, later)
+      and not was_measured_after(test, later)
   }
 }
 
-pub spec fn measures(test: SpeedTest, plan: Plan, link: Int) -> Bool {
-  test.phase is :measured(_) and tests_link(test.plan, plan, link)
+// Both tests are measurements of the same link, and they match.
+pub spec fn measure_same_link(one: SpeedTest, other: SpeedTest) -> Bool {
+  link_measured_by(one) is some(link) and link_measured_by(other) == some(link)
 }
 
 // Returns the oldest matching test that's waiting, and isn't a week old.
@@ -109,7 +115,7 @@ pub fn oldest_waiting(tests: Tests, plan: Plan, link: Int, now: Moment) -> Text?
     every id: Text { not is_waiting_for(tests, id, plan, link, now) }
   }
 
-  for row in tests.all_with_key(it => it.waiting_link, link_key(plan, link)) {
+  for row in tests.all_with_key(it => it.waiting_link, plan.link_key(link)) {
     if now < row.value().expires_at() { return row.key() }
   }
 

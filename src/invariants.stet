@@ -7,7 +7,7 @@ import ./interference { clash }
 import ./measurement { Measurement, Report }
 import ./mesh { Mesh, pair }
 import ./route { Route }
-import ./speed_test { Plan, Role, Run, SpeedTest }
+import ./speed_test { LinkKey, Plan, Role, Run, SpeedTest }
 import ./state { State }
 
 // This one is about all of the data at once, so it's proved and never run. Two running tests clash
@@ -49,7 +49,7 @@ pub proof fn runs_begin_charged() { claim runs_are_charged(State {}) }
 // order.
 pub spec fn traces_are_whole(state: State) -> Bool {
   every id: Text {
-    if state.tests.row(id) is some(test) and was_slow(test) and test.plan.route.size > 2 {
+    if state.tests.row(id) is some(test) and was_slow(test) and has_several_links(test) {
       test.link_tests.size == test.plan.route.size - 1 and every i in 0..test.link_tests.size {
         state.tests.row(test.link_tests[i]) is some(link_test)
           and tests_link(link_test.plan, test.plan, i)
@@ -140,10 +140,23 @@ pub fn unfinished_traces_stay(before: State, after: State) -> Bool {
 pub fn replaced_results_stay_replaced(before: State, after: State) -> Bool {
   after.tests.all_changes(before.tests, (_, old_test, new_test) => {
     (some(was), none) = (old_test, new_test) else return true
-    if was.plan.route.size > 2 or was.phase is not :measured(_) { return true }
-    (_, last) = evidence.last_measurement(after.tests, was.plan, 0) else return true
-    not was.was_measured_after(last)
+    link = link_measured_by(was) else return true
+    (_, last) = evidence.last_measurement(after.tests, link) else return true
+    not was_measured_after(was, last)
   })
+}
+
+// Returns none unless this is a measurement of one link.
+pub fn link_measured_by(test: SpeedTest) -> LinkKey? {
+  if has_several_links(test) or test.phase is not :measured(_) { return none }
+  Plan { route, bytes, slow_below_kbps } = test.plan
+  LinkKey { sender: route[0], receiver: route[1], bytes, slow_below_kbps }
+}
+
+// Both tests have a result, and the first one's was saved later. `state.ResultOrder` has to agree.
+pub fn was_measured_after(one: SpeedTest, other: SpeedTest) -> Bool {
+  (:measured(first), :measured(second)) = (one.phase, other.phase) else return false
+  (one.result_id, first.started_at) > (other.result_id, second.started_at)
 }
 
 pub fn removes_no_test(before: State, after: State) -> Bool {
@@ -177,7 +190,7 @@ pub fn watches_leave_room(before: State, after: State, now: Moment) -> Bool {
     test = new_test else return true
     if test.phase is not :offered(_) or old_test?.phase is some(:offered(_)) { return true }
     route = test.plan.route
-    test.watch is none or route.size == 2 or every i in 0..route.size - 1 {
+    test.watch is none or not has_several_links(test) or every i in 0..route.size - 1 {
       radios = pair(route[i], route[i + 1])
       charged = before.usage.on(radios, time.date(now)) + test.plan.bytes
       evidence.oldest_waiting(before.tests, test.plan, i, now) is none
@@ -403,7 +416,7 @@ pub fn earlier_results_clear_no_route(before: State, after: State) -> Bool {
 
 fn needs_trace(test: SpeedTest) -> Bool {
   :measured(measurement) = test.phase else return false
-  test.plan.route.size > 2 and measurement.is_slower_than(test.plan.slow_below_kbps)
+  has_several_links(test) and measurement.is_slower_than(test.plan.slow_below_kbps)
 }
 
 pub fn is_recent(test: SpeedTest, now: Moment) -> Bool {
@@ -506,6 +519,8 @@ pub fn changes_only_own_tests(before: State, after: State, caller: Str, now: Mom
         and (is_end(was, :sender, caller) or is_end(was, :receiver, caller) or is_overdue))
   })
 }
+
+pub fn has_several_links(test: SpeedTest) -> Bool { test.plan.route.size > 2 }
 
 fn starts(old_test: SpeedTest?, test: SpeedTest) -> Bool {
   test.phase is :running(_) and old_test?.phase is not some(:running(_))

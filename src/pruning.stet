@@ -86,8 +86,7 @@ spec fn keeps_last_results(before: State, after: State) -> Bool {
       if before.tests.row(id) is some(gone)
           and after.tests.row(id) is none
           and after.tests.row(other) is some(kept)
-          and evidence.measures(gone, gone.plan, 0)
-          and evidence.measures(kept, gone.plan, 0) {
+          and evidence.measure_same_link(gone, kept) {
         evidence.has_later_result(after.tests, id, gone)
       }
     }

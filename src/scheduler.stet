@@ -71,7 +71,7 @@ fn needs_only_air(
 // may be waiting for.
 fn has_to_give_way(state: State, test: SpeedTest, now: Moment) -> Bool {
   (plan, route, today) = (test.plan, test.plan.route, time.date(now))
-  test.watch is not none and route.size > 2 and any i in 0..route.size - 1 {
+  test.watch is not none and not plan.is_of_one_link() and any i in 0..route.size - 1 {
     not state.usage.has_room_for_two(state.mesh, pair(route[i], route[i + 1]), today, plan.bytes)
       and evidence.oldest_waiting(state.tests, plan, i, now) is not none
   }
@@ -115,7 +115,7 @@ pub fn report(edit state: State, edit tx: Tx, id: Str, attempt: Int, new_report:
   // A report that's repeated finds the test already measured, and adds nothing.
   if was_running and test.phase is :measured(_) {
     test.result_id = tx.new_id()
-    if test.is_slow() and test.plan.route.size > 2 {
+    if test.is_slow() and not test.plan.is_of_one_link() {
       test.link_tests = tracing.choose_link_tests(edit state.tests, edit tx, id, test)
     }
   }

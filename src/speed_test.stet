@@ -18,6 +18,23 @@ pub type TestSize = ByteCount where it >= 1
 // What the administrator asks for. It never changes.
 pub data Plan { route: Route, bytes: TestSize, slow_below_kbps: Kbps }
 
+pub fn Plan.is_of_one_link(self) -> Bool { @route.size == 2 }
+
+// Tests of one link match if they have the same key.
+pub data LinkKey { sender: Text, receiver: Text, bytes: Int, slow_below_kbps: Int }
+pub LinkKey is Ordered
+
+// The key of the tests that match the route's link at this position.
+pub fn Plan.link_key(self, link: Int) -> LinkKey {
+  (sender, receiver) = (@route[link], @route[link + 1])
+  LinkKey { sender, receiver, bytes: @bytes, slow_below_kbps: @slow_below_kbps }
+}
+
+// The key of a test of one link. A test of several has none.
+pub fn Plan.own_link(self) -> LinkKey? {
+  if @is_of_one_link() { @link_key(0) } else { none }
+}
+
 pub type Role = sender | receiver
 
 pub fn Role.opposite(self) -> Role {
@@ -136,12 +153,6 @@ pub fn SpeedTest.is_open(self) -> Bool { @phase is :waiting | :offered(_) | :run
 
 pub fn SpeedTest.is_slow(self) -> Bool {
   @phase is :measured(measurement) and measurement.is_slower_than(@plan.slow_below_kbps)
-}
-
-// Returns whether both tests have a result, and this one's was saved later.
-pub fn SpeedTest.was_measured_after(self, other: SpeedTest) -> Bool {
-  (:measured(own), :measured(others)) = (@phase, other.phase) else return false
-  (@result_id, own.started_at) > (other.result_id, others.started_at)
 }
 
 pub fn SpeedTest.expires_at(self) -> Moment { @queued_at + time_in_queue }

@@ -9,16 +9,13 @@ import ./interference { clash, interfere, map_is_sound }
 import ./invariants
 import ./mesh { Mesh, Pair }
 import ./route { Route, crosses }
-import ./speed_test { Plan, SpeedTest }
+import ./speed_test { LinkKey, SpeedTest }
 import ./timers { Timers }
 import ./watch { Watch, WatchIndexes }
 
-// Tests of one link match if they have the same sender, receiver, bytes and threshold.
-pub type LinkKey = (Text, Text, Int, Int)
-
-pub fn link_key(plan: Plan, link: Int) -> LinkKey {
-  (plan.route[link], plan.route[link + 1], plan.bytes, plan.slow_below_kbps)
-}
+// A result's `result_id`, and then when it started. This has to sort as the rules' own
+// `was_measured_after` does, and the claims on `evidence.last_measurement` prove that it does.
+pub type ResultOrder = (Text, Moment)
 
 pub data TestIndexes {
   is_open: store.Index<Bool>,
@@ -29,7 +26,7 @@ pub data TestIndexes {
   is_listed_trace: store.Index<Bool>,  // A slow narrower test has a trace too, but isn't listed.
   watch_id: store.Index<Text>,
   waiting_link: store.Index<LinkKey>,
-  measured_link: store.Index<(Text, Text, Int, Int, Text, Moment)>,  // a LinkKey, then the order
+  measured_link: store.Index<(LinkKey, ResultOrder)>,
   judged_by: store.Index<Text>,  // a slow route, under each of its `link_tests`
 }
 
@@ -43,12 +40,11 @@ pub TestIndexes is store.Indexes<Text, SpeedTest> {
     if test.phase is :waiting {
       @waiting_end.add(sender)
       @waiting_end.add(receiver)
-      if test.plan.route.size == 2 { @waiting_link.add(link_key(test.plan, 0)) }
+      if test.plan.own_link() is some(link) { @waiting_link.add(link) }
     }
 
-    if test.plan.route.size == 2 and test.phase is :measured(result) {
-      (from, to, bytes, threshold) = link_key(test.plan, 0)
-      @measured_link.add((from, to, bytes, threshold, test.result_id, result.started_at))
+    if test.phase is :measured(result) and test.plan.own_link() is some(link) {
+      @measured_link.add((link, (test.result_id, result.started_at)))
     }
 
     if test.holds_air() {

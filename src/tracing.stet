@@ -5,7 +5,7 @@
 
 import server/saved_state { Tx }
 import ./evidence
-import ./invariants { tests_link, traces_are_whole, was_slow }
+import ./invariants { has_several_links, tests_link, traces_are_whole, was_slow }
 import ./route { Route }
 import ./speed_test { Plan, SpeedTest }
 import ./state { State, Tests }
@@ -163,7 +163,7 @@ pub fn trace_of(state: State, id: Str, test: SpeedTest) -> Trace? {
   }
 
   if not test.is_slow() { return none }
-  if test.plan.route.size == 2 { return sort_out([Finding { id, test }]) }
+  if test.plan.is_of_one_link() { return sort_out([Finding { id, test }]) }
   findings = test.link_tests.map(link_test => Finding {
     id: link_test,
     test: state.tests.get(link_test) else panic("a trace's tests are kept"),
@@ -204,7 +204,7 @@ pub fn Trace.conclusion(self) -> Conclusion {
 // A trace that uses earlier measurements has a slow one among them, by the rules in
 // invariants.stet. So it can't let its links off, whatever becomes of the others.
 pub proof fn slow_link_is_never_let_off(state: State, id: Str, test: SpeedTest, link: Int) {
-  require test.plan.route.size > 2 and 0 <= link < test.link_tests.size
+  require has_several_links(test) and 0 <= link < test.link_tests.size
   require state.tests.row(test.link_tests[link]) is some(link_test) and was_slow(link_test)
 
   claim if trace_of(state, id, test) is some(found) {
