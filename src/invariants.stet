@@ -1,5 +1,9 @@
-// What must hold of every change to the data, whichever route or job makes it. `State.rules` tests
-// each of these before a change is saved.
+// What must hold of the data, whichever route or job changes it. `State.rules` and invariants.tests
+// have these same sections, in the same order.
+//
+// A rule that takes `before` and `after` is about one change. It's proved, and is also checked
+// before each change is saved. A rule that's a `spec fn` is about all of the data at once, so it's
+// only proved: it holds of an empty store, and every change keeps it true.
 
 import time
 import ./evidence
@@ -10,101 +14,7 @@ import ./route { Route }
 import ./speed_test { LinkKey, Plan, Role, Run, SpeedTest }
 import ./state { State }
 
-// This one is about all of the data at once, so it's proved and never run. Two running tests clash
-// only if the map came to show that after they had started, and then neither can count.
-pub spec fn runs_are_apart(state: State) -> Bool {
-  every a: Text {
-    every b: Text {
-      if a != b
-          and state.tests.row(a) is some(one)
-          and state.tests.row(b) is some(other)
-          and one.phase is :running(run)
-          and other.phase is :running(_) {
-        run.is_spoiled or not clash(state.mesh, one.plan.route, other.plan.route)
-      }
-    }
-  }
-}
-
-pub proof fn runs_begin_apart() { claim runs_are_apart(State {}) }
-
-// For as long as a test runs, its bytes stand charged to the day in which it may send.
-pub spec fn runs_are_charged(state: State) -> Bool {
-  every id: Text {
-    if state.tests.row(id) is some(test) and test.phase is :running(run) {
-      is_paid_for(state, test.plan.route, test.plan.bytes, run)
-    }
-  }
-}
-
-pub spec fn is_paid_for(state: State, route: Route, bytes: Int, run: Run) -> Bool {
-  day = time.date(run.started_at)
-  time.date(run.started_at + 60s) == day
-    and every i in 1..route.size { state.usage.on(pair(route[i - 1], route[i]), day) >= bytes }
-}
-
-pub proof fn runs_begin_charged() { claim runs_are_charged(State {}) }
-
-// A slow route keeps a test of each of its links for as long as it's kept itself, in the route's
-// order.
-pub spec fn traces_are_whole(state: State) -> Bool {
-  every id: Text {
-    if state.tests.row(id) is some(test) and was_slow(test) and has_several_links(test) {
-      test.link_tests.size == test.plan.route.size - 1 and every i in 0..test.link_tests.size {
-        state.tests.row(test.link_tests[i]) is some(link_test)
-          and tests_link(link_test.plan, test.plan, i)
-      }
-    }
-  }
-}
-
-pub spec fn was_slow(test: SpeedTest) -> Bool {
-  test.phase is :measured(measurement) and measurement.is_slower_than(test.plan.slow_below_kbps)
-}
-
-pub proof fn traces_begin_whole() { claim traces_are_whole(State {}) }
-
-// All of a watch's tests but its latest have ended, so it never has two that are unfinished.
-pub spec fn watches_have_one_open_test(state: State) -> Bool {
-  every id: Text {
-    if state.tests.row(id) is some(test)
-        and test.watch is some(tag)
-        and state.watches.row(tag.name) is some(watch)
-        and watch.id == tag.id {
-      id == watch.latest or test.phase is :measured(_) | :failed | :expired | :canceled
-    }
-  }
-}
-
-pub proof fn watches_begin_with_one_open_test() { claim watches_have_one_open_test(State {}) }
-
-// A watch's latest test is always there, and names that watch.
-pub spec fn watches_have_their_latest(state: State) -> Bool {
-  every name: Text {
-    if state.watches.row(name) is some(watch) {
-      state.tests.row(watch.latest) is some(test) and test.watch is some(tag) and tag.name == name
-    }
-  }
-}
-
-pub proof fn watches_begin_with_their_latest() { claim watches_have_their_latest(State {}) }
-
-pub fn links_are_within_earshot(before: Mesh, after: Mesh) -> Bool {
-  after.links.all_changes(
-    before.links,
-    (radios, _, link) => link is none or after.earshot.has(radios),
-  )
-    and after.earshot.all_changes(
-      before.earshot,
-      (radios, _, heard) => heard is not none or not after.links.has(radios),
-    )
-}
-
-pub fn channels_stay_put(before: State, after: State) -> Bool {
-  after.mesh.links.all_changes(before.mesh.links, (radios, old_link, new_link) => {
-    old_link?.channel == new_link?.channel or not after.runs_across(radios)
-  })
-}
+// ## A test's history
 
 // A test begins in the queue, and keeps its plan and its origin. Once it ends, it's final.
 pub fn history_is_kept(before: State, after: State) -> Bool {
@@ -117,6 +27,19 @@ pub fn history_is_kept(before: State, after: State) -> Bool {
       and (was.is_open() or test == was)
   })
 }
+
+// A perfect route would pass each test that's asked for. A narrower test is let off, since it
+// inherits its size, perhaps from a test that's older than this rule.
+pub fn new_tests_can_pass(before: State, after: State) -> Bool {
+  after.tests.all_changes(before.tests, (_, old_test, new_test) => {
+    (none, some(test)) = (old_test, new_test) else return true
+    best = Report { bytes: test.plan.bytes, ms: 1 }
+    perfect = Measurement { started_at: test.queued_at, sent: best, received: best }
+    test.route_test is not none or not perfect.is_slower_than(test.plan.slow_below_kbps)
+  })
+}
+
+// ## Pruning
 
 // A test is removed only after it has ended, and only if no watch or trace that remains shows it.
 pub fn needed_tests_stay(before: State, after: State) -> Bool {
@@ -159,20 +82,7 @@ pub fn was_measured_after(one: SpeedTest, other: SpeedTest) -> Bool {
   (one.result_id, first.started_at) > (other.result_id, second.started_at)
 }
 
-pub fn removes_no_test(before: State, after: State) -> Bool {
-  after.tests.all_changes(before.tests, (_, _, new_test) => new_test is not none)
-}
-
-// A perfect route would pass each test that's asked for. A narrower test is let off, since it
-// inherits its size, perhaps from a test that's older than this rule.
-pub fn new_tests_can_pass(before: State, after: State) -> Bool {
-  after.tests.all_changes(before.tests, (_, old_test, new_test) => {
-    (none, some(test)) = (old_test, new_test) else return true
-    best = Report { bytes: test.plan.bytes, ms: 1 }
-    perfect = Measurement { started_at: test.queued_at, sent: best, received: best }
-    test.route_test is not none or not perfect.is_slower_than(test.plan.slow_below_kbps)
-  })
-}
+// ## Silent radios
 
 pub fn offers_skip_silent_ends(before: State, after: State) -> Bool {
   after.tests.all_changes(before.tests, (_, old_test, new_test) => {
@@ -180,23 +90,6 @@ pub fn offers_skip_silent_ends(before: State, after: State) -> Bool {
     if test.phase is not :offered(_) or old_test?.phase is some(:offered(_)) { return true }
     route = test.plan.route
     not after.silent.has(route[0]) and not after.silent.has(route[route.size - 1])
-  })
-}
-
-// Once a watch's route has been charged, each of its links could still run a matching test that's
-// waiting.
-pub fn watches_leave_room(before: State, after: State, now: Moment) -> Bool {
-  after.tests.all_changes(before.tests, (_, old_test, new_test) => {
-    test = new_test else return true
-    if test.phase is not :offered(_) or old_test?.phase is some(:offered(_)) { return true }
-    route = test.plan.route
-    test.watch is none or not has_several_links(test) or every i in 0..route.size - 1 {
-      radios = pair(route[i], route[i + 1])
-      charged = before.usage.on(radios, time.date(now)) + test.plan.bytes
-      evidence.oldest_waiting(before.tests, test.plan, i, now) is none
-        or (before.mesh.links.get(radios) is some(link)
-          and link.daily_allowance_bytes - charged >= test.plan.bytes)
-    }
   })
 }
 
@@ -217,9 +110,35 @@ fn owes_answer(test: SpeedTest, role: Role, radio: Str) -> Bool {
   test.phase is :offered(offer) and is_end(test, role, radio) and offer.accepted_by != some(role)
 }
 
-// The test had a timer before this change, and the change's own reading has reached it.
-fn timer_has_ended(before: State, after: State, id: Str) -> Bool {
-  before.timers.ends.get(id) is some(end) and after.timers.last_reading() >= end
+// ## The air
+
+// Two running tests clash only if the map came to show that after they had started, and then
+// neither can count.
+pub spec fn runs_are_apart(state: State) -> Bool {
+  every a: Text {
+    every b: Text {
+      if a != b
+          and state.tests.row(a) is some(one)
+          and state.tests.row(b) is some(other)
+          and one.phase is :running(run)
+          and other.phase is :running(_) {
+        run.is_spoiled or not clash(state.mesh, one.plan.route, other.plan.route)
+      }
+    }
+  }
+}
+
+pub proof fn runs_begin_apart() { claim runs_are_apart(State {}) }
+
+pub fn links_are_within_earshot(before: Mesh, after: Mesh) -> Bool {
+  after.links.all_changes(
+    before.links,
+    (radios, _, link) => link is none or after.earshot.has(radios),
+  )
+    and after.earshot.all_changes(
+      before.earshot,
+      (radios, _, heard) => heard is not none or not after.links.has(radios),
+    )
 }
 
 pub fn starts_are_clear(before: State, after: State) -> Bool {
@@ -228,6 +147,67 @@ pub fn starts_are_clear(before: State, after: State) -> Bool {
     not starts(old_test, test) or not after.meets_running_test(id, test.plan.route)
   })
 }
+
+pub fn channels_stay_put(before: State, after: State) -> Bool {
+  after.mesh.links.all_changes(before.mesh.links, (radios, old_link, new_link) => {
+    old_link?.channel == new_link?.channel or not after.runs_across(radios)
+  })
+}
+
+// A run keeps the air until its time to report is up, by the clock or by its timer, or the last of
+// its ends says that it's done. Its time to send isn't enough, since a radio counts that from when
+// the reply arrives. Unlike `runs_outlast_their_timers`, this covers a run that has no timer, and
+// says that only the last end's own call can end one early.
+pub fn runs_keep_the_air(before: State, after: State, caller: Str, now: Moment) -> Bool {
+  after.tests.all_changes(before.tests, (id, old_test, new_test) => {
+    was = old_test else return true
+    :running(run) = was.phase else return true
+    if new_test?.phase is some(:running(_)) { return true }
+    if now >= run.deadline() or timer_has_ended(before, after, id) { return true }
+    is_last_end = (run.sent is not none and is_end(was, :receiver, caller))
+      or (run.received is not none and is_end(was, :sender, caller))
+
+    is_last_end and new_test is some(test) and has_both_reports(test, was.misses.size)
+  })
+}
+
+// ## Timers
+
+// An offer gets a timer of 60 s as it's made, and a run one of 90 s as it starts. Neither is cut
+// short or put off.
+pub fn attempts_keep_their_timers(before: State, after: State) -> Bool {
+  are_set = after.tests.all_changes(before.tests, (id, old_test, new_test) => {
+    length = match (old_test?.phase, new_test?.phase) {
+      (some(:offered(_)), some(:offered(_))) | (some(:running(_)), some(:running(_))) => return true
+      (_, some(:offered(_))) => 60s
+      (_, some(:running(_))) => 90s
+      else => return true
+    }
+
+    after.timers.ends.get(id) == some(after.timers.last_reading() + length)
+  })
+
+  are_set and after.timers.ends.all_changes(before.timers.ends, (id, old_end, new_end) => {
+    match (before.tests.get(id)?.phase, after.tests.get(id)?.phase) {
+      (some(:offered(_)), some(:offered(_))) | (some(:running(_)), some(:running(_))) =>
+        old_end is none or new_end == old_end
+      else => true
+    }
+  })
+}
+
+// Whatever the date says, a run that lacks a report keeps the air until its timer has run out.
+// `runs_keep_the_air` alone would let a jump of the clock end it.
+pub fn runs_outlast_their_timers(before: State, after: State) -> Bool {
+  after.tests.all_changes(before.tests, (id, old_test, new_test) => {
+    (some(was), some(test)) = (old_test, new_test) else return true
+    if was.phase is not :running(_) or test.phase is :running(_) { return true }
+    end = before.timers.ends.get(id) else return true
+    after.timers.last_reading() >= end or has_both_reports(test, was.misses.size)
+  })
+}
+
+// ## Acceptances and reports
 
 // Only an end can accept its own role, and a start takes one end's acceptance of the offer that
 // the other has already accepted.
@@ -242,35 +222,6 @@ pub fn starts_are_accepted(before: State, after: State, caller: Str) -> Bool {
     not starts(old_test, test)
       or (earlier == some(:sender) and is_end(test, :receiver, caller))
       or (earlier == some(:receiver) and is_end(test, :sender, caller))
-  })
-}
-
-// A test's whole time to send lies in one day, and its bytes are added to that day on every link.
-pub fn starts_are_charged(before: State, after: State, now: Moment) -> Bool {
-  today = time.date(now)
-  after.tests.all_changes(before.tests, (_, old_test, new_test) => {
-    test = new_test else return true
-    :running(run) = test.phase else return true
-    if not starts(old_test, test) { return true }
-    route = test.plan.route
-    run.started_at == now and time.date(run.send_by()) == today and every i in 1..route.size {
-      after.usage.on(pair(route[i - 1], route[i]), today)
-        == before.usage.on(pair(route[i - 1], route[i]), today) + test.plan.bytes
-    }
-  })
-}
-
-// Usage only grows, and stays within the allowance, whichever of the two is changed.
-pub fn usage_is_within_allowances(before: State, after: State, now: Moment) -> Bool {
-  charges_fit = after.usage.days.all_changes(before.usage.days, (key, old_bytes, new_bytes) => {
-    bytes = new_bytes else return false
-    link = after.mesh.links.get((key.0, key.1)) else return false
-    (old_bytes else 0) <= bytes <= link.daily_allowance_bytes
-  })
-
-  charges_fit and after.mesh.links.all_changes(before.mesh.links, (radios, _, new_link) => {
-    link = new_link else return true
-    after.usage.on(radios, time.date(now)) <= link.daily_allowance_bytes
   })
 }
 
@@ -334,59 +285,74 @@ pub fn fast_results_are_sustained(before: State, after: State) -> Bool {
   })
 }
 
-// A running test keeps the air until its time to report is up, or the last of its ends says that
-// it's done. Its time to send isn't enough, since a radio counts that from when the reply arrives.
-pub fn runs_keep_the_air(before: State, after: State, caller: Str, now: Moment) -> Bool {
-  after.tests.all_changes(before.tests, (id, old_test, new_test) => {
-    was = old_test else return true
-    :running(run) = was.phase else return true
-    if new_test?.phase is some(:running(_)) { return true }
-    if now >= run.deadline() or timer_has_ended(before, after, id) { return true }
-    is_last_end = (run.sent is not none and is_end(was, :receiver, caller))
-      or (run.received is not none and is_end(was, :sender, caller))
+// ## Allowances
 
-    is_last_end and new_test is some(test) and has_both_reports(test, was.misses.size)
-  })
+// For as long as a test runs, its bytes stand charged to the day in which it may send.
+pub spec fn runs_are_charged(state: State) -> Bool {
+  every id: Text {
+    if state.tests.row(id) is some(test) and test.phase is :running(run) {
+      is_paid_for(state, test.plan.route, test.plan.bytes, run)
+    }
+  }
 }
 
-// An offer gets a timer of 60 s as it's made, and a run one of 90 s as it starts. Neither is cut
-// short or put off.
-pub fn attempts_keep_their_timers(before: State, after: State) -> Bool {
-  are_set = after.tests.all_changes(before.tests, (id, old_test, new_test) => {
-    length = match (old_test?.phase, new_test?.phase) {
-      (some(:offered(_)), some(:offered(_))) | (some(:running(_)), some(:running(_))) => return true
-      (_, some(:offered(_))) => 60s
-      (_, some(:running(_))) => 90s
-      else => return true
-    }
+pub spec fn is_paid_for(state: State, route: Route, bytes: Int, run: Run) -> Bool {
+  day = time.date(run.started_at)
+  time.date(run.started_at + 60s) == day
+    and every i in 1..route.size { state.usage.on(pair(route[i - 1], route[i]), day) >= bytes }
+}
 
-    after.timers.ends.get(id) == some(after.timers.last_reading() + length)
-  })
+pub proof fn runs_begin_charged() { claim runs_are_charged(State {}) }
 
-  are_set and after.timers.ends.all_changes(before.timers.ends, (id, old_end, new_end) => {
-    match (before.tests.get(id)?.phase, after.tests.get(id)?.phase) {
-      (some(:offered(_)), some(:offered(_))) | (some(:running(_)), some(:running(_))) =>
-        old_end is none or new_end == old_end
-      else => true
+// A test's whole time to send lies in one day, and its bytes are added to that day on every link.
+pub fn starts_are_charged(before: State, after: State, now: Moment) -> Bool {
+  today = time.date(now)
+  after.tests.all_changes(before.tests, (_, old_test, new_test) => {
+    test = new_test else return true
+    :running(run) = test.phase else return true
+    if not starts(old_test, test) { return true }
+    route = test.plan.route
+    run.started_at == now and time.date(run.send_by()) == today and every i in 1..route.size {
+      after.usage.on(pair(route[i - 1], route[i]), today)
+        == before.usage.on(pair(route[i - 1], route[i]), today) + test.plan.bytes
     }
   })
 }
 
-// Whatever the date says, a run that lacks a report keeps the air until its timer has run out.
-pub fn runs_outlast_their_timers(before: State, after: State) -> Bool {
-  after.tests.all_changes(before.tests, (id, old_test, new_test) => {
-    (some(was), some(test)) = (old_test, new_test) else return true
-    if was.phase is not :running(_) or test.phase is :running(_) { return true }
-    end = before.timers.ends.get(id) else return true
-    after.timers.last_reading() >= end or has_both_reports(test, was.misses.size)
+// Usage only grows, and stays within the allowance, whichever of the two is changed.
+pub fn usage_is_within_allowances(before: State, after: State, now: Moment) -> Bool {
+  charges_fit = after.usage.days.all_changes(before.usage.days, (key, old_bytes, new_bytes) => {
+    bytes = new_bytes else return false
+    link = after.mesh.links.get((key.0, key.1)) else return false
+    (old_bytes else 0) <= bytes <= link.daily_allowance_bytes
+  })
+
+  charges_fit and after.mesh.links.all_changes(before.mesh.links, (radios, _, new_link) => {
+    link = new_link else return true
+    after.usage.on(radios, time.date(now)) <= link.daily_allowance_bytes
   })
 }
 
-// Of the attempt that came after this many misses, and that has now ended.
-fn has_both_reports(test: SpeedTest, earlier_misses: Int) -> Bool {
-  miss = test.misses.get(earlier_misses) else return test.phase is :measured(_)
-  miss.run is some(run) and run.sent is not none and run.received is not none
+// ## Traces
+
+// A slow route keeps a test of each of its links for as long as it's kept itself, in the route's
+// order.
+pub spec fn traces_are_whole(state: State) -> Bool {
+  every id: Text {
+    if state.tests.row(id) is some(test) and was_slow(test) and has_several_links(test) {
+      test.link_tests.size == test.plan.route.size - 1 and every i in 0..test.link_tests.size {
+        state.tests.row(test.link_tests[i]) is some(link_test)
+          and tests_link(link_test.plan, test.plan, i)
+      }
+    }
+  }
 }
+
+pub spec fn was_slow(test: SpeedTest) -> Bool {
+  test.phase is :measured(measurement) and measurement.is_slower_than(test.plan.slow_below_kbps)
+}
+
+pub proof fn traces_begin_whole() { claim traces_are_whole(State {}) }
 
 // Each link gets a matching test that has yet to run. Only a watch's trace may use one that was
 // already there, or a recent measurement.
@@ -433,6 +399,8 @@ pub fn tests_link(narrower: Plan, plan: Plan, link: Int) -> Bool {
     and narrower.slow_below_kbps == plan.slow_below_kbps
 }
 
+// ## What only the administrator may do
+
 // This takes in the radios' tokens.
 pub fn map_is_unchanged(before: Mesh, after: Mesh) -> Bool {
   after.radios.all_changes(before.radios, (_, _, _) => false)
@@ -440,6 +408,74 @@ pub fn map_is_unchanged(before: Mesh, after: Mesh) -> Bool {
     and after.links.all_changes(before.links, (_, _, _) => false)
     and after.earshot.all_changes(before.earshot, (_, _, _) => false)
 }
+
+// All that a radio or a job can add is a watch's own test once its turn has come, or a narrower
+// test along with the slow result that it traces.
+pub fn adds_only_due_tests(before: State, after: State, now: Moment) -> Bool {
+  after.tests.all_changes(before.tests, (id, old_test, new_test) => {
+    (none, some(test)) = (old_test, new_test) else return true
+    if test.watch is some(tag) {
+      watch = before.watches.get(tag.name) else return false
+      return test.plan == watch.plan and watch.next_at <= now
+    }
+
+    route_id = test.route_test else return false
+    before.tests.get(route_id)?.phase is some(:running(_))
+      and after.tests.get(route_id) is some(route_test)
+      and route_test.is_slow()
+      and route_test.link_tests.has(id)
+  })
+}
+
+pub fn removes_no_test(before: State, after: State) -> Bool {
+  after.tests.all_changes(before.tests, (_, _, new_test) => new_test is not none)
+}
+
+pub fn watches_are_the_same(before: State, after: State) -> Bool {
+  after.watches.all_changes(before.watches, (_, old_watch, new_watch) => {
+    old_watch is not none and new_watch is not none
+  })
+}
+
+// Only its ends can move a test on, until it's overdue, and they can't cancel it.
+pub fn changes_only_own_tests(before: State, after: State, caller: Str, now: Moment) -> Bool {
+  after.tests.all_changes(before.tests, (id, old_test, new_test) => {
+    (some(was), some(test)) = (old_test, new_test) else return true
+    is_overdue = (was.deadline() is some(due) and now >= due)
+      or (was.holds_air() and timer_has_ended(before, after, id))
+
+    test == was
+      or (test.phase is not :canceled
+        and (is_end(was, :sender, caller) or is_end(was, :receiver, caller) or is_overdue))
+  })
+}
+
+// ## Watches
+
+// All of a watch's tests but its latest have ended, so it never has two that are unfinished.
+pub spec fn watches_have_one_open_test(state: State) -> Bool {
+  every id: Text {
+    if state.tests.row(id) is some(test)
+        and test.watch is some(tag)
+        and state.watches.row(tag.name) is some(watch)
+        and watch.id == tag.id {
+      id == watch.latest or test.phase is :measured(_) | :failed | :expired | :canceled
+    }
+  }
+}
+
+pub proof fn watches_begin_with_one_open_test() { claim watches_have_one_open_test(State {}) }
+
+// A watch's latest test is always there, and names that watch.
+pub spec fn watches_have_their_latest(state: State) -> Bool {
+  every name: Text {
+    if state.watches.row(name) is some(watch) {
+      state.tests.row(watch.latest) is some(test) and test.watch is some(tag) and tag.name == name
+    }
+  }
+}
+
+pub proof fn watches_begin_with_their_latest() { claim watches_have_their_latest(State {}) }
 
 // A test that's queued for a watch is the one that it asks for, and takes over as its latest.
 pub fn watches_track_their_tests(before: State, after: State) -> Bool {
@@ -483,44 +519,24 @@ pub fn turns_are_taken_once(before: State, after: State, now: Moment) -> Bool {
   })
 }
 
-pub fn watches_are_the_same(before: State, after: State) -> Bool {
-  after.watches.all_changes(before.watches, (_, old_watch, new_watch) => {
-    old_watch is not none and new_watch is not none
-  })
-}
-
-// All that a radio or a job can add is a watch's own test once its turn has come, or a narrower
-// test along with the slow result that it traces.
-pub fn adds_only_due_tests(before: State, after: State, now: Moment) -> Bool {
-  after.tests.all_changes(before.tests, (id, old_test, new_test) => {
-    (none, some(test)) = (old_test, new_test) else return true
-    if test.watch is some(tag) {
-      watch = before.watches.get(tag.name) else return false
-      return test.plan == watch.plan and watch.next_at <= now
+// Once a watch's route has been charged, each of its links could still run a matching test that's
+// waiting.
+pub fn watches_leave_room(before: State, after: State, now: Moment) -> Bool {
+  after.tests.all_changes(before.tests, (_, old_test, new_test) => {
+    test = new_test else return true
+    if test.phase is not :offered(_) or old_test?.phase is some(:offered(_)) { return true }
+    route = test.plan.route
+    test.watch is none or not has_several_links(test) or every i in 0..route.size - 1 {
+      radios = pair(route[i], route[i + 1])
+      charged = before.usage.on(radios, time.date(now)) + test.plan.bytes
+      evidence.oldest_waiting(before.tests, test.plan, i, now) is none
+        or (before.mesh.links.get(radios) is some(link)
+          and link.daily_allowance_bytes - charged >= test.plan.bytes)
     }
-
-    route_id = test.route_test else return false
-    before.tests.get(route_id)?.phase is some(:running(_))
-      and after.tests.get(route_id) is some(route_test)
-      and route_test.is_slow()
-      and route_test.link_tests.has(id)
   })
 }
 
-// Only its ends can move a test on, until it's overdue, and they can't cancel it.
-pub fn changes_only_own_tests(before: State, after: State, caller: Str, now: Moment) -> Bool {
-  after.tests.all_changes(before.tests, (id, old_test, new_test) => {
-    (some(was), some(test)) = (old_test, new_test) else return true
-    is_overdue = (was.deadline() is some(due) and now >= due)
-      or (was.holds_air() and timer_has_ended(before, after, id))
-
-    test == was
-      or (test.phase is not :canceled
-        and (is_end(was, :sender, caller) or is_end(was, :receiver, caller) or is_overdue))
-  })
-}
-
-pub fn has_several_links(test: SpeedTest) -> Bool { test.plan.route.size > 2 }
+// ## Terms that several sections use
 
 fn starts(old_test: SpeedTest?, test: SpeedTest) -> Bool {
   test.phase is :running(_) and old_test?.phase is not some(:running(_))
@@ -532,4 +548,17 @@ fn is_end(test: SpeedTest, role: Role, radio: Str) -> Bool {
     :sender => radio == route[0]
     :receiver => radio == route[route.size - 1]
   }
+}
+
+pub fn has_several_links(test: SpeedTest) -> Bool { test.plan.route.size > 2 }
+
+// The test had a timer before this change, and the change's own reading has reached it.
+fn timer_has_ended(before: State, after: State, id: Str) -> Bool {
+  before.timers.ends.get(id) is some(end) and after.timers.last_reading() >= end
+}
+
+// Of the attempt that came after this many misses, and that has now ended.
+fn has_both_reports(test: SpeedTest, earlier_misses: Int) -> Bool {
+  miss = test.misses.get(earlier_misses) else return test.phase is :measured(_)
+  miss.run is some(run) and run.sent is not none and run.received is not none
 }

@@ -1,4 +1,5 @@
-// Each test breaks a rule on purpose, so that it's noticed if the rule is weakened or removed.
+// Each test breaks a rule on purpose, so that it's noticed if the rule is weakened or removed. The
+// sections are those of invariants.stet.
 
 import tasks
 import server/saved_state
@@ -10,8 +11,18 @@ import ./speed_test { Miss, Offer, Phase, WatchTag }
 import ./state { Silence }
 import ./watch { Watch }
 
+// ## Helpers that several sections use
+
 const noon = Moment.epoch() + 12h
 const whole = Report { bytes: 500, ms: 10 }  // 400 kbit/s
+
+const fast_report = Report { bytes: 500, ms: 1 }
+
+fn measured_at(started_at: Moment, report: Report) -> Phase {
+  :measured(Measurement { started_at, sent: report, received: report })
+}
+
+fn accepted_by(role: Role?) -> Phase { :offered(Offer { made_at: noon, accepted_by: role }) }
 
 fn put_test(edit state: State, id: Str, route: Route, phase: Phase) {
   plan = Plan { route, bytes: 500, slow_below_kbps: 1000 }
@@ -52,32 +63,54 @@ fn set_used(edit state: State, bytes: mesh.ByteCount) {
   state.usage.days.put(("a", "b", time.date(noon)), bytes)
 }
 
-fn start(edit state: State, now: Moment = noon) {
-  set_phase(edit state, :running(Run { started_at: now }))
-  set_used(edit state, 500)
-  set_timer(edit state, "t", 90s)
-}
-
 fn set_timer(edit state: State, id: Str, length: Duration) {
   state.timers.keep_reading(Clock.monotonic())
   state.timers.ends.put(id, state.timers.last_reading() + length)
 }
-
-fn timer_end(state: State) -> MonotonicTime { state.timers.ends.get("t") else panic("a timer") }
 
 fn offer(edit state: State, id: Str = "t") {
   _ = state.tests.update(id, test => { test.phase = accepted_by(none) })
   set_timer(edit state, id, 60s)
 }
 
-fn miss(edit state: State, run: Run) {
-  _ = state.tests.update("t", test => {
-    test.phase = :waiting
-    test.misses.push(Miss { reason: :interfered, ended_at: noon, run })
+fn start(edit state: State, now: Moment = noon) {
+  set_phase(edit state, :running(Run { started_at: now }))
+  set_used(edit state, 500)
+  set_timer(edit state, "t", 90s)
+}
+
+const watch_tag = WatchTag { id: "1", name: "w" }
+
+// The test "t" is the latest of the hourly watch "w", whose next turn is at noon.
+fn watched_line(phase: Phase) -> State {
+  var state = line_with(phase)
+  _ = state.tests.update("t", test => { test.watch = watch_tag })
+  plan = Plan { route: ["a", "b"], bytes: 500, slow_below_kbps: 1000 }
+  state.watches.put("w", Watch { id: "1", plan, every_hours: 1, next_at: noon, latest: "t" })
+  state
+}
+
+fn queue_for_watch(edit state: State, id: Str, route: Route = ["a", "b"]) {
+  put_test(edit state, id, route, :waiting)
+  _ = state.tests.update(id, test => { test.watch = watch_tag })
+}
+
+fn take_turn(edit state: State, route: Route = ["a", "b"]) {
+  queue_for_watch(edit state, "new", route)
+  _ = state.watches.update("w", watch => {
+    watch.latest = "new"
+    watch.next_at += 1h
   })
 }
 
-fn accepted_by(role: Role?) -> Phase { :offered(Offer { made_at: noon, accepted_by: role }) }
+// ## A test's history
+
+test "not even the administrator can remove an unfinished test, or change what one asks for" {
+  before = line_with(each<Phase>(:waiting, accepted_by(none), :running(Run { started_at: noon })))
+  expect broken_by(before, admin, state => state.tests.remove("t")).contains("a test stays")
+  expect broken_by(before, admin, state => put_test(edit state, "t", ["b", "a"], :waiting))
+    .contains("its plan")
+}
 
 test "not even the administrator can ask for a test that a perfect link would fail" {
   before = line_with(:waiting)
@@ -85,6 +118,56 @@ test "not even the administrator can ask for a test that a perfect link would fa
   asked = SpeedTest { plan, queued_at: noon }
   expect broken_by(before, admin, state => state.tests.put("new", asked)).contains("can be passed")
 }
+
+// ## Pruning
+
+test "a watch's latest test can't be removed before the watch" {
+  var before = watched_line(:canceled)
+  expect broken_by(before, admin, state => state.tests.remove("t")).contains("a test stays")
+  before.watches.remove("w")
+  expect broken_by(before, admin, state => state.tests.remove("t")) == ""
+}
+
+test "a test that a trace goes by can't be removed before the slow route" {
+  var before = line_with(measured_at(noon, whole))
+  put_test(edit before, "second", ["b", "c"], :canceled)
+  put_test(edit before, "route", ["a", "b", "c"], measured_at(noon, whole))
+  _ = before.tests.update("route", test => { test.link_tests = ["t", "second"] })
+  id = each("t", "second")
+  expect broken_by(before, admin, state => state.tests.remove(id)).contains("a test stays")
+  expect broken_by(before, admin, state => {
+    state.tests.remove(id)
+    state.tests.remove("route")
+  }) == ""
+}
+
+test "a slow route can't be removed while one of its links is pending" {
+  var before =
+    line_with(each<Phase>(:waiting, accepted_by(none), :running(Run { started_at: noon })))
+  put_test(edit before, "second", ["b", "c"], :canceled)
+  put_test(edit before, "route", ["a", "b", "c"], measured_at(noon, whole))
+  _ = before.tests.update("route", test => { test.link_tests = ["t", "second"] })
+  expect broken_by(before, admin, state => state.tests.remove("route")).contains("being traced")
+}
+
+test "a link's last measurement can't be removed before one that it replaced" {
+  var before = line_with(measured_at(noon, whole))
+  is_from_old_build = each(false, true)
+  started_at = if is_from_old_build { noon + 1m } else { noon - 1m }
+  put_test(edit before, "last", ["a", "b"], measured_at(started_at, fast_report))
+  if not is_from_old_build {
+    _ = before.tests.update("last", test => { test.result_id = "1" })
+  }
+
+  expect broken_by(before, admin, state => state.tests.remove("last")).contains("counts again")
+  expect broken_by(before, admin, state => state.tests.remove("t")) == ""
+  expect broken_by(before, admin, state => {
+    state.tests.remove("last")
+    state.tests.remove("t")
+  }) == ""
+}
+
+// ## Silent radios
 
 test "a test can't be offered while either end is silent" {
   var before = line_with(:waiting)
@@ -111,47 +194,20 @@ test "only an end that lets an offer lapse falls silent, and nobody else can end
     .contains("a silence")
 }
 
-test "a start takes both ends" {
-  expect broken_by(line_with(accepted_by(:sender)), "b", state => start(edit state)) == ""
-  (phase, caller) =
-    each<(Phase, Str)>((accepted_by(:sender), "a"), (accepted_by(none), "b"), (:waiting, "b"))
-  expect broken_by(line_with(phase), caller, state => start(edit state)).contains("accepted")
-  forged = broken_by(
-    line_with(accepted_by(none)),
-    "b",
-    state => set_phase(edit state, accepted_by(:sender)),
-  )
-  expect forged.contains("accepted")
+// ## The air
+
+test "a link can't be saved without putting its radios within earshot" {
+  before = line_with(:waiting)
+  link = Link { channel: "36", daily_allowance_bytes: 800 }
+  expect broken_by(before, admin, state => state.mesh.put_link(pair("a", "d"), link)) == ""
+  expect broken_by(before, admin, state => state.mesh.links.put(pair("a", "d"), link))
+    .contains("hear")
 }
 
 test "a start takes clear air" {
   var before = line_with(accepted_by(:sender))
   put_test(edit before, "other", ["c", "d"], :running(Run { started_at: noon }))
   expect broken_by(before, "b", state => start(edit state)).contains("interferes")
-}
-
-test "a start is charged just its bytes, to the day that it sends in" {
-  before = line_with(accepted_by(:sender))
-  mischarged = broken_by(before, "b", state => {
-    start(edit state)
-    set_used(edit state, each(499, 501))
-  })
-
-  expect mischarged.contains("charged")
-  late = noon + 12h - 30s
-  expect broken_by(before, "b", state => start(edit state, late), now: late).contains("charged")
-}
-
-test "usage isn't refunded, and never passes the allowance" {
-  var before = line_with(:waiting)
-  set_used(edit before, 500)
-  expect broken_by(before, "", state => set_used(edit state, 800)) == ""
-  expect broken_by(before, "", state => set_used(edit state, each(499, 801))).contains("allowance")
-  expect broken_by(before, "", state => state.usage.days.remove(("a", "b", time.date(noon))))
-    .contains("allowance")
-  cut = Link { channel: "36", daily_allowance_bytes: 499 }
-  expect broken_by(before, admin, state => state.mesh.put_link(pair("a", "b"), cut))
-    .contains("allowance")
 }
 
 test "a running test keeps the air, and its link's channel" {
@@ -163,14 +219,6 @@ test "a running test keeps the air, and its link's channel" {
     .contains("hear")
 }
 
-test "a link can't be saved without putting its radios within earshot" {
-  before = line_with(:waiting)
-  link = Link { channel: "36", daily_allowance_bytes: 800 }
-  expect broken_by(before, admin, state => state.mesh.put_link(pair("a", "d"), link)) == ""
-  expect broken_by(before, admin, state => state.mesh.links.put(pair("a", "d"), link))
-    .contains("hear")
-}
-
 test "an unreported test keeps the air until its time to report is up" {
   before = line_with(:running(Run { started_at: noon }))
   expect broken_by(before, "", state => set_phase(edit state, :waiting), noon + 90s) == ""
@@ -178,6 +226,25 @@ test "an unreported test keeps the air until its time to report is up" {
   expect broken_by(before, "", state => set_phase(edit state, :waiting), early)
     .contains("keeps the air")
 }
+
+fn miss(edit state: State, run: Run) {
+  _ = state.tests.update("t", test => {
+    test.phase = :waiting
+    test.misses.push(Miss { reason: :interfered, ended_at: noon, run })
+  })
+}
+
+test "the last end gives up the air only with its report" {
+  half = Run { started_at: noon, received: whole }
+  before = line_with(:running(half))
+  expect broken_by(before, "a", state => miss(edit state, Run { ..half, sent: whole })) == ""
+  expect broken_by(before, "a", state => miss(edit state, half)).contains("keeps the air")
+  expect broken_by(before, "a", state => set_phase(edit state, :waiting)).contains("keeps the air")
+}
+
+// ## Timers
+
+fn timer_end(state: State) -> MonotonicTime { state.timers.ends.get("t") else panic("a timer") }
 
 test "a run has a timer from its start, which nothing cuts short or overrules" {
   var before = line_with(accepted_by(:sender))
@@ -226,12 +293,19 @@ test "a job can end an attempt before its deadline only once its timer has reall
   expect broken_by(before, "", state => time_out(edit state, 0s)) == ""
 }
 
-test "the last end gives up the air only with its report" {
-  half = Run { started_at: noon, received: whole }
-  before = line_with(:running(half))
-  expect broken_by(before, "a", state => miss(edit state, Run { ..half, sent: whole })) == ""
-  expect broken_by(before, "a", state => miss(edit state, half)).contains("keeps the air")
-  expect broken_by(before, "a", state => set_phase(edit state, :waiting)).contains("keeps the air")
+// ## Acceptances and reports
+
+test "a start takes both ends" {
+  expect broken_by(line_with(accepted_by(:sender)), "b", state => start(edit state)) == ""
+  (phase, caller) =
+    each<(Phase, Str)>((accepted_by(:sender), "a"), (accepted_by(none), "b"), (:waiting, "b"))
+  expect broken_by(line_with(phase), caller, state => start(edit state)).contains("accepted")
+  forged = broken_by(
+    line_with(accepted_by(none)),
+    "b",
+    state => set_phase(edit state, accepted_by(:sender)),
+  )
+  expect forged.contains("accepted")
 }
 
 test "a measurement takes each end's own report on an unspoiled run" {
@@ -274,6 +348,34 @@ test "a fast result can't be saved with under half of its bytes" {
   expect if is_refused { broken.contains("breaks off") } else { broken == "" }
 }
 
+// ## Allowances
+
+test "a start is charged just its bytes, to the day that it sends in" {
+  before = line_with(accepted_by(:sender))
+  mischarged = broken_by(before, "b", state => {
+    start(edit state)
+    set_used(edit state, each(499, 501))
+  })
+
+  expect mischarged.contains("charged")
+  late = noon + 12h - 30s
+  expect broken_by(before, "b", state => start(edit state, late), now: late).contains("charged")
+}
+
+test "usage isn't refunded, and never passes the allowance" {
+  var before = line_with(:waiting)
+  set_used(edit before, 500)
+  expect broken_by(before, "", state => set_used(edit state, 800)) == ""
+  expect broken_by(before, "", state => set_used(edit state, each(499, 801))).contains("allowance")
+  expect broken_by(before, "", state => state.usage.days.remove(("a", "b", time.date(noon))))
+    .contains("allowance")
+  cut = Link { channel: "36", daily_allowance_bytes: 499 }
+  expect broken_by(before, admin, state => state.mesh.put_link(pair("a", "b"), cut))
+    .contains("allowance")
+}
+
+// ## Traces
+
 test "a slow route can't be saved without its narrower tests" {
   var before = line_with(:waiting)
   put_test(edit before, "t", ["a", "b", "c"], :running(Run { started_at: noon, sent: whole }))
@@ -281,6 +383,47 @@ test "a slow route can't be saved without its narrower tests" {
   untraced = broken_by(before, "c", state => put_test(edit state, "t", ["a", "b", "c"], measured))
   expect untraced.contains("slow route")
 }
+
+// Returns the rule that's broken if the route a-b-c is found slow at noon, and its links are judged
+// by tests that were already there. A watch's test of b-c has just been measured fast.
+fn broken_by_sharing(route: Route, phase: Phase, watch: WatchTag? = watch_tag) -> Text {
+  var before = line_with(:canceled)
+  put_test(edit before, "first", route, phase)
+  put_test(
+    edit before,
+    "second",
+    ["b", "c"],
+    if watch is none { :waiting } else { measured_at(noon, fast_report) },
+  )
+  put_test(edit before, "t", ["a", "b", "c"], :running(Run { started_at: noon, sent: whole }))
+  _ = before.tests.update("t", test => { test.watch = watch })
+  broken_by(before, "c", state => {
+    _ = state.tests.update("t", test => {
+      test.phase = measured_at(noon, whole)
+      test.link_tests = ["first", "second"]
+    })
+  })
+}
+
+test "a link is judged only by a matching test that's recent or yet to run" {
+  expect broken_by_sharing(["a", "b"], measured_at(noon - each(0s, 30m - 1ms), whole)) == ""
+  (route, phase) = each<(Route, Phase)>(
+    (["a", "b"], measured_at(noon - 30m, whole)),
+    (["a", "b"], measured_at(noon + 1ms, whole)),
+    (["a", "b"], :canceled),
+    (["b", "a"], measured_at(noon, whole)),
+  )
+
+  expect broken_by_sharing(route, phase).contains("matching test")
+  expect broken_by_sharing(["a", "b"], :waiting, watch: none).contains("matching test")
+}
+
+test "a trace can't use earlier results unless one of them is slow" {
+  expect broken_by_sharing(["a", "b"], each<Phase>(:waiting, measured_at(noon, fast_report)))
+    .contains("earlier results")
+}
+
+// ## What only the administrator may do
 
 fn change_map(edit state: State, part: Int) {
   match part {
@@ -314,46 +457,6 @@ test "neither a radio nor a job can ask for a test, even in the name of a trace"
     .contains("asks for tests")
 }
 
-test "a radio can't cancel its test, or touch another's" {
-  before = line_with(:waiting)
-  expect broken_by(before, admin, state => set_phase(edit state, :canceled)) == ""
-  expect broken_by(before, each("a", "b"), state => offer(edit state)) == ""
-  expect broken_by(before, "c", state => offer(edit state)).contains("for itself")
-  (caller, phase) = each<(Str, Phase)>(("a", :canceled), ("c", :failed), ("", :expired))
-  expect broken_by(before, caller, state => set_phase(edit state, phase)).contains("for itself")
-}
-
-test "not even the administrator can remove an unfinished test, or change what one asks for" {
-  before = line_with(each<Phase>(:waiting, accepted_by(none), :running(Run { started_at: noon })))
-  expect broken_by(before, admin, state => state.tests.remove("t")).contains("a test stays")
-  expect broken_by(before, admin, state => put_test(edit state, "t", ["b", "a"], :waiting))
-    .contains("its plan")
-}
-
-const watch_tag = WatchTag { id: "1", name: "w" }
-
-// The test "t" is the latest of the hourly watch "w", whose next turn is at noon.
-fn watched_line(phase: Phase) -> State {
-  var state = line_with(phase)
-  _ = state.tests.update("t", test => { test.watch = watch_tag })
-  plan = Plan { route: ["a", "b"], bytes: 500, slow_below_kbps: 1000 }
-  state.watches.put("w", Watch { id: "1", plan, every_hours: 1, next_at: noon, latest: "t" })
-  state
-}
-
-fn queue_for_watch(edit state: State, id: Str, route: Route = ["a", "b"]) {
-  put_test(edit state, id, route, :waiting)
-  _ = state.tests.update(id, test => { test.watch = watch_tag })
-}
-
-fn take_turn(edit state: State, route: Route = ["a", "b"]) {
-  queue_for_watch(edit state, "new", route)
-  _ = state.watches.update("w", watch => {
-    watch.latest = "new"
-    watch.next_at += 1h
-  })
-}
-
 test "a job can add only a watch's own test, and only once its turn has come" {
   before = watched_line(:canceled)
   expect broken_by(before, "", state => take_turn(edit state)) == ""
@@ -365,12 +468,11 @@ test "a job can add only a watch's own test, and only once its turn has come" {
     .contains("asks for tests")
 }
 
-test "a watch's route can't be offered the last of the room that a link's waiting test needs" {
-  var before = line_with(:waiting)
-  queue_for_watch(edit before, "route", ["a", "b", "c"])
-  (now, is_refused) = each((noon + 168h - 1ms, true), (noon + 168h, false))
-  broken = broken_by(before, "a", state => offer(edit state, "route"), now)
-  expect if is_refused { broken.contains("leaves room") } else { broken == "" }
+test "only the administrator removes a finished test" {
+  before = line_with(each<Phase>(measured_at(noon, whole), :failed, :expired, :canceled))
+  expect broken_by(before, admin, state => state.tests.remove("t")) == ""
+  expect broken_by(before, each("a", ""), state => state.tests.remove("t"))
+    .contains("removes a test")
 }
 
 test "only the administrator deletes a watch or makes one" {
@@ -382,6 +484,17 @@ test "only the administrator deletes a watch or makes one" {
   expect broken_by(line_with(:waiting), caller, state => state.watches.put("w", watch))
     .contains("makes or deletes a watch")
 }
+
+test "a radio can't cancel its test, or touch another's" {
+  before = line_with(:waiting)
+  expect broken_by(before, admin, state => set_phase(edit state, :canceled)) == ""
+  expect broken_by(before, each("a", "b"), state => offer(edit state)) == ""
+  expect broken_by(before, "c", state => offer(edit state)).contains("for itself")
+  (caller, phase) = each<(Str, Phase)>(("a", :canceled), ("c", :failed), ("", :expired))
+  expect broken_by(before, caller, state => set_phase(edit state, phase)).contains("for itself")
+}
+
+// ## Watches
 
 test "not even the administrator can give a watch two unfinished tests" {
   expect broken_by(
@@ -428,100 +541,10 @@ test "a turn can't be early or repeated, drift, or go uncounted" {
     .contains("taken once")
 }
 
-const fast_report = Report { bytes: 500, ms: 1 }
-
-fn measured_at(started_at: Moment, report: Report) -> Phase {
-  :measured(Measurement { started_at, sent: report, received: report })
-}
-
-// Returns the rule that's broken if the route a-b-c is found slow at noon, and its links are judged
-// by tests that were already there. A watch's test of b-c has just been measured fast.
-fn broken_by_sharing(route: Route, phase: Phase, watch: WatchTag? = watch_tag) -> Text {
-  var before = line_with(:canceled)
-  put_test(edit before, "first", route, phase)
-  put_test(
-    edit before,
-    "second",
-    ["b", "c"],
-    if watch is none { :waiting } else { measured_at(noon, fast_report) },
-  )
-  put_test(edit before, "t", ["a", "b", "c"], :running(Run { started_at: noon, sent: whole }))
-  _ = before.tests.update("t", test => { test.watch = watch })
-  broken_by(before, "c", state => {
-    _ = state.tests.update("t", test => {
-      test.phase = measured_at(noon, whole)
-      test.link_tests = ["first", "second"]
-    })
-  })
-}
-
-test "a link is judged only by a matching test that's recent or yet to run" {
-  expect broken_by_sharing(["a", "b"], measured_at(noon - each(0s, 30m - 1ms), whole)) == ""
-  (route, phase) = each<(Route, Phase)>(
-    (["a", "b"], measured_at(noon - 30m, whole)),
-    (["a", "b"], measured_at(noon + 1ms, whole)),
-    (["a", "b"], :canceled),
-    (["b", "a"], measured_at(noon, whole)),
-  )
-
-  expect broken_by_sharing(route, phase).contains("matching test")
-  expect broken_by_sharing(["a", "b"], :waiting, watch: none).contains("matching test")
-}
-
-test "a trace can't use earlier results unless one of them is slow" {
-  expect broken_by_sharing(["a", "b"], each<Phase>(:waiting, measured_at(noon, fast_report)))
-    .contains("earlier results")
-}
-
-test "only the administrator removes a finished test" {
-  before = line_with(each<Phase>(measured_at(noon, whole), :failed, :expired, :canceled))
-  expect broken_by(before, admin, state => state.tests.remove("t")) == ""
-  expect broken_by(before, each("a", ""), state => state.tests.remove("t"))
-    .contains("removes a test")
-}
-
-test "a watch's latest test can't be removed before the watch" {
-  var before = watched_line(:canceled)
-  expect broken_by(before, admin, state => state.tests.remove("t")).contains("a test stays")
-  before.watches.remove("w")
-  expect broken_by(before, admin, state => state.tests.remove("t")) == ""
-}
-
-test "a test that a trace goes by can't be removed before the slow route" {
-  var before = line_with(measured_at(noon, whole))
-  put_test(edit before, "second", ["b", "c"], :canceled)
-  put_test(edit before, "route", ["a", "b", "c"], measured_at(noon, whole))
-  _ = before.tests.update("route", test => { test.link_tests = ["t", "second"] })
-  id = each("t", "second")
-  expect broken_by(before, admin, state => state.tests.remove(id)).contains("a test stays")
-  expect broken_by(before, admin, state => {
-    state.tests.remove(id)
-    state.tests.remove("route")
-  }) == ""
-}
-
-test "a slow route can't be removed while one of its links is pending" {
-  var before =
-    line_with(each<Phase>(:waiting, accepted_by(none), :running(Run { started_at: noon })))
-  put_test(edit before, "second", ["b", "c"], :canceled)
-  put_test(edit before, "route", ["a", "b", "c"], measured_at(noon, whole))
-  _ = before.tests.update("route", test => { test.link_tests = ["t", "second"] })
-  expect broken_by(before, admin, state => state.tests.remove("route")).contains("being traced")
-}
-
-test "a link's last measurement can't be removed before one that it replaced" {
-  var before = line_with(measured_at(noon, whole))
-  is_from_old_build = each(false, true)
-  started_at = if is_from_old_build { noon + 1m } else { noon - 1m }
-  put_test(edit before, "last", ["a", "b"], measured_at(started_at, fast_report))
-  if not is_from_old_build {
-    _ = before.tests.update("last", test => { test.result_id = "1" })
-  }
-
-  expect broken_by(before, admin, state => state.tests.remove("last")).contains("counts again")
-  expect broken_by(before, admin, state => state.tests.remove("t")) == ""
-  expect broken_by(before, admin, state => {
-    state.tests.remove("last")
-    state.tests.remove("t")
-  }) == ""
+test "a watch's route can't be offered the last of the room that a link's waiting test needs" {
+  var before = line_with(:waiting)
+  queue_for_watch(edit before, "route", ["a", "b", "c"])
+  (now, is_refused) = each((noon + 168h - 1ms, true), (noon + 168h, false))
+  broken = broken_by(before, "a", state => offer(edit state, "route"), now)
+  expect if is_refused { broken.contains("leaves room") } else { broken == "" }
 }

@@ -95,131 +95,213 @@ pub State is saved_state.Stored {
       timers: _,
     } = after
 
-    are_within_earshot = invariants.links_are_within_earshot(before.mesh, after.mesh)
-    kept_earshot = tx.keeps_rule("linked radios hear each other", are_within_earshot)
-    proved require kept_earshot
+    // ## A test's history
 
-    is_kept = invariants.history_is_kept(before, after)
-    kept_history = tx.keeps_rule("a test keeps its plan and its result", is_kept)
-    proved require kept_history
+    history_is_kept = tx.keeps_rule(
+      "a test keeps its plan and its result",
+      invariants.history_is_kept(before, after),
+    )
+    proved require history_is_kept
 
-    are_unneeded = invariants.needed_tests_stay(before, after)
-    kept_needed = tx.keeps_rule("a test stays until it has ended and isn't needed", are_unneeded)
-    proved require kept_needed
+    new_tests_can_pass = tx.keeps_rule(
+      "a test that's asked for can be passed",
+      invariants.new_tests_can_pass(before, after),
+    )
+    proved require new_tests_can_pass
 
-    have_concluded = invariants.unfinished_traces_stay(before, after)
-    kept_tracing = tx.keeps_rule("a slow route stays while it's being traced", have_concluded)
-    proved require kept_tracing
+    // ## Pruning
 
-    stay_replaced = invariants.replaced_results_stay_replaced(before, after)
-    kept_replaced = tx.keeps_rule("a replaced measurement never counts again", stay_replaced)
-    proved require kept_replaced
+    needed_tests_stay = tx.keeps_rule(
+      "a test stays until it has ended and isn't needed",
+      invariants.needed_tests_stay(before, after),
+    )
+    proved require needed_tests_stay
 
-    can_pass = invariants.new_tests_can_pass(before, after)
-    kept_passable = tx.keeps_rule("a test that's asked for can be passed", can_pass)
-    proved require kept_passable
+    unfinished_traces_stay = tx.keeps_rule(
+      "a slow route stays while it's being traced",
+      invariants.unfinished_traces_stay(before, after),
+    )
+    proved require unfinished_traces_stay
 
-    skip_silent = invariants.offers_skip_silent_ends(before, after)
-    kept_skipping = tx.keeps_rule("no test is offered while an end is silent", skip_silent)
-    proved require kept_skipping
+    replaced_results_stay_replaced = tx.keeps_rule(
+      "a replaced measurement never counts again",
+      invariants.replaced_results_stay_replaced(before, after),
+    )
+    proved require replaced_results_stay_replaced
 
-    leave_room = invariants.watches_leave_room(before, after, tx.now)
-    kept_room = tx.keeps_rule("a watch leaves room for its links' waiting tests", leave_room)
-    proved require kept_room
+    // ## Silent radios
 
-    have_causes = invariants.silences_have_causes(before, after, tx.user_id, tx.now)
-    kept_causes = tx.keeps_rule("a silence is the radio's own doing", have_causes)
-    proved require kept_causes
+    offers_skip_silent_ends = tx.keeps_rule(
+      "no test is offered while an end is silent",
+      invariants.offers_skip_silent_ends(before, after),
+    )
+    proved require offers_skip_silent_ends
 
-    are_clear = invariants.starts_are_clear(before, after)
-    kept_clear = tx.keeps_rule("a test starts only if no running test interferes", are_clear)
-    proved require kept_clear
+    silences_have_causes = tx.keeps_rule(
+      "a silence is the radio's own doing",
+      invariants.silences_have_causes(before, after, tx.user_id, tx.now),
+    )
+    proved require silences_have_causes
 
-    keep_air = invariants.runs_keep_the_air(before, after, tx.user_id, tx.now)
-    kept_air = tx.keeps_rule("a test keeps the air for as long as it may be sending", keep_air)
-    proved require kept_air
+    // ## The air
 
-    keep_timers = invariants.attempts_keep_their_timers(before, after)
-    kept_timers = tx.keeps_rule("an offer or a run keeps its timer", keep_timers)
-    proved require kept_timers
+    links_are_within_earshot = tx.keeps_rule(
+      "linked radios hear each other",
+      invariants.links_are_within_earshot(before.mesh, after.mesh),
+    )
+    proved require links_are_within_earshot
 
-    outlast = invariants.runs_outlast_their_timers(before, after)
-    kept_outlasting = tx.keeps_rule("a test isn't timed out before its timer ends", outlast)
-    proved require kept_outlasting
+    starts_are_clear = tx.keeps_rule(
+      "a test starts only if no running test interferes",
+      invariants.starts_are_clear(before, after),
+    )
+    proved require starts_are_clear
+
+    channels_stay_put = tx.keeps_rule(
+      "a link keeps its channel while a test runs across it",
+      invariants.channels_stay_put(before, after),
+    )
+    proved require channels_stay_put
+
+    runs_keep_the_air = tx.keeps_rule(
+      "a test keeps the air for as long as it may be sending",
+      invariants.runs_keep_the_air(before, after, tx.user_id, tx.now),
+    )
+    proved require runs_keep_the_air
+
+    // ## Timers
+
+    attempts_keep_their_timers = tx.keeps_rule(
+      "an offer or a run keeps its timer",
+      invariants.attempts_keep_their_timers(before, after),
+    )
+    proved require attempts_keep_their_timers
+
+    runs_outlast_their_timers = tx.keeps_rule(
+      "a test isn't timed out before its timer ends",
+      invariants.runs_outlast_their_timers(before, after),
+    )
+    proved require runs_outlast_their_timers
 
     // This is only guarded, since a proof doesn't know that the steady clock never goes back.
     is_past = after.timers.last_reading() <= Clock.monotonic()
     tx.guard_rule("real time isn't counted early", is_past)
 
-    stay_put = invariants.channels_stay_put(before, after)
-    kept_channels = tx.keeps_rule("a link keeps its channel while a test runs across it", stay_put)
-    proved require kept_channels
+    // ## Acceptances and reports
 
-    are_accepted = invariants.starts_are_accepted(before, after, tx.user_id)
-    kept_accepted = tx.keeps_rule("a test starts only when both ends have accepted", are_accepted)
-    proved require kept_accepted
+    starts_are_accepted = tx.keeps_rule(
+      "a test starts only when both ends have accepted",
+      invariants.starts_are_accepted(before, after, tx.user_id),
+    )
+    proved require starts_are_accepted
 
-    are_paired = invariants.reports_are_paired(before, after, tx.user_id)
-    kept_paired =
-      tx.keeps_rule("a test counts only when both ends report on one attempt", are_paired)
-    proved require kept_paired
+    reports_are_paired = tx.keeps_rule(
+      "a test counts only when both ends report on one attempt",
+      invariants.reports_are_paired(before, after, tx.user_id),
+    )
+    proved require reports_are_paired
 
-    are_possible = invariants.reported_times_are_possible(before, after)
-    kept_possible = tx.keeps_rule("a reported time fits in its attempt", are_possible)
-    proved require kept_possible
+    reported_times_are_possible = tx.keeps_rule(
+      "a reported time fits in its attempt",
+      invariants.reported_times_are_possible(before, after),
+    )
+    proved require reported_times_are_possible
 
-    are_sustained = invariants.fast_results_are_sustained(before, after)
-    kept_sustained = tx.keeps_rule("no attempt that breaks off is measured as fast", are_sustained)
-    proved require kept_sustained
+    fast_results_are_sustained = tx.keeps_rule(
+      "no attempt that breaks off is measured as fast",
+      invariants.fast_results_are_sustained(before, after),
+    )
+    proved require fast_results_are_sustained
 
-    are_charged = invariants.starts_are_charged(before, after, tx.now)
-    kept_charged = tx.keeps_rule("a test is charged to every link that it crosses", are_charged)
-    proved require kept_charged
+    // ## Allowances
 
-    are_within = invariants.usage_is_within_allowances(before, after, tx.now)
-    kept_within = tx.keeps_rule("no link goes over its daily allowance", are_within)
-    proved require kept_within
+    starts_are_charged = tx.keeps_rule(
+      "a test is charged to every link that it crosses",
+      invariants.starts_are_charged(before, after, tx.now),
+    )
+    proved require starts_are_charged
 
-    are_traced = invariants.slow_routes_are_traced(before, after, tx.now)
-    kept_traced = tx.keeps_rule("each link of a slow route gets a matching test", are_traced)
-    proved require kept_traced
+    usage_is_within_allowances = tx.keeps_rule(
+      "no link goes over its daily allowance",
+      invariants.usage_is_within_allowances(before, after, tx.now),
+    )
+    proved require usage_is_within_allowances
 
-    clear_none = invariants.earlier_results_clear_no_route(before, after)
-    kept_doubt = tx.keeps_rule("earlier results alone never clear a route's links", clear_none)
-    proved require kept_doubt
+    // ## Traces
+
+    slow_routes_are_traced = tx.keeps_rule(
+      "each link of a slow route gets a matching test",
+      invariants.slow_routes_are_traced(before, after, tx.now),
+    )
+    proved require slow_routes_are_traced
+
+    earlier_results_clear_no_route = tx.keeps_rule(
+      "earlier results alone never clear a route's links",
+      invariants.earlier_results_clear_no_route(before, after),
+    )
+    proved require earlier_results_clear_no_route
+
+    // ## What only the administrator may do
 
     is_admin = tx.role >= access.admin_role
-    may_map = is_admin or invariants.map_is_unchanged(before.mesh, after.mesh)
-    kept_map = tx.keeps_rule("only the administrator changes the map", may_map)
-    proved require kept_map
 
-    may_add = is_admin or invariants.adds_only_due_tests(before, after, tx.now)
-    kept_asking = tx.keeps_rule("only the administrator asks for tests", may_add)
-    proved require kept_asking
+    map_is_unchanged = tx.keeps_rule(
+      "only the administrator changes the map",
+      is_admin or invariants.map_is_unchanged(before.mesh, after.mesh),
+    )
+    proved require map_is_unchanged
 
-    may_remove = is_admin or invariants.removes_no_test(before, after)
-    kept_tests = tx.keeps_rule("only the administrator removes a test", may_remove)
-    proved require kept_tests
+    adds_only_due_tests = tx.keeps_rule(
+      "only the administrator asks for tests",
+      is_admin or invariants.adds_only_due_tests(before, after, tx.now),
+    )
+    proved require adds_only_due_tests
 
-    may_watch = is_admin or invariants.watches_are_the_same(before, after)
-    kept_watches = tx.keeps_rule("only the administrator makes or deletes a watch", may_watch)
-    proved require kept_watches
+    removes_no_test = tx.keeps_rule(
+      "only the administrator removes a test",
+      is_admin or invariants.removes_no_test(before, after),
+    )
+    proved require removes_no_test
 
-    are_tracked = invariants.watches_track_their_tests(before, after)
-    kept_tracked = tx.keeps_rule("a watch's new test becomes its latest", are_tracked)
-    proved require kept_tracked
+    watches_are_the_same = tx.keeps_rule(
+      "only the administrator makes or deletes a watch",
+      is_admin or invariants.watches_are_the_same(before, after),
+    )
+    proved require watches_are_the_same
 
-    have_waited = invariants.watches_wait_for_their_tests(before, after)
-    kept_waiting = tx.keeps_rule("a watch waits for its latest test to end", have_waited)
-    proved require kept_waiting
+    changes_only_own_tests = tx.keeps_rule(
+      "a radio speaks only for itself",
+      is_admin or invariants.changes_only_own_tests(before, after, tx.user_id, tx.now),
+    )
+    proved require changes_only_own_tests
 
-    are_taken = invariants.turns_are_taken_once(before, after, tx.now)
-    kept_turns = tx.keeps_rule("each turn is taken once, and none drifts", are_taken)
-    proved require kept_turns
+    // ## Watches
 
-    may_change = is_admin or invariants.changes_only_own_tests(before, after, tx.user_id, tx.now)
-    kept_own = tx.keeps_rule("a radio speaks only for itself", may_change)
-    proved require kept_own
+    watches_track_their_tests = tx.keeps_rule(
+      "a watch's new test becomes its latest",
+      invariants.watches_track_their_tests(before, after),
+    )
+    proved require watches_track_their_tests
+
+    watches_wait_for_their_tests = tx.keeps_rule(
+      "a watch waits for its latest test to end",
+      invariants.watches_wait_for_their_tests(before, after),
+    )
+    proved require watches_wait_for_their_tests
+
+    turns_are_taken_once = tx.keeps_rule(
+      "each turn is taken once, and none drifts",
+      invariants.turns_are_taken_once(before, after, tx.now),
+    )
+    proved require turns_are_taken_once
+
+    watches_leave_room = tx.keeps_rule(
+      "a watch leaves room for its links' waiting tests",
+      invariants.watches_leave_room(before, after, tx.now),
+    )
+    proved require watches_leave_room
+
+    // ## The rules about all of the data, which are only proved
 
     if not tx.skips_proof {
       proved require if invariants.runs_are_apart(before) { invariants.runs_are_apart(after) }
