@@ -12,7 +12,7 @@ from concurrent.futures import ThreadPoolExecutor
 from datetime import datetime, timezone
 
 sys.path.append(str(pathlib.Path(__file__).resolve().parent.parent / "test"))
-from service import attempt_path, call, enter_route, plan, start_server, together
+from service import FAST_MS, call, enter_route, plan, read_all, run_test, running_server, together
 
 route = [f"{n:040}" for n in range(32)]
 pair = ["barn", "silo"]
@@ -25,18 +25,14 @@ def add_canceled_test(_):
 
 
 # Returns how long the whole test took, which is six changes.
-def run_test(tokens):
+def time_test():
     began = time.monotonic()
     call("POST", "/tests", plan(pair))
-    work = call("POST", "/work", token=tokens[pair[0]])
-    for end in pair:
-        call("POST", attempt_path(work) + "/accept", token=tokens[end])
-    for end in pair:
-        call("POST", attempt_path(work) + "/report", {"bytes": 1000, "ms": 1}, tokens[end])
+    run_test(pair, FAST_MS)
     return time.monotonic() - began
 
 
-def prune_while_testing(tokens):
+def prune_while_testing():
     time.sleep(0.01)
     before = datetime.now(timezone.utc).isoformat(timespec="milliseconds")
     time.sleep(0.01)
@@ -44,25 +40,17 @@ def prune_while_testing(tokens):
     with ThreadPoolExecutor(1) as pool:
         pruning = pool.submit(call, "POST", "/tests/prune", {"before": before})
         while not pruning.done():
-            times.append(run_test(tokens))
+            times.append(time_test())
     print(f"the prune: {sum(times):.1f} s; the slowest of {len(times)} tests: {max(times):.3f} s")
     assert pruning.result() == {"removed": count}
     assert len(times) > 10 and max(times) < 1
 
 
-server = start_server()
-try:
-    enter_route(route)
-    tokens = enter_route(pair)
+with running_server():
+    enter_route(route, channel=0)
+    enter_route(pair, channel=1)
     together(add_canceled_test, range(count))
-    prune_while_testing(tokens)
-    server.kill()
-    server.wait()
-    server = start_server()
-    page = {"next": ""}
-    while "next" in page:
-        page = call("GET", f"/tests?limit=1000&from={page['next']}")
-        assert all(test["route"] == pair for test in page["items"])
-finally:
-    server.kill()
-    server.wait()
+    prune_while_testing()
+
+with running_server():
+    assert all(test["route"] == pair for test in read_all("/tests"))

@@ -1,9 +1,7 @@
 #!/usr/bin/env python3
 """Fills the built program's memory with tests, and checks that a prune makes room again."""
 
-import os
-
-from service import call, enter_route, plan, start_server, together
+from service import call, enter_route, plan, running_server, together
 
 route = [f"{n:040}" for n in range(32)]
 
@@ -17,15 +15,10 @@ def add_until_full():
     return canceled
 
 
-os.environ["STET_MEMORY"] = "96M"
-server = start_server()
-try:
-    enter_route(route)
+with running_server(STET_MEMORY="96M"):
+    enter_route(route, channel=0)
     canceled = sum(together(lambda _: add_until_full(), range(16)))
     canceled += add_until_full()  # Those callers' requests took some memory too.
     assert canceled > 10_000
     assert call("POST", "/tests/prune", {"before": "9999-01-01T00:00:00Z"}) == {"removed": canceled}
     call("POST", "/tests", plan(route))
-finally:
-    server.kill()
-    server.wait()
