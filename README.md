@@ -1,6 +1,6 @@
 # Mesh Link Test Pairing
 
-An HTTP service that pairs rooftop radios for speed tests. It keeps interfering tests apart, holds each link to a daily allowance, and traces a slow route to the links that could explain it. It can also watch a route round the clock. The radios do the sending and timing themselves.
+This HTTP service helps volunteers measure a rural wireless network without swamping it. An administrator enters the radios and their links, and asks for speed tests. The service pairs the two ends of each test, keeps interfering tests apart, and holds each link to a daily allowance. When a route is slow, it tests each of the route's links to find the one at fault. It can also watch a route round the clock. The radios do the sending and timing themselves.
 
 ## Running it
 
@@ -10,27 +10,45 @@ An HTTP service that pairs rooftop radios for speed tests. It keeps interfering 
 
 It listens on `HOST:PORT` (127.0.0.1:8080), and keeps its data in the folder `DATA` (./data). Tokens are sent as bearer tokens, so put it behind TLS before radios call it over the air.
 
-This enters three radios in a line, and runs one test across them:
+## Finding a slow link
 
-    call() { curl -s -H "authorization: Bearer $1" -X "$2" "127.0.0.1:8080$3" ${4:+--json "$4"}; echo; }
-    field() { python3 -c "import json, sys; print(json.load(sys.stdin)['$1'])"; }
+Run this example in the same shell, with a service that has no data yet. It needs curl and Python. First wait for the service to start, and enter three radios in a line:
 
-    BARN=$(call $ADMIN_TOKEN POST /radios '{"name": "barn"}' | field token)
-    SILO=$(call $ADMIN_TOKEN POST /radios '{"name": "silo"}' | field token)
-    MILL=$(call $ADMIN_TOKEN POST /radios '{"name": "mill"}' | field token)
+    curl -s --retry 10 --retry-connrefused 127.0.0.1:8080/healthz; echo
+    call() { curl -s -H "authorization: Bearer $1" -X "$2" "127.0.0.1:8080$3" ${4:+--json} ${4:+"$4"}; echo; }
+    pick() { python3 -c "import json, sys; print(json.load(sys.stdin)$1)"; }
+
+    BARN=$(call $ADMIN_TOKEN POST /radios '{"name": "barn"}' | pick "['token']")
+    SILO=$(call $ADMIN_TOKEN POST /radios '{"name": "silo"}' | pick "['token']")
+    MILL=$(call $ADMIN_TOKEN POST /radios '{"name": "mill"}' | pick "['token']")
     call $ADMIN_TOKEN POST /channels '{"name": "36"}'
     call $ADMIN_TOKEN PUT /links/barn/silo '{"channel": "36", "daily_allowance_bytes": 50000000}'
     call $ADMIN_TOKEN PUT /links/silo/mill '{"channel": "36", "daily_allowance_bytes": 50000000}'
-    call $ADMIN_TOKEN POST /tests '{"route": ["barn", "silo", "mill"], "bytes": 5000000, "slow_below_kbps": 2000}'
 
-    TEST=$(call $BARN POST /work | field test)
-    call $BARN POST /tests/$TEST/attempts/1/accept
-    call $MILL POST /tests/$TEST/attempts/1/accept
-    call $BARN POST /tests/$TEST/attempts/1/report '{"bytes": 5000000, "ms": 40000}'
-    call $MILL POST /tests/$TEST/attempts/1/report '{"bytes": 5000000, "ms": 40000}'
-    call $ADMIN_TOKEN GET /traces
+This function plays the two radios at the ends of a test. One polls for work, both accept, and both report that the bytes took so many milliseconds:
 
-That was 1,000 kbit/s, so both links are now suspects, and a test of each is waiting for its radios to poll.
+    run_test() {
+      TEST=$(call $1 POST /work | pick "['test']")
+      for END in $1 $2; do call $END POST /tests/$TEST/attempts/1/accept; done
+      for END in $1 $2; do call $END POST /tests/$TEST/attempts/1/report "{\"bytes\": 5000000, \"ms\": $3}"; done
+    }
+
+Ask for a test of the whole route, which should reach 2,000 kbit/s. It takes 40 s, which is only 1,000 kbit/s:
+
+    ROUTE=$(call $ADMIN_TOKEN POST /tests '{"route": ["barn", "silo", "mill"], "bytes": 5000000, "slow_below_kbps": 2000}' | pick "['id']")
+    run_test $BARN $MILL 40000
+
+The service has now queued a test of each link. Run those, and read the route's trace:
+
+    run_test $BARN $SILO 2000
+    run_test $SILO $MILL 38000
+    call $ADMIN_TOKEN GET /tests/$ROUTE | pick "['trace']['conclusion']"
+    call $ADMIN_TOKEN GET /tests/$ROUTE | pick "['trace']['suspects'][0]['link']"
+
+The last two lines name the link from silo to mill as the slow one:
+
+    slow_links_found
+    ['silo', 'mill']
 
 ## For the administrator
 
