@@ -115,12 +115,12 @@ Call `POST /work` every few seconds. 204 means that there's nothing to do. Other
 |-|-|
 | `accept` | `POST /tests/:test/attempts/:attempt/accept`, which replies as a poll does. A receiver should start listening first. To decline, do nothing |
 | `wait` | Keep polling, and send nothing |
-| `run` | Send or receive at most `bytes`, stop within `ms_left`, and then report |
+| `run` | Send or receive at most `bytes` in the whole attempt, stop within `ms_left`, and then report |
 | `report` | Stop, and `POST /tests/:test/attempts/:attempt/report` with the `bytes` that were sent or received, even if that's 0, and the `ms` that it took, which is 1 to 90,000. Any other gets 400, and may be reported again. A sender that was never told to `run` shouldn't report, since its 0 bytes would count as slow. The test is then tried again |
 
 When an offer lapses, each end that hadn't accepted it is *silent* until it next polls, even across a restart. No test is offered while one of its ends is silent. It keeps its place and its attempts, and still expires after its week. A silent relay holds nothing up.
 
-All three calls are safe to repeat. After a 409, go back to polling. After a 503 or a 504, try again.
+All three calls are safe to repeat. After a 409, go back to polling. After a 503 or a 504, try again. An acceptance or a report may also get 507 while memory or the disk is full.
 
 ## Limits
 
@@ -151,48 +151,40 @@ All three calls are safe to repeat. After a 409, go back to polling. After a 503
 - A page has 100 items, unless you pass a `limit` of 1 to 1,000.
 - A prune is cut short after an hour.
 
-## What's proved, and what isn't
+## What's proved, and what's only tested
 
-Times and days here go by the server's clock, unless they're called real time.
+### Proved of every change to the data
+These rules are in src/invariants.stet. They say what can't be saved, and don't promise that any test gets run. Times go by the server's clock, except that a *timer* counts real time.
+- **Tests don't overlap.** None starts while a running one shares a radio with it, or uses the same channel within earshot. If the map only later shows that two running tests interfere, neither attempt counts.
+- **A run keeps the air** until both ends have reported, or its 90 s timer has run out. One with no timer goes by the clock. No offer's or run's timer is cut short or put off.
+- **Both ends take part.** A test starts only when each has accepted the same offer. A measurement is made of each one's own report on one run, and never changes.
+- **Tests and times are possible.** A perfect link would pass any test that's asked for. No new report is of over 90 s, and no attempt that breaks off is newly measured as fast.
+- **Allowances hold.** A start charges the test's bytes to every link that it crosses. Usage never goes down, or over the allowance that the link has that day.
+- **Slow routes are traced.** If one has several links, each gets a new test, though a watch's route may use a matching one that's waiting or recent. It uses earlier measurements only if one of them is slow.
+- **Watches keep their turns.** None has two unfinished tests. A turn never drifts, and is never early, repeated or skipped without being counted. A watch's route is offered only if it leaves room for its links' waiting tests.
+- **Silent ends wait.** No test is offered while an end is silent. Only a lapsed offer begins a silence, and only the radio's own call or its removal ends one.
+- **Needed tests stay.** No unfinished test, watch's `latest`, unfinished trace or evidence of a remaining trace is removed, and no removal lets a replaced measurement count again.
+- **Only the administrator** changes the map or a token, makes or deletes a watch, cancels or removes a test, or adds one outside a trace or a watch's turn. Nobody else but its ends can change a test until it's overdue.
 
-**What's saved.** These are proved for every route and job that changes the data, and are stated in src/invariants.stet. They say what can't be saved, and don't promise that any test gets run.
-- **No overlap.** A test never starts while a running one shares a radio with it, or uses the same channel within earshot. Linked radios always count as within earshot. If the map only later shows that two running tests interfere, neither attempt counts. A test stops running only when both ends have reported, or 90 s have passed by the clock or by its timer.
-- **Both ends accept.** A test starts only when each end has itself accepted the same offer. A poll accepts nothing (src/scheduler.stet).
-- **Both ends report.** A measurement is made of each end's own report on one run, and never changes afterward.
-- **No attempt that breaks off is measured as fast.** Measurements that an earlier build saved stand.
-- **Allowances hold.** A start adds exactly the test's bytes to that day's usage on every link that it crosses. Usage never goes down, or over the allowance that the link has that day.
-- **Slow routes are traced.** A slow result across several links is saved along with a new, waiting test of each link. A watch's route may instead use a matching test that's already waiting, or was measured recently. Those tests are kept for as long as the slow result is.
-- **Earlier results let no route off.** If a trace uses any earlier measurement, one of those is slow, so it never concludes `no_single_link` (src/tracing.stet). That a trace shares what it can, and picks the last measurement or the oldest waiting test, is only tested.
-- **A watch never has two unfinished tests,** and each test that it queues is the one that it was made for.
-- **A watch leaves room.** Its test of several links is offered only if each of them that has a matching test waiting, under a week old, has room today for both. That no other test is held back is only tested.
-- **No turn is taken twice, or drifts.** After its first test, a watch queues at most one at a time, only once `next_at` has come. `next_at` then moves by whole periods to the first turn that's still ahead, and the other turns that it passes are added to `skipped`. That a turn is taken within seconds, and skipped only for the reasons above, is only tested.
-- **Silent ends wait.** No test is offered while one of its ends is silent. A radio falls silent only when an offer that it hadn't accepted is 60 s old, by the clock or by its timer, and only its own call or its removal ends that. If a silent radio's poll is answered, it has ended that silence (src/work_api.stet). That every lapse begins a silence, and that a removal ends one and the radio's other calls don't, is only tested.
-- **Four kinds of test are never removed:** an unfinished test, a watch's `latest`, a slow route that's still being traced, and a test that a remaining trace judges a link by.
-- **A replaced measurement never counts again.** Removing a link's measurement never leaves an earlier matching one as its last.
-- **A prune removes only tests whose `queued_at` is earlier than `before`,** and changes nothing else. This one is proved just of the function that removes each batch (src/pruning.stet). It's only tested that a prune does nothing more, removes all that it can and counts them, and that they stay gone after a crash.
-- **No impossible tests or times.** A perfect link would pass any test that's added, apart from a trace's, which copies its route's size. No time of over 90 s is added to a run or its measurement.
-- **The administrator alone** changes the map or a token, makes or deletes a watch, cancels or removes a test, or adds one that isn't part of a trace or a watch's turn. Nobody else but its two ends can change a test, until it's overdue.
+### Proved of single functions
+- **A radio is told only of its own test,** and nothing once its token is revoked. It's told to `run` only for bytes that were charged, and only if the timer covers its `ms_left` and 30 s more. Two radios are never told at once to run tests that interfere (src/work.stet).
+- **A poll accepts nothing,** and ends the radio's silence if it's answered. An acceptance or a report never changes a test that's on another attempt (src/work_api.stet and src/scheduler.stet).
+- **Timing an attempt out ends it** if its timer has run out, whatever the date is (src/scheduler.stet).
+- **A trace has just its route's links.** Each is `clear` or `slow` only by a measurement of that link alone, and the `conclusion` is as described above (src/tracing.stet and src/test_view.stet).
+- **Each batch of a prune** removes only tests that were queued before `before` (src/pruning.stet).
+- **Every route needs `ADMIN_TOKEN`,** apart from `GET /healthz` and the radios' three calls, which need a token (src/main.stet and src/access.stet).
 
-**What a radio is told** (src/work.stet).
-- It's told only of a test that it's an end of, with its own role and the planned size.
-- It's told to `run` only in a running, unspoiled attempt that it hasn't reported on, for no more bytes than each link was charged, and to stop within 60 s of the start. Two radios are never told at once to run tests that interfere.
-- It's told nothing if the token that it signed in with has since been revoked.
-- No `ms_left` outlasts the offer's or the run's deadline. Until then each end is told its step.
+### Only tested
+- A test that can run is offered, and its acceptances and reports are saved.
+- Time-outs, retries and watches' turns come promptly, and a restart sets the timers again. All this keeps radios apart however the clock jumps.
+- Every lapse begins a silence, and a radio's other calls don't end one.
+- A trace shares what it can, and picks the right test to share.
+- A watch is refused, or skips a turn, only as described. Its history is right, and its links can't be removed.
+- A prune removes all that it can, counts it, and works when memory is full.
+- The routes send what the proved functions return, with the right JSON and lists.
+- A token signs in its own radio, and changes nothing once it's replaced. None is saved, logged or shown again, and a relay can't tell that a test is waiting to cross it.
+- The data survives crashes and disk faults, and an earlier build's data opens.
+- The service stays quick with every quota full, or with 500 radios polling at once.
 
-That's proved of the function that makes the reply, for the data and the time as it reads them. That time is the clock's, or the attempt's timer's if that's further on. That the routes send its reply, and the JSON, are only tested. A repeated `run` gives the same `bytes`, which is for the whole attempt, and a reply that has been sent can't be taken back if the attempt is then spoiled.
-
-**When the clock jumps** (src/invariants.stet, src/scheduler.stet and src/work.stet). An offer gets a timer for 60 s of real time and a start one for 90 s, and nothing shortens either or puts it off. A run that lacks a report doesn't end before its timer, and a radio is told to `run` only if the timer covers its `ms_left` and 30 s more. Timing an attempt out ends it if its timer has run out, whatever the date is. The rules go by a reading of real time that's kept with the timers, and that it's never ahead is checked on every change. It's only tested that the job times each attempt out promptly, that a retry waits no longer than its pause, that a restart sets the timers again, and that all this keeps radios apart under any mix of jumps.
-
-**What a trace shows** (src/tracing.stet and src/test_view.stet).
-- It has every link of the slow route and no other. A link is `clear` or `slow` only by the measurement of a test of that link alone, which is shown beside it, and is a suspect unless it's `clear`.
-- Its `conclusion` is the one that's described above, so it's `tracing` for as long as any link is pending.
-
-Finding the test that was asked for, putting its trace in the reply, the lists and the JSON are only tested.
-
-**Who may call** (src/main.stet and src/access.stet). Every route needs the administrator's role, apart from `GET /healthz` and the radios' three calls, which need a token. Only `ADMIN_TOKEN` gives that role. That a radio's token signs in that radio, and can change nothing once it's replaced, is only tested.
-
-**What's accepted** (src/work_api.stet, src/scheduler.stet, src/speed_test.stet and src/allowance.stet). An acceptance or a report that names any attempt but the current one leaves its test as it was, which is proved from the route's handler down. One that's valid and in time is taken, and a test can be charged whenever all of its links have room. Those two are proved only of the functions that decide them. The service may still refuse a start when the air is busy, or an acceptance or a report when memory or the disk is full.
-
-**Where the proofs stop.** They trust Stet's store and HTTP server. They hold for data that began empty and that only this program has changed, and nothing checks a folder that came from elsewhere. The rules about a single change are also checked at run time, and a change that broke one wouldn't be saved.
-
-The rest is only tested: that a test which can run is offered (against a plain model), retries and the jobs that time tests out, a watch's refusals and history, that a link stays while a watch crosses it, opening an earlier build's data, recovery from crashes and disk faults, pruning when memory is full, and speed with every quota full or with 500 radios polling at once. So is secrecy: no token is saved, logged or shown again, and a relay can't tell that a test is waiting to cross it.
+### Where the proofs stop
+They trust Stet's store and HTTP server. They hold for data that began empty and that only this program has changed, and nothing checks a folder that came from elsewhere. The timers' rules go by a reading of real time, and that it's never ahead is checked on every change. A reply that has been sent can't be taken back if its attempt is then spoiled.
