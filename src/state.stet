@@ -23,7 +23,11 @@ pub data TestIndexes {
   waiting_end: store.Index<Text>,
   working_end: store.Index<Text>,
   deadline: store.Due,
-  is_listed_trace: store.Index<Bool>,  // A slow narrower test has a trace too, but isn't listed.
+
+  // The tests that `GET /traces` lists, so not slow narrower ones, though they have a trace too.
+  // Renaming it would send the cursors that clients hold back to the first page.
+  has_trace: store.Index<Bool>,
+
   watch_id: store.Index<Text>,
   waiting_link: store.Index<LinkKey>,
   measured_link: store.Index<(LinkKey, ResultOrder)>,
@@ -34,7 +38,7 @@ pub TestIndexes is store.Indexes<Text, SpeedTest> {
   fn add_keys(edit self, _id: Text, test: SpeedTest) {
     (sender, receiver) = (test.plan.radio_for(:sender), test.plan.radio_for(:receiver))
     if not test.is_running() { @deadline.add(test.deadline()) }  // timers.stet times runs out.
-    if test.is_slow() and test.route_test is none { @is_listed_trace.add(true) }
+    if test.is_slow() and test.route_test is none { @has_trace.add(true) }
     if test.watch is some(tag) { @watch_id.add(tag.id) }
     if test.is_open() { @is_open.add(true) }
     if test.phase is :waiting {

@@ -52,6 +52,15 @@ test "an earlier build's test runs and is traced, though it's too small to pass"
   })
 }
 
+test "an earlier build's cursor still leads to the next page of traces" {
+  with_old_data(() => {
+    cursor = "tjzH8DA2NjQ2OTJjZGI0NDU4ZWY3ZmVhNjE5YWY3ZjQyOGZh"
+    expect admin().get("/traces?limit=1").text_at("next") == cursor
+    expect admin().get("/traces?from={cursor}").json_at("items")
+      == "[{admin().get("/tests").json_at("items.3")}]"
+  })
+}
+
 // The journal in test/old_traces was written by the last build without watches, and traces.json is
 // what that build showed. Its tests have 1,000,000 bytes against 1,000 kbit/s. Newest first:
 // 0. barn, silo: fast

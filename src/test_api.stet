@@ -40,7 +40,7 @@ fn list_tests(_: Admin, request: Request, paging: Paging) -> Listed<TestView> {
 // Lists the slow tests that the administrator or a watch asked for, newest first.
 fn list_traces(_: Admin, request: Request, paging: Paging) -> Listed<TestView> {
   database.read(request, state => {
-    tests = state.tests.all_with_key(it => it.is_listed_trace, true).reversed()
+    tests = state.tests.all_with_key(it => it.has_trace, true).reversed()
     Listed.of(tests.page(paging.from, paging.limit, (id, test) => some(view(state, id, test))))
   })
 }
