@@ -53,7 +53,8 @@ pub fn Plan.role_of(self, radio: Str) -> Role? {
 
 pub type StageKind = offer | run | pause
 
-// An offer, a run, or the pause before a retry, as the clock has it. Each has a timer too.
+// An offer, a run, or the pause before a retry, as the clock has it. Each has a timer too. Its kind
+// tells an offer from a pause of the same length, if a clock that's set back begins both at once.
 pub data Stage { kind: StageKind, began: Moment, length: Duration }
 
 pub fn Stage.ends_at(self) -> Moment { @began + @length }

@@ -3,7 +3,7 @@
 // run that lacks a report keeps the air until then.
 //
 // Timers aren't saved, so after a restart a stage has none until `restore` has succeeded, which
-// takes free memory. Meanwhile it ends by the clock alone, and no radio is told of it.
+// takes free memory. Meanwhile only the clock can end it, and no radio is told of it.
 
 import tasks
 import server/rules
